@@ -1,0 +1,62 @@
+// Reads the file of records, which is JSON.
+import json
+import unicode
+import ./values { Value }
+
+// Deeper records would risk overflowing the stack.
+const deepest_nesting = 1000
+
+// `common` is the record around all of the recipients, for values such as the date.
+pub data Records { common: Value, recipients: List<Value> }
+
+// Accepts a list of recipients, or a record that has that list as its "recipients".
+pub fn parse(source: [u8]) -> Records {
+  document = json.parse_with(source, json.Options { max_depth: deepest_nesting })
+  root = document.root()
+  match root.value() {
+    :list(_) => Records { common: :missing, recipients: read_recipients(root) }
+    :object(members) => {
+      // The list is left out, so that no letter can reach another recipient's values.
+      var common = Map<Text, Value>()
+      for member in members {
+        if member.name != "recipients" { common[member.name] = read_value(member.value) }
+      }
+
+      Records { common: record_of(common), recipients: read_recipients(root.at("recipients")) }
+    }
+    else => fail root.error("must be a list of recipients, or a record that has \"recipients\"")
+  }
+}
+
+fn read_recipients(list: json.Node) -> List<Value> {
+  var recipients = List<Value>()
+  for item in list.items() {
+    if item.value() is not :object(_) { fail item.error("must be a record, in braces") }
+    recipients.push(read_value(item))
+  }
+
+  recipients
+}
+
+fn read_value(node: json.Node) -> Value {
+  match node.value() {
+    :null => :missing
+    :bool(is_set) => :flag(is_set)
+    :number(written) => :number(written)
+    :text(text) => {
+      trimmed = unicode.trim(text)
+      if trimmed.is_empty() { :missing } else { :text(trimmed) }
+    }
+    :list(items) => :list(Frozen.of(items.map(item => read_value(item))))
+    :object(members) => {
+      var record = Map<Text, Value>()
+      for member in members { record[member.name] = read_value(member.value) }
+      record_of(record)
+    }
+    :missing | :raw => panic("every value in a parsed document is there, and was parsed")
+  }
+}
+
+fn record_of(take members: Map<Text, Value>) -> Value {
+  if members.is_empty() { :missing } else { :record(Frozen.of(members)) }
+}

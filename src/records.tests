@@ -1,0 +1,65 @@
+import ./values { Name, look_up }
+
+// Returns what the name means for the first recipient.
+fn value_of(source: Str, name: Str) -> Value {
+  records = parse(source)
+  steps: List<Text> = name.split('.').map(step => "{step}")
+  look_up([records.common, records.recipients[0]], Name { steps })
+}
+
+fn refusal(source: Str) -> Text {
+  _ = parse(source) catch e { return "{e}" }
+  "accepted"
+}
+
+test "a number is printed as it was written" {
+  written = each("0", "0.00", "-0", "19.50", "12345678901234567890123", "1e3")
+  expect value_of("[\{\"n\": {written}}]", "n").printed() == "{written}"
+}
+
+test "false is a value, and text is trimmed" {
+  expect value_of(`[{"paid": false}]`, "paid").printed() == "no"
+  expect value_of(`[{"name": " Ann Lee\n"}]`, "name").printed() == "Ann Lee"
+}
+
+test "null, blank text and an empty record are missing, and hide an outer value" {
+  empty = each("null", `""`, `" \n\u00a0"`, `{}`)
+  source = `{"name": "Office", "recipients": [{"name": EMPTY}]}`.replace("EMPTY", empty)
+  expect value_of(source, "name") == :missing
+}
+
+test "a name is looked up from the recipient outward" {
+  source = `{"date": "6 May", "city": "York", "recipients": [{"city": "Leeds"}]}`
+  expect value_of(source, "city") == :text("Leeds")
+  expect value_of(source, "date") == :text("6 May")
+  expect value_of(source, "other") == :missing
+}
+
+test "only the first step of a name searches outward" {
+  source = `{"home": {"city": "York", "road": "A1"}, "recipients": [{"home": {"road": "B2"}}]}`
+  expect value_of(source, "home.road") == :text("B2")
+  expect value_of(source, "home.city") == :missing
+  expect value_of(source, "home.road.more") == :missing
+}
+
+test "a letter can't reach the list of recipients" {
+  expect value_of(`{"recipients": [{"a": 1}, {"a": 2}]}`, "recipients") == :missing
+}
+
+test "a byte-order mark is skipped" {
+  expect value_of("\u{feff}" + `[{"a": 1}]`, "a") == :number("1")
+}
+
+test "a file of another shape is refused" {
+  expect refusal("3") == `must be a list of recipients, or a record that has "recipients"`
+  expect refusal(`{"people": []}`).ends_with("is needed")
+  expect refusal(`[{"a": 1}, null]`).ends_with("must be a record, in braces")
+  expect refusal(`[{"a": 1, "a": 2}]`) == "has a duplicate key in an object"
+  expect refusal("[\n\{\"a\": 1,}]") == "must be JSON, but has a syntax error at line 2, column 9"
+}
+
+test "records may nest 1,000 deep" {
+  expect refusal(`[{"a": ` + "[".repeat(998) + "]".repeat(998) + "}]") == "accepted"
+  expect refusal(`[{"a": ` + "[".repeat(999) + "]".repeat(999) + "}]")
+    == "is nested too deeply: the limit is 1000 levels"
+}
