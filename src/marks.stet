@@ -1,0 +1,73 @@
+// Splits a template into its text, its line breaks and its marks.
+import ./values { Name }
+
+pub data Place { file: Text, line: Int }
+
+Place is Shown {
+  fn text(self) -> Text { "{@file}, line {@line}" }
+}
+
+// Something that's wrong with a template, whatever the records say.
+pub data Mistake { place: Place, message: Text }
+
+pub type Token =
+  | text(Text)  // It has no line break.
+  | line_break
+  | mark(Mark, Place)
+
+pub type Mark = field(Name)
+
+pub fn tokenize(file: Str, source: Str) -> List<Token> {
+  var tokens = List<Token>()
+  for index, line in source.trim_prefix("\u{feff}").lines() {
+    add_line(edit tokens, line, Place { file, line: index + 1 })
+    tokens.push(:line_break)
+  }
+
+  tokens
+}
+
+fn add_line(edit tokens: List<Token>, line: Str, place: Place) {
+  var rest = line
+  loop {
+    (text, after_opening) = rest.cut_text(`{{`)
+    add_text(edit tokens, text, place)
+    opened = after_opening else return
+    if opened.strip_prefix(`{{`) is some(after_escape) {
+      tokens.push(:text(`{{`))
+      rest = after_escape
+      continue
+    }
+
+    (inside, some(after_mark)) = opened.cut_text(`}}`)
+      else fail Mistake { place, message: `{{ has no }} on its line` }
+
+    tokens.push(:mark(parse_mark(inside.trim(), place), place))
+    rest = after_mark
+  }
+}
+
+// A lone }} is most likely a mark that lost its opening, and mustn't go out in a letter.
+fn add_text(edit tokens: List<Token>, text: Str, place: Place) {
+  if text.split_text(`}}}}`).any(part => part.contains(`}}`)) {
+    fail Mistake { place, message: `}} has no {{ before it` }
+  }
+
+  if not text.is_empty() { tokens.push(:text(text.replace(`}}}}`, `}}`))) }
+}
+
+fn parse_mark(inside: Str, place: Place) -> Mark { :field(parse_name(inside, place)) }
+
+const reserved = ascii_set(`{}|#/>!`)
+
+fn parse_name(written: Str, place: Place) -> Name {
+  if written.is_empty() { fail Mistake { place, message: "a mark has no name in it" } }
+  if written == "." { return Name { steps: [] } }
+
+  steps: List<Text> = written.split('.').map(step => "{step.trim()}")
+  if steps.any(step => step.is_empty() or step.find_in(reserved) is not none) {
+    fail Mistake { place, message: "\"{written}\" isn't a name" }
+  }
+
+  Name { steps }
+}
