@@ -35,6 +35,12 @@ fn Draft.add_nodes(edit self, nodes: [Node], scopes: [Value]) {
       :text(text) => @page.add(text)
       :line_break => @page.end_line()
       :field(field) => @add_field(field, scopes)
+      :silent => @page.note_mark()
+      :when(name, branches) => {
+        @page.note_mark()
+        is_included = look_up(scopes, name).counts()
+        @add_nodes(if is_included { branches.body[..] } else { branches.otherwise[..] }, scopes)
+      }
     }
   }
 }

@@ -43,3 +43,34 @@ test "a value's lines keep its indentation" {
 test "a letter has the template's line endings, and no byte-order mark" {
   expect filled("\u{feff}a\r\n" + `{{a}}`, `{"a": "1\n2"}`) == "a\r¶1\r¶2\r¶"
 }
+
+test "a condition holds for any real value, including zero" {
+  text = `{{#if a}}yes{{else}}no{{/if}} {{#unless a}}no{{else}}yes{{/unless}}`
+  for value in ["0", "0.00", "-1", `"0"`, "true", "[0]", `{"b": 0}`] {
+    expect filled(text, "\{\"a\": {value}}") == "yes yes¶"
+  }
+
+  for value in ["null", "false", `""`, `" "`, "[]", `{}`] {
+    expect filled(text, "\{\"a\": {value}}") == "no no¶"
+  }
+
+  expect filled(text, `{}`) == "no no¶"
+}
+
+test "a field is required only if its section is included" {
+  text = `A{{#if a}}, {{b}}{{/if}}.`
+  expect filled(text, `{}`) == "A.¶"
+  expect filled(text, `{"a": 1}`) == "held: b is missing (t, line 1)"
+}
+
+test "a line that holds only section marks or a comment leaves no blank line" {
+  text = `A¶  {{#if a}} ¶  B¶{{else}}{{! why }}¶C¶  {{/if}}¶{{! a note }}¶D`
+  expect filled(text, `{"a": 1}`) == "A¶  B¶D¶"
+  expect filled(text, `{}`) == "A¶C¶D¶"
+}
+
+test "a line whose only section is left out leaves no blank line" {
+  text = `A¶ {{#if a}}{{a}}{{/if}}¶B`
+  expect filled(text, `{"a": 1}`) == "A¶ 1¶B¶"
+  expect filled(text, `{}`) == "A¶B¶"
+}

@@ -15,7 +15,17 @@ pub type Token =
   | line_break
   | mark(Mark, Place)
 
-pub type Mark = field(Name)
+pub type Mark = field(Name) | comment | open(Section) | otherwise | close(Text)
+
+pub type Section = when(Name) | unless(Name)
+
+// The word after the # that opens the section, and after the / that closes it.
+pub fn Section.word(self) -> Str {
+  match self {
+    :when(_) => "if"
+    :unless(_) => "unless"
+  }
+}
 
 pub fn tokenize(file: Str, source: Str) -> List<Token> {
   var tokens = List<Token>()
@@ -56,7 +66,27 @@ fn add_text(edit tokens: List<Token>, text: Str, place: Place) {
   if not text.is_empty() { tokens.push(:text(text.replace(`}}}}`, `}}`))) }
 }
 
-fn parse_mark(inside: Str, place: Place) -> Mark { :field(parse_name(inside, place)) }
+fn parse_mark(inside: Str, place: Place) -> Mark {
+  if inside.starts_with("!") { return :comment }
+  if inside.strip_prefix("#") is some(opening) { return :open(parse_section(opening, place)) }
+  if inside.strip_prefix("/") is some(word) { return :close(word.trim()) }
+  if inside == "else" { return :otherwise }
+  if inside.starts_with("else ") {
+    fail Mistake { place, message: `{{else}} has to stand alone` }
+  }
+
+  :field(parse_name(inside, place))
+}
+
+fn parse_section(opening: Str, place: Place) -> Section {
+  (word, rest) = opening.trim().cut(' ')
+  subject = (rest else "").trim()
+  match word {
+    "if" => :when(parse_name(subject, place))
+    "unless" => :unless(parse_name(subject, place))
+    else => fail Mistake { place, message: "#{word} isn't a kind of section" }
+  }
+}
 
 const reserved = ascii_set(`{}|#/>!`)
 

@@ -10,3 +10,21 @@ test "a broken mark is refused, with its line" {
   expect mistake_in(`{{a..b}}`) == `t, line 1: "a..b" isn't a name`
   expect mistake_in(`{{a} {{b}}`) == `t, line 1: "a} {{b" isn't a name`
 }
+
+test "a broken section is refused" {
+  expect mistake_in(`{{#if a}}` + "\n") == "t, line 1: #if is never closed"
+  expect mistake_in(`{{/if}}`) == "t, line 1: /if has no #if before it"
+  expect mistake_in(`{{#if a}}` + "\n" + `{{/unless}}`)
+    == "t, line 2: /unless doesn't match the #if on line 1"
+  expect mistake_in(`{{else}}`) == `t, line 1: {{else}} is outside any section`
+  expect mistake_in(`{{#if a}}{{else}}{{else}}{{/if}}`)
+    == `t, line 1: a section can have only one {{else}}`
+  expect mistake_in(`{{#if a}}{{else if b}}{{/if}}`) == `t, line 1: {{else}} has to stand alone`
+  expect mistake_in(`{{#if}}{{/if}}`) == "t, line 1: a mark has no name in it"
+  expect mistake_in(`{{#items}}{{/items}}`) == "t, line 1: #items isn't a kind of section"
+}
+
+test "sections may nest 1,000 deep" {
+  expect mistake_in(`{{#if a}}`.repeat(1000) + `{{/if}}`.repeat(1000)) == "none"
+  expect mistake_in(`{{#if a}}`.repeat(1001)) == "t, line 1: this is nested more than 1000 deep"
+}

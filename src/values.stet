@@ -48,3 +48,13 @@ pub fn Value.printed(self) -> Text? {
     :missing | :list(_) | :record(_) => none
   }
 }
+
+// Whether {{#if}} includes its section. Every number counts, even zero.
+pub fn Value.counts(self) -> Bool {
+  match self {
+    :missing => false
+    :flag(is_set) => is_set
+    :list(items) => not items.is_empty()
+    :number(_) | :text(_) | :record(_) => true
+  }
+}

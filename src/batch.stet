@@ -1,0 +1,69 @@
+// Fills a letter for every recipient, names its file, and writes the report.
+import unicode
+import ./fill { Problem }
+import ./records { Records }
+import ./template { Template }
+import ./values { Value }
+
+// `number` is the recipient's position in the records, from 1, and `label` is their name.
+pub data Recipient { number: Int, label: Text? }
+
+pub data Letter { recipient: Recipient, text: Text }
+pub data Held { recipient: Recipient, problems: List<Problem> }
+pub data Batch { letters: List<Letter>, held: List<Held> }
+
+pub fn prepare(template: Template, records: Records, label_field: Str) -> Batch {
+  var letters = List<Letter>(), held = List<Held>()
+  for index, record in records.recipients {
+    recipient = Recipient { number: index + 1, label: label_of(record, label_field) }
+    match fill.fill(template, [records.common, record]) {
+      :letter(text) => letters.push(Letter { recipient, text })
+      :held(problems) => held.push(Held { recipient, problems })
+    }
+  }
+
+  Batch { letters, held }
+}
+
+// This doesn't look outward, since a value that everyone shares tells nobody apart.
+fn label_of(record: Value, field: Str) -> Text? {
+  label = try record.follow(field.split('.').map(step => "{step}")).printed()
+  unicode.words(label).join(" ")
+}
+
+fn Batch.size(self) -> Int { @letters.size + @held.size }
+
+// File systems allow some 255 bytes in a name.
+const longest_label_bytes = 80
+
+// The number keeps names apart and in order. Only the letters and digits of the label are used, so
+// that a record can't choose a path.
+pub fn Batch.file_name(self, recipient: Recipient) -> Text {
+  number = recipient.number.zero_pad(max(3, "{@size()}".size))
+  label = unicode.nfc(unicode.lower(recipient.label else ""))
+  words = unicode.split_where(label, c => not is_in_word(c)).filter(word => not word.is_empty())
+  if words.is_empty() { return "{number}.txt" }
+
+  "{number}-{words.join("-").first_bytes(longest_label_bytes).trim_suffix("-")}.txt"
+}
+
+// Many scripts write their vowels as combining marks, whose categories begin with M.
+fn is_in_word(c: Char) -> Bool {
+  unicode.is_letter(c) or unicode.is_digit(c) or unicode.category(c).label.starts_with("M")
+}
+
+pub fn Batch.summary(self) -> Text {
+  "{@letters.size.with_noun("letter", "letters")} written, {@held.size} held back."
+}
+
+pub fn Batch.report(self) -> Text {
+  var report = "{@summary()}\n"
+  for held in @held {
+    report.add("\nRecipient {held.recipient.number}")
+    if held.recipient.label is some(label) { report.add(" ({label})") }
+    report.add("\n")
+    for problem in held.problems { report.add("  {problem}\n") }
+  }
+
+  report
+}
