@@ -6,7 +6,7 @@ import ./values { Value, look_up }
 
 pub type Outcome = letter(Text) | held(List<Problem>)
 
-pub data Problem { field: Text, fault: Fault, place: Place }
+pub type Problem = field(name: Text, fault: Fault, place: Place) | empty_letter
 
 pub table Fault | message: Str {
   missing       | "is missing"
@@ -14,7 +14,12 @@ pub table Fault | message: Str {
 }
 
 Problem is Shown {
-  fn text(self) -> Text { "{@field} {@fault.message} ({@place})" }
+  fn text(self) -> Text {
+    match self {
+      :field(name, fault, place) => "{name} {fault.message} ({place})"
+      :empty_letter => "the letter came out empty"
+    }
+  }
 }
 
 // `scopes` are the records that names are looked up in, with the recipient's last.
@@ -23,7 +28,10 @@ pub fn fill(template: Template, scopes: [Value]) -> Outcome {
   draft.add_nodes(template.nodes, scopes)
   if not draft.problems.is_empty() { return :held(Set.of(draft.problems).keys()) }
 
-  :letter(draft.page.finish().map(line => line + template.line_ending).join(""))
+  lines = draft.page.finish()
+  if lines.all(line => line.is_empty()) { return :held([:empty_letter]) }
+
+  :letter(lines.map(line => line + template.line_ending).join(""))
 }
 
 // Filling carries on after a problem, so that one report names everything that needs mending.
@@ -50,5 +58,5 @@ fn Draft.add_field(edit self, field: Field, scopes: [Value]) {
   if value.printed() is some(text) { return @page.insert(text) }
 
   fault: Fault = if value is :missing { :missing } else { :not_printable }
-  @problems.push(Problem { field: field.name.written(), fault, place: field.place })
+  @problems.push(:field(field.name.written(), fault, field.place))
 }

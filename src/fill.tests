@@ -74,3 +74,27 @@ test "a line whose only section is left out leaves no blank line" {
   expect filled(text, `{"a": 1}`) == "A¶ 1¶B¶"
   expect filled(text, `{}`) == "A¶B¶"
 }
+
+test "an optional paragraph leaves one blank line, wherever the template puts its spacing" {
+  text = each(
+    `A¶¶{{#if a}}¶B¶{{/if}}¶¶C`,
+    `A¶¶{{#if a}}B{{/if}}¶¶C`,
+    `A¶¶{{#if a}}¶B¶¶{{/if}}¶C`,
+    `A¶{{#if a}}¶¶B¶{{/if}}¶¶C`,
+    `A¶¶{{#if a}}¶¶B¶¶{{/if}}¶¶{{#if b}}¶X¶{{/if}}¶¶C`,
+  )
+  expect filled(text, `{"a": 1}`) == "A¶¶B¶¶C¶"
+  expect filled(text, `{}`) == "A¶¶C¶"
+}
+
+test "a first or last paragraph that's left out takes its spacing with it" {
+  expect filled(`{{#if a}}A{{/if}}¶¶B¶¶{{#if a}}¶PS¶{{/if}}`, `{}`) == "B¶"
+}
+
+test "blank lines that were typed for a letterhead or a signature stay" {
+  expect filled(`¶¶A¶¶{{#if a}}B{{/if}}¶¶¶¶C¶¶`, `{}`) == "¶¶A¶¶¶¶C¶¶"
+}
+
+test "a letter with no text is held back" {
+  expect filled(each("", "¶ ¶", `{{#if a}}¶A¶{{/if}}`), `{}`) == "held: the letter came out empty"
+}

@@ -1,6 +1,7 @@
 // Collects the lines of a letter as it's filled.
+import ./layout { Line }
 
-pub type Page { lines: List<Text> = [], current: Text = "", has_mark: Bool = false }
+pub type Page { lines: List<Line> = [], current: Text = "", has_mark: Bool = false }
 
 pub fn Page.new() -> Page { Page {} }
 
@@ -12,7 +13,7 @@ pub fn Page.note_mark(edit self) { @has_mark = true }
 
 pub fn Page.end_line(edit self) {
   line = replace(edit @current, "")
-  if not (@has_mark and is_spaces(line)) { @lines.push(line) }
+  @lines.push(if not is_spaces(line) { :text(line) } else if @has_mark { :emptied } else { :blank })
   @has_mark = false
 }
 
@@ -29,6 +30,9 @@ pub fn Page.insert(edit self, value: Str) {
   }
 }
 
-pub fn Page.finish(take self) -> List<Text> { @lines }
+pub fn Page.finish(take self) -> List<Text> {
+  if @has_mark or not @current.is_empty() { @end_line() }
+  layout.tidy(@lines).map(line => if line is :text(text) { copy text } else { "" })
+}
 
 fn is_spaces(text: Str) -> Bool { text.bytes.all(byte => byte is ' ' | '\t') }
