@@ -1,8 +1,8 @@
 // Fills a template for one recipient.
 import ./marks { Place }
 import ./page { Page }
-import ./template { Field, Node, Template }
-import ./values { Value, look_up }
+import ./template { Branches, Field, Node, Template }
+import ./values { Name, Value, look_up }
 
 pub type Outcome = letter(Text) | held(List<Problem>)
 
@@ -11,6 +11,8 @@ pub type Problem = field(name: Text, fault: Fault, place: Place) | empty_letter
 pub table Fault | message: Str {
   missing       | "is missing"
   not_printable | "has several values where one is needed"
+  not_list      | "isn't a list"
+  not_record    | "isn't a record"
 }
 
 Problem is Shown {
@@ -25,7 +27,7 @@ Problem is Shown {
 // `scopes` are the records that names are looked up in, with the recipient's last.
 pub fn fill(template: Template, scopes: [Value]) -> Outcome {
   var draft = Draft { page: Page(), problems: [] }
-  draft.add_nodes(template.nodes, scopes)
+  draft.add_nodes(template.nodes, Context { scopes, within: none })
   if not draft.problems.is_empty() { return :held(Set.of(draft.problems).keys()) }
 
   lines = draft.page.finish()
@@ -34,29 +36,98 @@ pub fn fill(template: Template, scopes: [Value]) -> Outcome {
   :letter(lines.map(line => line + template.line_ending).join(""))
 }
 
+// `within` tells the report which value is the innermost, as in "item 2 of loans".
+type Context { scopes: List<Value>, within: Text? }
+
+fn Context.enter(self, value: Value, description: Str) -> Context {
+  Context { scopes: @scopes + [value], within: description }
+}
+
+fn Context.describe(self, name: Name) -> Text {
+  within = @within else return name.written()
+  if name.steps.is_empty() { within } else { "{name.written()} in {within}" }
+}
+
+fn Context.describe_item(self, list: Name, index: Size) -> Text {
+  "item {index + 1} of {@describe(list)}"
+}
+
 // Filling carries on after a problem, so that one report names everything that needs mending.
 type Draft { page: Page, problems: List<Problem> }
 
-fn Draft.add_nodes(edit self, nodes: [Node], scopes: [Value]) {
-  for node in nodes {
-    match node {
-      :text(text) => @page.add(text)
-      :line_break => @page.end_line()
-      :field(field) => @add_field(field, scopes)
-      :silent => @page.note_mark()
-      :when(name, branches) => {
-        @page.note_mark()
-        is_included = look_up(scopes, name).counts()
-        @add_nodes(if is_included { branches.body[..] } else { branches.otherwise[..] }, scopes)
-      }
-    }
+fn Draft.add_nodes(edit self, nodes: [Node], context: Context) {
+  for node in nodes { @add_node(node, context) }
+}
+
+fn Draft.add_node(edit self, node: Node, context: Context) {
+  match node {
+    :text(text) => @page.add(text)
+    :line_break => @page.end_line()
+    :field(field) => @add_field(field, context)
+    :silent => @page.note_mark()
+    :when(name, branches) => @add_condition(name, branches, context)
+    :each(field, branches) => @add_loop(field, branches, context)
+    :enter(field, branches) => @add_record(field, branches, context)
   }
 }
 
-fn Draft.add_field(edit self, field: Field, scopes: [Value]) {
-  value = look_up(scopes, field.name)
-  if value.printed() is some(text) { return @page.insert(text) }
+fn Draft.add_field(edit self, field: Field, context: Context) {
+  value = look_up(context.scopes, field.name)
+  text = value.printed()
+    else return @reject(value, :not_printable, context.describe(field.name), field.place)
 
-  fault: Fault = if value is :missing { :missing } else { :not_printable }
-  @problems.push(:field(field.name.written(), fault, field.place))
+  @page.insert(text)
+}
+
+fn Draft.add_condition(edit self, name: Name, branches: Branches, context: Context) {
+  @page.note_mark()
+  if look_up(context.scopes, name).counts() {
+    @add_nodes(branches.body, context)
+  } else {
+    @add_nodes(branches.otherwise, context)
+  }
+}
+
+// A list that's missing isn't taken for an empty one, or a misspelled name could tell everyone that
+// they owe nothing.
+fn Draft.add_loop(edit self, field: Field, branches: Branches, context: Context) {
+  @page.note_mark()
+  value = look_up(context.scopes, field.name)
+  :list(items) =
+    value else return @reject(value, :not_list, context.describe(field.name), field.place)
+
+  if items.is_empty() { @add_nodes(branches.otherwise, context) }
+  for index, item in items { @add_item(field, index, item, branches.body, context) }
+}
+
+// An item that's missing has no names, so all of them would be taken from the records around it.
+fn Draft.add_item(
+  edit self,
+  list: Field,
+  index: Size,
+  item: Value,
+  body: [Node],
+  context: Context,
+) {
+  description = context.describe_item(list.name, index)
+  if item is :missing {
+    return @problems.push(:field(description, :missing, list.place))
+  }
+
+  @add_nodes(body, context.enter(item, description))
+}
+
+fn Draft.add_record(edit self, field: Field, branches: Branches, context: Context) {
+  value = look_up(context.scopes, field.name)
+  description = context.describe(field.name)
+  match value {
+    :record(_) => @add_nodes(branches.body, context.enter(value, description))
+    :missing if not branches.otherwise.is_empty() => @add_nodes(branches.otherwise, context)
+    else => @reject(value, :not_record, description, field.place)
+  }
+}
+
+// Reports a value as missing, or else as being of the wrong kind.
+fn Draft.reject(edit self, value: Value, wrong_kind: Fault, description: Str, place: Place) {
+  @problems.push(:field(description, if value is :missing { :missing } else { wrong_kind }, place))
 }

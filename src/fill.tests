@@ -98,3 +98,48 @@ test "blank lines that were typed for a letterhead or a signature stay" {
 test "a letter with no text is held back" {
   expect filled(each("", "¶ ¶", `{{#if a}}¶A¶{{/if}}`), `{}`) == "held: the letter came out empty"
 }
+
+test "a loop repeats its lines, and its marks leave none" {
+  text = `A¶  {{#each xs}}¶  - {{.}}¶  {{/each}}¶B`
+  expect filled(text, `{"xs": ["a", 0, false]}`) == "A¶  - a¶  - 0¶  - no¶B¶"
+  expect filled(text, `{"xs": []}`) == "A¶B¶"
+}
+
+test "repeated paragraphs have one blank line between them" {
+  text = `A¶¶{{#each xs}}¶{{.}}¶¶{{/each}}¶¶B`
+  expect filled(text, `{"xs": [1, 2]}`) == "A¶¶1¶¶2¶¶B¶"
+  expect filled(text, `{"xs": []}`) == "A¶¶B¶"
+}
+
+test "a loop's else is for an empty list, and not for a missing one" {
+  text = `{{#each xs}}{{.}}{{else}}nothing{{/each}}`
+  expect filled(text, `{"xs": []}`) == "nothing¶"
+  expect filled(text, `{}`) == "held: xs is missing (t, line 1)"
+  expect filled(text, `{"xs": 0}`) == "held: xs isn't a list (t, line 1)"
+}
+
+test "names in nested loops are looked up from the innermost record outward" {
+  text = `{{#each as}}¶{{#each bs}}¶{{x}}¶{{/each}}¶{{/each}}¶{{x}}`
+  record = `{"x": "top", "as": [{"x": "a", "bs": [{"x": 0}, {"y": 1}]}, {"bs": [7]}]}`
+  expect filled(text, record) == "0¶a¶top¶top¶"
+}
+
+test "the report says which item lacks a field" {
+  text = `{{#each as}}¶{{#each bs}}{{x}}{{/each}}¶{{/each}}`
+  expect filled(text, `{"as": [{"bs": []}, {"bs": [{"x": 1}, {"y": 1}]}]}`)
+    == "held: x in item 2 of bs in item 2 of as is missing (t, line 2)"
+}
+
+test "an empty item doesn't borrow the recipient's values" {
+  expect filled(`{{#each kids}}{{name}}{{/each}}`, `{"name": "Ann", "kids": [null, {}]}`)
+    == "held: item 1 of kids is missing (t, line 1); item 2 of kids is missing (t, line 1)"
+}
+
+test "with enters a record, which is required unless there's an else" {
+  text = `{{#with home}}{{city}}, {{land}}{{/with}}`
+  expect filled(text, `{"land": "UK", "city": "York", "home": {"city": "Hull"}}`) == "Hull, UK¶"
+  expect filled(text, `{"home": {"city": "Hull"}}`) == "held: land in home is missing (t, line 1)"
+  expect filled(text, `{"city": "York", "land": "UK"}`) == "held: home is missing (t, line 1)"
+  expect filled(text, `{"home": "Hull"}`) == "held: home isn't a record (t, line 1)"
+  expect filled(`A¶{{#with home}}{{city}}{{else}}{{/with}}¶B`, `{}`) == "A¶B¶"
+}

@@ -17,13 +17,15 @@ pub type Token =
 
 pub type Mark = field(Name) | comment | open(Section) | otherwise | close(Text)
 
-pub type Section = when(Name) | unless(Name)
+pub type Section = when(Name) | unless(Name) | each(Name) | enter(Name)
 
 // The word after the # that opens the section, and after the / that closes it.
 pub fn Section.word(self) -> Str {
   match self {
     :when(_) => "if"
     :unless(_) => "unless"
+    :each(_) => "each"
+    :enter(_) => "with"
   }
 }
 
@@ -84,6 +86,8 @@ fn parse_section(opening: Str, place: Place) -> Section {
   match word {
     "if" => :when(parse_name(subject, place))
     "unless" => :unless(parse_name(subject, place))
+    "each" => :each(parse_name(subject, place))
+    "with" => :enter(parse_name(subject, place))
     else => fail Mistake { place, message: "#{word} isn't a kind of section" }
   }
 }

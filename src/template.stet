@@ -10,6 +10,8 @@ pub type Node =
   | field(Field)
   | silent  // A mark that prints nothing, such as a comment.
   | when(Name, Branches)
+  | each(Field, Branches)
+  | enter(Field, Branches)
 
 pub data Field { name: Name, place: Place }
 
@@ -51,7 +53,7 @@ fn parse_nodes(tokens: [Token], edit at: Size, depth: Int) -> (List<Node>, Endin
       :mark(:comment, _) => nodes.push(:silent)
       :mark(:open(section), place) => {
         branches = parse_branches(tokens, edit at, deeper(depth, place), section.word(), place)
-        nodes.push(section_node(section, branches))
+        nodes.push(section_node(section, branches, place))
       }
       :mark(:otherwise, place) => return (nodes, :otherwise(place))
       :mark(:close(word), place) => return (nodes, :close(word, place))
@@ -105,9 +107,11 @@ fn check_closed(ending: Ending, word: Str, opened: Place) {
   }
 }
 
-fn section_node(section: Section, take branches: Branches) -> Node {
+fn section_node(section: Section, take branches: Branches, place: Place) -> Node {
   match section {
     :when(name) => :when(name, branches)
     :unless(name) => :when(name, Branches { body: branches.otherwise, otherwise: branches.body })
+    :each(name) => :each(Field { name, place }, branches)
+    :enter(name) => :enter(Field { name, place }, branches)
   }
 }
