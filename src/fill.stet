@@ -1,6 +1,7 @@
 // Fills a template for one recipient.
 import ./marks { Place }
 import ./page { Page }
+import ./phrase { Style }
 import ./template { Branches, Field, Node, Template }
 import ./values { Name, Value, look_up }
 
@@ -13,6 +14,7 @@ pub table Fault | message: Str {
   not_printable | "has several values where one is needed"
   not_list      | "isn't a list"
   not_record    | "isn't a record"
+  empty         | "has nothing to list"
 }
 
 Problem is Shown {
@@ -63,20 +65,41 @@ fn Draft.add_node(edit self, node: Node, context: Context) {
   match node {
     :text(text) => @page.add(text)
     :line_break => @page.end_line()
-    :field(field) => @add_field(field, context)
+    :field(field, style) => @add_field(field, style, context)
     :silent => @page.note_mark()
     :when(name, branches) => @add_condition(name, branches, context)
     :each(field, branches) => @add_loop(field, branches, context)
     :enter(field, branches) => @add_record(field, branches, context)
+    :join_items(field, style, branches) => @add_joined_items(field, style, branches, context)
+    :join_lines(place, style, branches) => @add_joined_lines(place, style, branches, context)
   }
 }
 
-fn Draft.add_field(edit self, field: Field, context: Context) {
+fn Draft.add_field(edit self, field: Field, style: Style, context: Context) {
   value = look_up(context.scopes, field.name)
+  if value is :list(items) { return @add_list(field, items, style, context) }
+
   text = value.printed()
     else return @reject(value, :not_printable, context.describe(field.name), field.place)
 
   @page.insert(text)
+}
+
+fn Draft.add_list(edit self, field: Field, items: [Value], style: Style, context: Context) {
+  if items.is_empty() {
+    @problems.push(:field(context.describe(field.name), :empty, field.place))
+  }
+
+  var parts = List<Text>()
+  for index, item in items {
+    if item.printed() is some(text) {
+      parts.push(text)
+    } else {
+      @reject(item, :not_printable, context.describe_item(field.name, index), field.place)
+    }
+  }
+
+  @page.insert(phrase.join(parts, style))
 }
 
 fn Draft.add_condition(edit self, name: Name, branches: Branches, context: Context) {
@@ -125,6 +148,66 @@ fn Draft.add_record(edit self, field: Field, branches: Branches, context: Contex
     :missing if not branches.otherwise.is_empty() => @add_nodes(branches.otherwise, context)
     else => @reject(value, :not_record, description, field.place)
   }
+}
+
+// Each item is filled on a page of its own. One that comes out blank gets no comma.
+fn Draft.add_joined_items(
+  edit self,
+  field: Field,
+  style: Style,
+  branches: Branches,
+  context: Context,
+) {
+  value = look_up(context.scopes, field.name)
+  description = context.describe(field.name)
+  :list(items) = value else return @reject(value, :not_list, description, field.place)
+
+  problems_before = @problems.size
+  var parts = List<Text>()
+  for index, item in items {
+    outer_page = replace(edit @page, Page())
+    @add_item(field, index, item, branches.body, context)
+    lines = text_lines(replace(edit @page, outer_page))
+    if not lines.is_empty() { parts.push(lines.join(" ")) }
+  }
+
+  if @problems.size > problems_before { return }
+  @add_phrase(parts, style, branches.otherwise, :field(description, :empty, field.place), context)
+}
+
+fn Draft.add_joined_lines(
+  edit self,
+  place: Place,
+  style: Style,
+  branches: Branches,
+  context: Context,
+) {
+  problems_before = @problems.size
+  outer_page = replace(edit @page, Page())
+  @add_nodes(branches.body, context)
+  parts = text_lines(replace(edit @page, outer_page))
+
+  if @problems.size > problems_before { return }
+  @add_phrase(parts, style, branches.otherwise, :field("#join", :empty, place), context)
+}
+
+fn text_lines(take filled: Page) -> List<Text> {
+  filled.finish().map(line => "{line.trim()}").filter(line => not line.is_empty())
+}
+
+// With nothing to list and no {{else}}, the sentence would have a hole, as in "Please bring ."
+fn Draft.add_phrase(
+  edit self,
+  parts: [Text],
+  style: Style,
+  otherwise: [Node],
+  if_empty: Problem,
+  context: Context,
+) {
+  if not parts.is_empty() { return @page.insert(phrase.join(parts, style)) }
+  if otherwise.is_empty() { return @problems.push(if_empty) }
+
+  @add_nodes(otherwise, context)
 }
 
 // Reports a value as missing, or else as being of the wrong kind.

@@ -143,3 +143,38 @@ test "with enters a record, which is required unless there's an else" {
   expect filled(text, `{"home": "Hull"}`) == "held: home isn't a record (t, line 1)"
   expect filled(`A¶{{#with home}}{{city}}{{else}}{{/with}}¶B`, `{}`) == "A¶B¶"
 }
+
+test "a field that's a list is joined into a phrase" {
+  record = `{"xs": ["a", 0, "c"], "x": "d"}`
+  expect filled(`{{xs}}; {{xs | or}}; {{xs|commas}}; {{x | or}}`, record)
+    == "a, 0, and c; a, 0, or c; a, 0, c; d¶"
+}
+
+test "a list that's empty, or has a hole, holds the letter back" {
+  expect filled(`{{xs}}`, `{"xs": []}`) == "held: xs has nothing to list (t, line 1)"
+  expect filled(`{{xs}}`, `{"xs": ["a", ""]}`) == "held: item 2 of xs is missing (t, line 1)"
+  expect filled(`{{xs}}`, `{"xs": [[1]]}`)
+    == "held: item 1 of xs has several values where one is needed (t, line 1)"
+}
+
+test "join leaves no comma for an item that comes out blank" {
+  text = `Return {{#join xs}}{{#if late}}{{n}}{{/if}}{{/join}}.`
+  expect filled(text, `{"xs": [{"n": 1}, {"n": 2, "late": 0}, {"n": 3, "late": 1}, {"n": 4}]}`)
+    == "Return 2 and 3.¶"
+  expect filled(text, `{"xs": [{"n": 1}]}`) == "held: xs has nothing to list (t, line 1)"
+  expect filled(text, `{"xs": [{"late": 1}]}`) == "held: n in item 1 of xs is missing (t, line 1)"
+}
+
+test "join's else is used when there's nothing to list" {
+  text = `A¶{{#join xs | or}}¶  ({{.}}¶  more)¶{{else}}¶none¶{{/join}}¶B`
+  expect filled(text, `{"xs": [1, 2]}`) == "A¶(1 more) or (2 more)¶B¶"
+  expect filled(text, `{"xs": []}`) == "A¶none¶B¶"
+  expect filled(text, `{}`) == "held: xs is missing (t, line 2)"
+}
+
+test "join with no name lists its own lines" {
+  text = `Bring {{#join}}¶{{#if a}}ID{{/if}}¶¶{{#each xs}}¶  form {{.}}¶{{/each}}¶{{/join}}.`
+  expect filled(text, `{"a": true, "xs": [1, 2]}`) == "Bring ID, form 1, and form 2.¶"
+  expect filled(text, `{"xs": [1]}`) == "Bring form 1.¶"
+  expect filled(text, `{"xs": []}`) == "held: #join has nothing to list (t, line 1)"
+}

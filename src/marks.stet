@@ -1,4 +1,5 @@
 // Splits a template into its text, its line breaks and its marks.
+import ./phrase { Style }
 import ./values { Name }
 
 pub data Place { file: Text, line: Int }
@@ -15,9 +16,15 @@ pub type Token =
   | line_break
   | mark(Mark, Place)
 
-pub type Mark = field(Name) | comment | open(Section) | otherwise | close(Text)
+pub type Mark = field(Name, Style) | comment | open(Section) | otherwise | close(Text)
 
-pub type Section = when(Name) | unless(Name) | each(Name) | enter(Name)
+pub type Section =
+  | when(Name)
+  | unless(Name)
+  | each(Name)
+  | enter(Name)
+  | join_items(Name, Style)
+  | join_lines(Style)
 
 // The word after the # that opens the section, and after the / that closes it.
 pub fn Section.word(self) -> Str {
@@ -26,6 +33,7 @@ pub fn Section.word(self) -> Str {
     :unless(_) => "unless"
     :each(_) => "each"
     :enter(_) => "with"
+    :join_items(_, _) | :join_lines(_) => "join"
   }
 }
 
@@ -77,7 +85,8 @@ fn parse_mark(inside: Str, place: Place) -> Mark {
     fail Mistake { place, message: `{{else}} has to stand alone` }
   }
 
-  :field(parse_name(inside, place))
+  (name, style) = split_style(inside, place)
+  :field(parse_name(name, place), style)
 }
 
 fn parse_section(opening: Str, place: Place) -> Section {
@@ -88,8 +97,23 @@ fn parse_section(opening: Str, place: Place) -> Section {
     "unless" => :unless(parse_name(subject, place))
     "each" => :each(parse_name(subject, place))
     "with" => :enter(parse_name(subject, place))
+    "join" => {
+      (name, style) = split_style(subject, place)
+      if name.is_empty() { :join_lines(style) } else { :join_items(parse_name(name, place), style) }
+    }
     else => fail Mistake { place, message: "#{word} isn't a kind of section" }
   }
+}
+
+// Splits "items | or" into the name and the style.
+fn split_style(written: Str, place: Place) -> (Str, Style) {
+  from written
+
+  (name, some(word)) = written.cut('|') else return (written, :every_one)
+  style = Style.all.first_where(known => known.written == word.trim())
+    else fail Mistake { place, message: `only "and", "or" or "commas" can follow a |` }
+
+  (name.trim(), style)
 }
 
 const reserved = ascii_set(`{}|#/>!`)

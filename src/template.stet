@@ -1,5 +1,6 @@
 // Builds the tree that letters are filled from.
 import ./marks { Mistake, Place, Section, Token }
+import ./phrase { Style }
 import ./values { Name }
 
 pub data Template { nodes: List<Node>, line_ending: Text }
@@ -7,11 +8,13 @@ pub data Template { nodes: List<Node>, line_ending: Text }
 pub type Node =
   | text(Text)
   | line_break
-  | field(Field)
+  | field(Field, Style)
   | silent  // A mark that prints nothing, such as a comment.
   | when(Name, Branches)
   | each(Field, Branches)
   | enter(Field, Branches)
+  | join_items(Field, Style, Branches)
+  | join_lines(Place, Style, Branches)
 
 pub data Field { name: Name, place: Place }
 
@@ -49,7 +52,7 @@ fn parse_nodes(tokens: [Token], edit at: Size, depth: Int) -> (List<Node>, Endin
     match token {
       :text(text) => nodes.push(:text(text))
       :line_break => nodes.push(:line_break)
-      :mark(:field(name), place) => nodes.push(:field(Field { name, place }))
+      :mark(:field(name, style), place) => nodes.push(:field(Field { name, place }, style))
       :mark(:comment, _) => nodes.push(:silent)
       :mark(:open(section), place) => {
         branches = parse_branches(tokens, edit at, deeper(depth, place), section.word(), place)
@@ -113,5 +116,7 @@ fn section_node(section: Section, take branches: Branches, place: Place) -> Node
     :unless(name) => :when(name, Branches { body: branches.otherwise, otherwise: branches.body })
     :each(name) => :each(Field { name, place }, branches)
     :enter(name) => :enter(Field { name, place }, branches)
+    :join_items(name, style) => :join_items(Field { name, place }, style, branches)
+    :join_lines(style) => :join_lines(place, style, branches)
   }
 }

@@ -9,6 +9,7 @@ test "a broken mark is refused, with its line" {
   expect mistake_in(`{{ }}`) == "t, line 1: a mark has no name in it"
   expect mistake_in(`{{a..b}}`) == `t, line 1: "a..b" isn't a name`
   expect mistake_in(`{{a} {{b}}`) == `t, line 1: "a} {{b" isn't a name`
+  expect mistake_in(`{{a | nor}}`) == `t, line 1: only "and", "or" or "commas" can follow a |`
 }
 
 test "a broken section is refused" {
