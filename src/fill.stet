@@ -72,6 +72,7 @@ fn Draft.add_node(edit self, node: Node, context: Context) {
     :enter(field, branches) => @add_record(field, branches, context)
     :join_items(field, style, branches) => @add_joined_items(field, style, branches, context)
     :join_lines(place, style, branches) => @add_joined_lines(place, style, branches, context)
+    :piece(nodes) => @add_piece(nodes, context)
   }
 }
 
@@ -183,9 +184,7 @@ fn Draft.add_joined_lines(
   context: Context,
 ) {
   problems_before = @problems.size
-  outer_page = replace(edit @page, Page())
-  @add_nodes(branches.body, context)
-  parts = text_lines(replace(edit @page, outer_page))
+  parts = text_lines(@fill_apart(branches.body, context))
 
   if @problems.size > problems_before { return }
   @add_phrase(parts, style, branches.otherwise, :field("#join", :empty, place), context)
@@ -208,6 +207,20 @@ fn Draft.add_phrase(
   if otherwise.is_empty() { return @problems.push(if_empty) }
 
   @add_nodes(otherwise, context)
+}
+
+// A piece is inserted as a value is, so it can stand in a sentence or be indented as a block.
+fn Draft.add_piece(edit self, nodes: [Node], context: Context) {
+  lines = @fill_apart(nodes, context).finish()
+  @page.note_mark()
+  @page.insert(lines.join("\n"))
+}
+
+// Fills the nodes on a page of their own.
+fn Draft.fill_apart(edit self, nodes: [Node], context: Context) -> Page {
+  outer_page = replace(edit @page, Page())
+  @add_nodes(nodes, context)
+  replace(edit @page, outer_page)
 }
 
 // Reports a value as missing, or else as being of the wrong kind.

@@ -178,3 +178,20 @@ test "join with no name lists its own lines" {
   expect filled(text, `{"xs": [1]}`) == "Bring form 1.¶"
   expect filled(text, `{"xs": []}`) == "held: #join has nothing to list (t, line 1)"
 }
+
+test "a piece sees the names at the place where it's used" {
+  text = `{{> p}}¶{{#with o}}{{> p}}{{/with}}¶¶{{#piece p}}<{{x}}>{{/piece}}`
+  expect filled(text, `{"x": 1, "o": {"x": 2}}`) == "<1>¶<2>¶"
+  expect filled(text, `{"o": {"x": 2}}`) == "held: x is missing (t, line 4)"
+}
+
+test "a piece that's defined on several lines can stand in a sentence" {
+  text = `{{#piece p}}¶{{#if a}}¶Dr¶{{else}}¶Mx¶{{/if}}¶{{/piece}}¶¶Dear {{> p}} Lee,`
+  expect filled(text, `{"a": true}`) == "Dear Dr Lee,¶"
+}
+
+test "a piece is indented as a block, and leaves no line if it's empty" {
+  text = `{{#piece p}}¶{{#each xs}}¶{{.}}¶{{/each}}¶{{/piece}}¶A¶  {{> p}}¶B`
+  expect filled(text, `{"xs": [1, 2]}`) == "A¶  1¶  2¶B¶"
+  expect filled(text, `{"xs": []}`) == "A¶B¶"
+}

@@ -12,16 +12,18 @@ import ./template { Source }
 // Fills a template for each recipient. Writes the letters in OUT/letters, and lists those that were
 // held back in OUT/report.txt.
 data Options {
-  template: cli.File,    // the letter's text, with marks such as {{name}}
-  records: cli.File,     // a JSON list of recipients
-  out: cli.File,         // a new or empty folder
-  label: Text = "name",  // the field that names a recipient's file and entry in the report
+  template: cli.File,      // the letter's text, with marks such as {{name}}
+  records: cli.File,       // a JSON list of recipients
+  out: cli.File,           // a new or empty folder
+  pieces: List<cli.File>,  // a file of pieces that the template uses (may be repeated)
+  label: Text = "name",    // the field that names a recipient's file and entry in the report
 }
 
 Options is cli.Cli {
   template as "TEMPLATE"
   records as "RECORDS"
   out as "OUT"
+  pieces as "--pieces FILE"
   label as "--label FIELD"
 }
 
@@ -38,7 +40,8 @@ fn read_source(file: cli.File) -> Source {
 
 fn read_batch(options: Options) -> Batch {
   source = read_source(options.template)
-  parsed = template.parse(source) catch mistake {
+  libraries = options.pieces.map(file => read_source(file))
+  parsed = template.parse(source, libraries) catch mistake {
     fail BadInput { message: "{mistake.place}: {mistake.message}" }
   }
 

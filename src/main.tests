@@ -39,6 +39,17 @@ test "--label chooses the field that names the files" with scenarios {
   })
 }
 
+test "--pieces reads pieces from other files, which the report names" with scenarios {
+  with_tool(() => {
+    write_file("uses", `{{> hello}} {{> debt}}`)
+    write_file("p1", `This text is ignored. {{#piece hello}}Hi {{name}}.{{/piece}}`)
+    write_file("p2", "\n" + `{{#piece debt}}Pay {{due}}.{{/piece}}`)
+    expect run_command("uses some out --pieces p1 --pieces p2").exit_code == 1
+    expect read_file("out/letters/002-bob.txt") == "Hi Bob. Pay 7.\n"
+    expect (try read_file("out/report.txt")).ends_with("due is missing (p2, line 2)\n")
+  })
+}
+
 test "input that can't be used is refused, and nothing is written" with scenarios {
   with_tool(() => {
     write_file("broken", `{{name`)

@@ -16,7 +16,14 @@ pub type Token =
   | line_break
   | mark(Mark, Place)
 
-pub type Mark = field(Name, Style) | comment | open(Section) | otherwise | close(Text)
+pub type Mark =
+  | field(Name, Style)
+  | comment
+  | open(Section)
+  | otherwise
+  | close(Text)
+  | define(Text)
+  | include(Text)
 
 pub type Section =
   | when(Name)
@@ -78,7 +85,11 @@ fn add_text(edit tokens: List<Token>, text: Str, place: Place) {
 
 fn parse_mark(inside: Str, place: Place) -> Mark {
   if inside.starts_with("!") { return :comment }
-  if inside.strip_prefix("#") is some(opening) { return :open(parse_section(opening, place)) }
+  if inside.strip_prefix("#") is some(opening) { return parse_opening(opening, place) }
+  if inside.strip_prefix(">") is some(name) {
+    return :include(parse_name(name.trim(), place).written())
+  }
+
   if inside.strip_prefix("/") is some(word) { return :close(word.trim()) }
   if inside == "else" { return :otherwise }
   if inside.starts_with("else ") {
@@ -89,9 +100,15 @@ fn parse_mark(inside: Str, place: Place) -> Mark {
   :field(parse_name(name, place), style)
 }
 
-fn parse_section(opening: Str, place: Place) -> Section {
+fn parse_opening(opening: Str, place: Place) -> Mark {
   (word, rest) = opening.trim().cut(' ')
   subject = (rest else "").trim()
+  if word == "piece" { return :define(parse_name(subject, place).written()) }
+
+  :open(parse_section(word, subject, place))
+}
+
+fn parse_section(word: Str, subject: Str, place: Place) -> Section {
   match word {
     "if" => :when(parse_name(subject, place))
     "unless" => :unless(parse_name(subject, place))

@@ -1,6 +1,7 @@
 // Builds the tree that letters are filled from.
 import ./marks { Mistake, Place, Section, Token }
 import ./phrase { Style }
+import ./pieces { Pieces }
 import ./values { Name }
 
 pub data Template { nodes: List<Node>, line_ending: Text }
@@ -15,6 +16,7 @@ pub type Node =
   | enter(Field, Branches)
   | join_items(Field, Style, Branches)
   | join_lines(Place, Style, Branches)
+  | piece(List<Node>)
 
 pub data Field { name: Name, place: Place }
 
@@ -23,21 +25,30 @@ pub data Branches { body: List<Node>, otherwise: List<Node> }
 
 pub data Source { file: Text, text: Text }
 
-pub fn parse(source: Source) -> Template {
-  tokens = marks.tokenize(source.file, source.text)
+// Only the definitions of pieces are taken from `libraries`.
+pub fn parse(source: Source, libraries: [Source] = []) -> Template {
+  var defined: Pieces = Map()
+  for library in libraries {
+    _ = pieces.extract(marks.tokenize(library.file, library.text), edit defined)
+  }
+
+  tokens = pieces.extract(marks.tokenize(source.file, source.text), edit defined)
   line_ending = if source.text.contains("\r\n") { "\r\n" } else { "\n" }
-  Template { nodes: parse_all(tokens, 0), line_ending }
+  Template { nodes: parse_all(tokens, Nesting { defined, open_pieces: [], depth: 0 }), line_ending }
 }
 
-// Deeper sections would risk overflowing the stack.
+// Deeper sections and pieces would risk overflowing the stack.
 const deepest_nesting = 1000
+
+// Where the parser is: inside `depth` sections and pieces, of which `open_pieces` are the pieces.
+type Nesting { defined: read Pieces, open_pieces: List<Text>, depth: Int }
 
 // The mark that ended a run of nodes.
 type Ending = otherwise(Place) | close(Text, Place) | end
 
-fn parse_all(tokens: [Token], depth: Int) -> List<Node> {
+fn parse_all(tokens: [Token], nesting: Nesting) -> List<Node> {
   var at: Size = 0
-  (nodes, ending) = parse_nodes(tokens, edit at, depth)
+  (nodes, ending) = parse_nodes(tokens, edit at, nesting)
   match ending {
     :end => nodes
     :otherwise(place) => fail Mistake { place, message: `{{else}} is outside any section` }
@@ -45,7 +56,7 @@ fn parse_all(tokens: [Token], depth: Int) -> List<Node> {
   }
 }
 
-fn parse_nodes(tokens: [Token], edit at: Size, depth: Int) -> (List<Node>, Ending) {
+fn parse_nodes(tokens: [Token], edit at: Size, nesting: Nesting) -> (List<Node>, Ending) {
   var nodes = List<Node>()
   while tokens.get(at) is some(token) {
     at += 1
@@ -53,9 +64,10 @@ fn parse_nodes(tokens: [Token], edit at: Size, depth: Int) -> (List<Node>, Endin
       :text(text) => nodes.push(:text(text))
       :line_break => nodes.push(:line_break)
       :mark(:field(name, style), place) => nodes.push(:field(Field { name, place }, style))
-      :mark(:comment, _) => nodes.push(:silent)
+      :mark(:comment | :define(_), _) => nodes.push(:silent)
+      :mark(:include(name), place) => nodes.push(parse_piece(name, nesting, place))
       :mark(:open(section), place) => {
-        branches = parse_branches(tokens, edit at, deeper(depth, place), section.word(), place)
+        branches = parse_branches(tokens, edit at, nesting.deeper(place), section.word(), place)
         nodes.push(section_node(section, branches, place))
       }
       :mark(:otherwise, place) => return (nodes, :otherwise(place))
@@ -66,29 +78,42 @@ fn parse_nodes(tokens: [Token], edit at: Size, depth: Int) -> (List<Node>, Endin
   (nodes, :end)
 }
 
-fn deeper(depth: Int, place: Place) -> Int {
-  if depth >= deepest_nesting {
+fn Nesting.deeper(self, place: Place) -> Nesting {
+  if @depth >= deepest_nesting {
     fail Mistake { place, message: "this is nested more than {deepest_nesting} deep" }
   }
 
-  depth + 1
+  Nesting { ..self, depth: @depth + 1 }
+}
+
+fn parse_piece(name: Str, nesting: Nesting, place: Place) -> Node {
+  piece = nesting.defined.get(name)
+    else fail Mistake { place, message: "no piece is named \"{name}\"" }
+
+  if nesting.open_pieces.has(name) {
+    fail Mistake { place, message: "the piece \"{name}\" includes itself" }
+  }
+
+  var inner = nesting.deeper(place)
+  inner.open_pieces.push(name)
+  :piece(between_marks(parse_all(piece.tokens, inner)))
 }
 
 // Reads the rest of the section that `word` opened at `opened`.
 fn parse_branches(
   tokens: [Token],
   edit at: Size,
-  depth: Int,
+  nesting: Nesting,
   word: Str,
   opened: Place,
 ) -> Branches {
-  (body, ending) = parse_nodes(tokens, edit at, depth)
+  (body, ending) = parse_nodes(tokens, edit at, nesting)
   if ending is not :otherwise(_) {
     check_closed(ending, word, opened)
     return Branches { body: between_marks(body), otherwise: [] }
   }
 
-  (otherwise, last_ending) = parse_nodes(tokens, edit at, depth)
+  (otherwise, last_ending) = parse_nodes(tokens, edit at, nesting)
   check_closed(last_ending, word, opened)
   Branches { body: between_marks(body), otherwise: between_marks(otherwise) }
 }

@@ -29,3 +29,16 @@ test "sections may nest 1,000 deep" {
   expect mistake_in(`{{#if a}}`.repeat(1000) + `{{/if}}`.repeat(1000)) == "none"
   expect mistake_in(`{{#if a}}`.repeat(1001)) == "t, line 1: this is nested more than 1000 deep"
 }
+
+test "a broken piece is refused" {
+  expect mistake_in(`{{#if x}}{{> a}}{{/if}}`) == `t, line 1: no piece is named "a"`
+  expect mistake_in(`{{#piece a}}`) == "t, line 1: #piece is never closed"
+  expect mistake_in(`{{#piece a}}{{#piece b}}{{/piece}}{{/piece}}`)
+    == "t, line 1: the #piece on line 1 is still open"
+  expect mistake_in(`{{#piece a}}{{/piece}}` + "\n" + `{{#piece a}}{{/piece}}`)
+    == `t, line 2: the piece "a" is already defined (t, line 1)`
+  expect mistake_in(`{{#piece a}}{{#if x}}{{/piece}}{{> a}}{{/if}}`)
+    == "t, line 1: #if is never closed"
+  expect mistake_in(`{{#piece a}}{{> b}}{{/piece}}{{#piece b}}{{> a}}{{/piece}}{{> a}}`)
+    == `t, line 1: the piece "a" includes itself`
+}

@@ -28,6 +28,11 @@ expect_exit 3 letter.txt people.json out
 expect_exit 3 letter.txt people.json letter.txt
 test "$(cat letter.txt)" = '{{name}} owes {{due}}.'
 
+echo '{{#piece hello}}Hello, {{name}}.{{/piece}}' > pieces.txt
+echo '{{> hello}}' > short.txt
+expect_exit 0 short.txt people.json greetings --pieces pieces.txt
+test "$(cat greetings/letters/002-bob.txt)" = 'Hello, Bob.'
+
 expect_exit 2 letter.txt people.json
 expect_exit 0 --help
 grep -q usage stdout
