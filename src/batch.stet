@@ -13,6 +13,25 @@ pub data Held { recipient: Recipient, problems: List<Problem> }
 pub data Batch { letters: List<Letter>, held: List<Held> }
 
 pub fn prepare(template: Template, records: Records, label_field: Str) -> Batch {
+  // Each recipient is accounted for exactly once.
+  claim result.letters.size + result.held.size == records.recipients.size
+  claim every number in 1..=records.recipients.size {
+    result.letters.count(letter => letter.recipient.number == number)
+        + result.held.count(held => held.recipient.number == number)
+      == 1
+  }
+
+  // What they get depends on their own record and the common one, and on nobody else's.
+  claim every letter in result.letters {
+    records.recipients.get(letter.recipient.number - 1) is some(record)
+      and fill.fill(template, [records.common, record]) == :letter(letter.text)
+  }
+
+  claim every held in result.held {
+    records.recipients.get(held.recipient.number - 1) is some(record)
+      and fill.fill(template, [records.common, record]) == :held(held.problems)
+  }
+
   var letters = List<Letter>(), held = List<Held>()
   for index, record in records.recipients {
     recipient = Recipient { number: index + 1, label: label_of(record, label_field) }

@@ -9,11 +9,39 @@ pub type Line =
 // paragraph that was left out would leave a double space. Only the longer run of them stays, and at
 // the start or the end of the letter, neither does.
 pub fn tidy(lines: [Line]) -> List<Line> {
+  // Every line of text is kept, in order.
+  claim result.filter(line => line is :text(_)) == lines.filter(line => line is :text(_))
+
+  // No emptied line stays, or turns into a blank one.
+  claim every line in result { line is not :emptied }
+  claim result.count(line => line is :blank) <= lines.count(line => line is :blank)
+
+  // There's a double space only if one was typed.
+  claim if is_single_spaced(lines) { is_single_spaced(result) }
+
+  // Where no line was emptied, the spacing is as it was typed.
+  claim if every line in lines { line is not :emptied } { result == lines }
+
   var kept = List<Line>()
 
   // These describe the gap since the last line of text.
   var run = 0, longest_run = 0, has_emptied = false
-  for line in lines {
+  for at, line in lines {
+    invariant kept.filter(each => each is :text(_)) == lines[..at].filter(each => each is :text(_))
+    invariant 0 <= run <= longest_run
+    invariant kept.count(each => each is :blank) + longest_run
+      <= lines[..at].count(each => each is :blank)
+    invariant kept.is_empty() or kept[kept.size - 1] is :text(_)
+    invariant run == 0 or (at > 0 and lines[at - 1] is :blank)
+    invariant if is_single_spaced(lines) { is_single_spaced(kept) and longest_run <= 1 }
+    invariant if every each in lines { each is not :emptied } {
+      not has_emptied
+        and run == longest_run
+        and kept.size + run == at
+        and kept == lines[..kept.size]
+        and every gap in kept.size..at { lines[gap] is :blank }
+    }
+
     match line {
       :blank => {
         run += 1
@@ -35,4 +63,8 @@ pub fn tidy(lines: [Line]) -> List<Line> {
 
   if not has_emptied { kept.grow_by(longest_run, :blank) }
   kept
+}
+
+spec fn is_single_spaced(lines: [Line]) -> Bool {
+  every at in 1..lines.size { not (lines[at - 1] is :blank and lines[at] is :blank) }
 }

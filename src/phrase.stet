@@ -8,10 +8,28 @@ pub table Style | written: Str {
 
 // Gives "a", "a and b" or "a, b, and c".
 pub fn join(items: [Text], style: Style) -> Text {
+  claim result.bytes
+    == if items.size <= 1 {
+      separated(items, [])
+    } else {
+      separated(items[..items.size - 1], pause(items, style))
+        + last_pause(items, style)
+        + items[items.size - 1].bytes
+    }
+
   // With "Paris, France" among the items, commas wouldn't show where each one ends.
   has_inner_comma = items.any(item => item.contains(", "))
   var phrase = ""
   for index, item in items {
+    invariant phrase.bytes
+      == if index == items.size and index > 1 {
+        separated(items[..index - 1], pause(items, style))
+          + last_pause(items, style)
+          + items[index - 1].bytes
+      } else {
+        separated(items[..index], pause(items, style))
+      }
+
     if index > 0 {
       phrase.add(separator(index, items.size, style, has_inner_comma))
     }
@@ -29,4 +47,30 @@ fn separator(index: Size, count: Size, style: Style, has_inner_comma: Bool) -> T
 
   pause = if has_inner_comma { "; " } else { ", " }
   if index == count - 1 { "{pause}{style.written} " } else { pause }
+}
+
+spec fn separated(items: [Text], between: [u8]) -> [u8] {
+  last = items.last() else return []
+  if items.size == 1 {
+    last.bytes
+  } else {
+    separated(items[..items.size - 1], between) + between + last.bytes
+  }
+}
+
+spec fn pause(items: [Text], style: Style) -> [u8] {
+  if style is not :commas and items.any(item => item.contains(", ")) {
+    "; ".bytes
+  } else {
+    ", ".bytes
+  }
+}
+
+spec fn last_pause(items: [Text], style: Style) -> [u8] {
+  before = if items.size == 2 { " ".bytes } else { pause(items, style) }
+  match style {
+    :every_one => before + "and ".bytes
+    :any_one => before + "or ".bytes
+    :commas => ", ".bytes
+  }
 }

@@ -24,14 +24,38 @@ pub fn Value.member(self, key: Str) -> Value? {
 
 // Follows the steps down from this value.
 pub fn Value.follow(self, steps: [Text]) -> Value {
-  var value = self
-  for step in steps { value = value.member(step) else :missing }
-  value
+  claim if steps.is_empty() {
+    identical(result, self)
+  } else if self is :record(members) and members.get(steps[0]) is some(inner) {
+    identical(result, inner.follow(steps[1..]))
+  } else {
+    result is :missing
+  }
+
+  first = steps.first() else return self
+  member = @member(first) else return :missing
+  member.follow(steps[1..])
 }
+
+spec fn has_key(scope: Value, key: Str) -> Bool { scope is :record(members) and members.has(key) }
 
 // Looks a name up in `scopes`, whose last is the innermost. Only the first step searches outward,
 // so that half of one address is never completed from another.
 pub fn look_up(scopes: [Value], name: Name) -> Value {
+  // The innermost record that has the name decides, and if none has it, it's missing.
+  claim if name.steps.first() is some(key) {
+    every at in 0..scopes.size {
+      if has_key(scopes[at], key)
+          and every inner in at + 1..scopes.size { not has_key(scopes[inner], key) } {
+        identical(result, scopes[at].follow(name.steps))
+      }
+    }
+  }
+
+  claim if name.steps.first() is some(key) and every scope in scopes { not has_key(scope, key) } {
+    result is :missing
+  }
+
   first = name.steps.first() else return scopes.last() else :missing
   for scope in reverse scopes {
     if scope.member(first) is not none { return scope.follow(name.steps) }
@@ -42,6 +66,9 @@ pub fn look_up(scopes: [Value], name: Name) -> Value {
 
 // Returns what a letter shows for a single value, or none if this isn't one.
 pub fn Value.printed(self) -> Text? {
+  claim if self is :number(written) { result == written }
+  claim if self is :missing { result is none }
+
   match self {
     :number(written) | :text(written) => written
     :flag(is_set) => if is_set { "yes" } else { "no" }
@@ -51,6 +78,8 @@ pub fn Value.printed(self) -> Text? {
 
 // Whether {{#if}} includes its section. Every number counts, even zero.
 pub fn Value.counts(self) -> Bool {
+  claim if self is :number(_) { result }
+
   match self {
     :missing => false
     :flag(is_set) => is_set
