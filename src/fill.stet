@@ -2,8 +2,9 @@
 import ./marks { Place }
 import ./page { Page }
 import ./phrase { Style }
+import ./required { can_be_shown, has_all_values, has_values, is_single }
 import ./template { Branches, Field, Node, Template }
-import ./values { Name, Value, look_up }
+import ./values { Name, Value, look_up, meaning }
 
 pub type Outcome = letter(Text) | held(List<Problem>)
 
@@ -28,6 +29,10 @@ Problem is Shown {
 
 // `scopes` are the records that names are looked up in, with the recipient's last.
 pub fn fill(template: Template, scopes: [Value]) -> Outcome {
+  // No letter is written with a value missing, and none is held back without a reason.
+  claim if result is :letter(_) { has_all_values(template.nodes, scopes) }
+  claim if result is :held(problems) { problems.size > 0 }
+
   var draft = Draft { page: Page(), problems: [] }
   draft.add_nodes(template.nodes, Context { scopes, within: none })
   if not draft.problems.is_empty() { return :held(Set.of(draft.problems).keys()) }
@@ -57,11 +62,21 @@ fn Context.describe_item(self, list: Name, index: Size) -> Text {
 // Filling carries on after a problem, so that one report names everything that needs mending.
 type Draft { page: Page, problems: List<Problem> }
 
+// No problem is forgotten, and there's a new one unless the values were all there.
+spec fn reports_unless(before: Draft, after: Draft, is_complete: Bool) -> Bool {
+  after.problems.size > before.problems.size
+    or (is_complete and after.problems.size == before.problems.size)
+}
+
 fn Draft.add_nodes(edit self, nodes: [Node], context: Context) {
+  claim reports_unless(old self, self, has_all_values(nodes, context.scopes))
+
   for node in nodes { @add_node(node, context) }
 }
 
 fn Draft.add_node(edit self, node: Node, context: Context) {
+  claim reports_unless(old self, self, has_values(node, context.scopes))
+
   match node {
     :text(text) => @page.add(text)
     :line_break => @page.end_line()
@@ -77,6 +92,8 @@ fn Draft.add_node(edit self, node: Node, context: Context) {
 }
 
 fn Draft.add_field(edit self, field: Field, style: Style, context: Context) {
+  claim reports_unless(old self, self, can_be_shown(meaning(context.scopes, field.name)))
+
   value = look_up(context.scopes, field.name)
   if value is :list(items) { return @add_list(field, items, style, context) }
 
@@ -87,6 +104,8 @@ fn Draft.add_field(edit self, field: Field, style: Style, context: Context) {
 }
 
 fn Draft.add_list(edit self, field: Field, items: [Value], style: Style, context: Context) {
+  claim reports_unless(old self, self, items.size > 0 and every item in items { is_single(item) })
+
   if items.is_empty() {
     @problems.push(:field(context.describe(field.name), :empty, field.place))
   }
@@ -104,6 +123,8 @@ fn Draft.add_list(edit self, field: Field, items: [Value], style: Style, context
 }
 
 fn Draft.add_condition(edit self, name: Name, branches: Branches, context: Context) {
+  claim reports_unless(old self, self, has_values(:when(name, branches), context.scopes))
+
   @page.note_mark()
   if look_up(context.scopes, name).counts() {
     @add_nodes(branches.body, context)
@@ -115,6 +136,8 @@ fn Draft.add_condition(edit self, name: Name, branches: Branches, context: Conte
 // A list that's missing isn't taken for an empty one, or a misspelled name could tell everyone that
 // they owe nothing.
 fn Draft.add_loop(edit self, field: Field, branches: Branches, context: Context) {
+  claim reports_unless(old self, self, has_values(:each(field, branches), context.scopes))
+
   @page.note_mark()
   value = look_up(context.scopes, field.name)
   :list(items) =
@@ -133,6 +156,12 @@ fn Draft.add_item(
   body: [Node],
   context: Context,
 ) {
+  claim reports_unless(
+    old self,
+    self,
+    item is not :missing and has_all_values(body, context.scopes + [item]),
+  )
+
   description = context.describe_item(list.name, index)
   if item is :missing {
     return @problems.push(:field(description, :missing, list.place))
@@ -142,6 +171,8 @@ fn Draft.add_item(
 }
 
 fn Draft.add_record(edit self, field: Field, branches: Branches, context: Context) {
+  claim reports_unless(old self, self, has_values(:enter(field, branches), context.scopes))
+
   value = look_up(context.scopes, field.name)
   description = context.describe(field.name)
   match value {
@@ -159,6 +190,12 @@ fn Draft.add_joined_items(
   branches: Branches,
   context: Context,
 ) {
+  claim reports_unless(
+    old self,
+    self,
+    has_values(:join_items(field, style, branches), context.scopes),
+  )
+
   value = look_up(context.scopes, field.name)
   description = context.describe(field.name)
   :list(items) = value else return @reject(value, :not_list, description, field.place)
@@ -166,6 +203,13 @@ fn Draft.add_joined_items(
   problems_before = @problems.size
   var parts = List<Text>()
   for index, item in items {
+    invariant parts.size <= index and @problems.size >= problems_before
+    invariant if @problems.size == problems_before {
+      every done in items[..index] {
+        done is not :missing and has_all_values(branches.body, context.scopes + [done])
+      }
+    }
+
     outer_page = replace(edit @page, Page())
     @add_item(field, index, item, branches.body, context)
     lines = text_lines(replace(edit @page, outer_page))
@@ -183,6 +227,8 @@ fn Draft.add_joined_lines(
   branches: Branches,
   context: Context,
 ) {
+  claim reports_unless(old self, self, has_all_values(branches.body, context.scopes))
+
   problems_before = @problems.size
   parts = text_lines(@fill_apart(branches.body, context))
 
@@ -203,6 +249,8 @@ fn Draft.add_phrase(
   if_empty: Problem,
   context: Context,
 ) {
+  claim reports_unless(old self, self, parts.size > 0 or otherwise.size > 0)
+
   if not parts.is_empty() { return @page.insert(phrase.join(parts, style)) }
   if otherwise.is_empty() { return @problems.push(if_empty) }
 
@@ -211,6 +259,8 @@ fn Draft.add_phrase(
 
 // A piece is inserted as a value is, so it can stand in a sentence or be indented as a block.
 fn Draft.add_piece(edit self, nodes: [Node], context: Context) {
+  claim reports_unless(old self, self, has_all_values(nodes, context.scopes))
+
   lines = @fill_apart(nodes, context).finish()
   @page.note_mark()
   @page.insert(lines.join("\n"))
@@ -218,6 +268,8 @@ fn Draft.add_piece(edit self, nodes: [Node], context: Context) {
 
 // Fills the nodes on a page of their own.
 fn Draft.fill_apart(edit self, nodes: [Node], context: Context) -> Page {
+  claim reports_unless(old self, self, has_all_values(nodes, context.scopes))
+
   outer_page = replace(edit @page, Page())
   @add_nodes(nodes, context)
   replace(edit @page, outer_page)

@@ -39,6 +39,16 @@ pub fn Value.follow(self, steps: [Text]) -> Value {
 
 spec fn has_key(scope: Value, key: Str) -> Bool { scope is :record(members) and members.has(key) }
 
+// What a name means, for claims whose scopes have no limit on their size.
+pub spec fn meaning(scopes: [Value], name: Name) -> Value {
+  innermost = scopes.last() else return :missing
+  if name.steps.size == 0 or has_key(innermost, name.steps[0]) {
+    return innermost.follow(name.steps)
+  }
+
+  meaning(scopes[..scopes.size - 1], name)
+}
+
 // Looks a name up in `scopes`, whose last is the innermost. Only the first step searches outward,
 // so that half of one address is never completed from another.
 pub fn look_up(scopes: [Value], name: Name) -> Value {
@@ -56,8 +66,12 @@ pub fn look_up(scopes: [Value], name: Name) -> Value {
     result is :missing
   }
 
+  claim identical(result, meaning(scopes, name))
+
   first = name.steps.first() else return scopes.last() else :missing
-  for scope in reverse scopes {
+  for at, scope in reverse scopes {
+    invariant identical(meaning(scopes, name), meaning(scopes[..at], name))
+
     if scope.member(first) is not none { return scope.follow(name.steps) }
   }
 

@@ -1,0 +1,49 @@
+// Says which values a letter needs. Only claims use this, and it's kept apart from the code that
+// fills a letter so that one slip can't change both.
+import ./template { Node }
+import ./values { Value, meaning }
+
+// Whether the records have every value that these nodes would use. It leaves out the {{else}} of a
+// join, since whether that's used depends on the text that the items come out as.
+pub spec fn has_all_values(nodes: [Node], scopes: [Value]) -> Bool {
+  every node in nodes { has_values(node, scopes) }
+}
+
+pub spec fn has_values(node: Node, scopes: [Value]) -> Bool {
+  match node {
+    :text(_) | :line_break | :silent => true
+    :field(field, _) => can_be_shown(meaning(scopes, field.name))
+    :when(name, branches) => if meaning(scopes, name).counts() {
+      has_all_values(branches.body, scopes)
+    } else {
+      has_all_values(branches.otherwise, scopes)
+    }
+    :each(field, branches) => meaning(scopes, field.name) is :list(items)
+      and (items.size > 0 or has_all_values(branches.otherwise, scopes))
+      and every item in items {
+        item is not :missing and has_all_values(branches.body, scopes + [item])
+      }
+    :enter(field, branches) => match meaning(scopes, field.name) {
+      :record(_) => has_all_values(branches.body, scopes + [meaning(scopes, field.name)])
+      :missing => branches.otherwise.size > 0 and has_all_values(branches.otherwise, scopes)
+      else => false
+    }
+    :join_items(field, _, branches) => meaning(scopes, field.name) is :list(items)
+      and (items.size > 0 or branches.otherwise.size > 0)
+      and every item in items {
+        item is not :missing and has_all_values(branches.body, scopes + [item])
+      }
+    :join_lines(_, _, branches) => has_all_values(branches.body, scopes)
+    :piece(nodes) => has_all_values(nodes, scopes)
+  }
+}
+
+pub spec fn can_be_shown(value: Value) -> Bool {
+  if value is :list(items) {
+    items.size > 0 and every item in items { is_single(item) }
+  } else {
+    is_single(value)
+  }
+}
+
+pub spec fn is_single(value: Value) -> Bool { value is :text(_) | :number(_) | :flag(_) }
