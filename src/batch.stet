@@ -72,7 +72,7 @@ fn is_in_word(c: Char) -> Bool {
 }
 
 pub fn Batch.summary(self) -> Text {
-  "{@letters.size.with_noun("letter", "letters")} written, {@held.size} held back."
+  "{@letters.size.with_noun("letter", "letters")} written, {@held.size.with_commas()} held back."
 }
 
 pub fn Batch.report(self) -> Text {

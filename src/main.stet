@@ -15,7 +15,7 @@ data Options {
   template: cli.File,      // the letter's text, with marks such as {{name}}
   records: cli.File,       // a JSON list of recipients
   out: cli.File,           // a new or empty folder
-  pieces: List<cli.File>,  // a file of pieces that the template uses (may be repeated)
+  pieces: List<cli.File>,  // a file of pieces that the template uses
   label: Text = "name",    // the field that names a recipient's file and entry in the report
 }
 

@@ -32,6 +32,45 @@ test "a letter that's held back has no file, and the others are written" with sc
   })
 }
 
+const example_template: [u8] = embed "../example/reminder.txt"
+const example_pieces: [u8] = embed "../example/pieces.txt"
+const example_records: [u8] = embed "../example/members.json"
+
+test "the example" with scenarios {
+  with_tool(() => {
+    write_file("reminder.txt", example_template)
+    write_file("pieces.txt", example_pieces)
+    write_file("members.json", example_records)
+    expect run_command("reminder.txt members.json out --pieces pieces.txt").exit_code == 1
+    expect read_file("out/letters/002-bob-ray.txt") == """
+      January 6, 2027
+
+      Bob Ray
+      3 Mill Lane
+      Akron
+
+      Dear Bob Ray,
+
+      Our records show that you still have no books.
+
+      Your balance is $0.
+
+      Yours sincerely,
+      Mara Quill, Head Librarian
+
+      """
+    expect read_file("out/report.txt") == """
+      2 letters written, 1 held back.
+
+      Recipient 3 (Cy Park)
+        address.city is missing (pieces.txt, line 4)
+        title in item 2 of loans is missing (reminder.txt, line 9)
+        title in item 2 of loans is missing (reminder.txt, line 12)
+
+      """
+  })
+}
+
 test "--label chooses the field that names the files" with scenarios {
   with_tool(() => {
     expect run_command("t all out --label due").exit_code == 0

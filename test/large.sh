@@ -1,0 +1,34 @@
+#!/bin/sh
+# Runs the built program, $PROGRAM, on many recipients, on long lists and at the deepest nesting.
+set -e
+
+repeat() { awk -v text="$1" -v count="$2" 'BEGIN { while (count-- > 0) printf "%s", text }'; }
+
+# Of 5,000 recipients, every tenth has no balance.
+echo '{{name}} owes {{due}} for {{#join items}}{{title}}{{/join}}.' > letter.txt
+awk 'BEGIN {
+  for (n = 1; n <= 5000; n++) {
+    printf "%s{\"name\": \"P%d\", \"due\": %s, ", (n == 1 ? "[" : ","), n, (n % 10 ? n : "null")
+    print "\"items\": [{\"title\": \"a\"}, {\"title\": \"b\"}]}"
+  }
+  print "]"
+}' > many.json
+code=0
+"$PROGRAM" letter.txt many.json many > summary || code=$?
+test "$code" = 1
+test "$(cat summary)" = '4,500 letters written, 500 held back.'
+test "$(ls many/letters | wc -l)" -eq 4500
+test "$(grep -c 'due is missing' many/report.txt)" = 500
+test "$(cat many/letters/4999-p4999.txt)" = 'P4999 owes 4999 for a and b.'
+
+# One list of 200,000 items, in each of the ways that a list can be joined.
+echo "[{\"xs\": [$(repeat '0,' 199999)1]}]" > long.json
+printf '{{xs}}\n{{#join xs}}{{.}}{{/join}}\n{{#join}}{{#each xs}}{{.}}\n{{/each}}{{/join}}\n' > long.txt
+"$PROGRAM" long.txt long.json long
+for way in 1 2 3; do echo "$(repeat '0, ' 199999)and 1"; done | cmp - long/letters/001.txt
+
+# Sections and records that are both as deep as they may be.
+echo "[$(repeat '{"a": ' 998){\"b\": 7}$(repeat '}' 998)]" > deep.json
+echo "$(repeat '{{#with a}}{{#join}}' 500){{$(repeat 'a.' 498)b}}$(repeat '{{/join}}{{/with}}' 500)" > deep.txt
+"$PROGRAM" deep.txt deep.json deep
+test "$(cat deep/letters/001.txt)" = 7
