@@ -19,3 +19,27 @@
 6. A list of any length reads as a natural phrase, with every item and no stray comma.
 7. The output folder holds one whole run, or nothing. Files that were already there are never
    replaced, or mixed with new letters.
+
+## Other rules
+- A list that `#each` or `#join` names is required, even with an `{{else}}`. Missing isn't empty.
+- A list's item that's missing holds the letter back, as does a phrase with nothing in it and no
+  `{{else}}`, a value of the wrong kind, and a letter that comes out with no text.
+- A name in `#if` that no record has is false, so a misspelled condition isn't reported.
+- Three or more items are parted by semicolons if one contains ", ", except with `| commas`.
+- True and false print as "yes" and "no". Text loses the whitespace at its ends, and marks in it
+  aren't filled.
+- Names are case-sensitive and may contain spaces, but none of `. { } | # / > !`.
+- A mark has to fit on one line, and a `}}` with no `{{` is a mistake in the template.
+- Of the runs of blank lines around a dropped line, the longest stays. At the start or the end of a
+  letter, none does. Other blank lines stay, without their spaces.
+- A piece loses the blank lines at its ends. A piece or a value that stands first on an indented
+  line has all of its lines indented.
+- A piece has one definition, and can't include itself. Its sections are checked only if the
+  template uses it. In a `--pieces` file, text outside the definitions is ignored.
+- Files are UTF-8. A letter ends with a line break, and uses CR LF if its template has one.
+- A mistake in the template, a repeated key or a recipient that isn't a record stops the whole run.
+- No letter can look up the `recipients` list.
+- A file's name has the label's letters and digits, in lower case, up to 80 bytes. The label comes
+  from the recipient's own record, and without one the name is just the number.
+- The folder above the output has to exist, and the output can't be named as `.`.
+- Records may nest 1,000 deep, and so may sections and pieces, to keep within the stack.
