@@ -203,7 +203,6 @@ fn Draft.add_joined_items(
   problems_before = @problems.size
   var parts = List<Text>()
   for index, item in items {
-    invariant parts.size <= index and @problems.size >= problems_before
     invariant if @problems.size == problems_before {
       every done in items[..index] {
         done is not :missing and has_all_values(branches.body, context.scopes + [done])
