@@ -38,7 +38,7 @@ pub fn fill(template: Template, scopes: [Value]) -> Outcome {
   if not draft.problems.is_empty() { return :held(Set.of(draft.problems).keys()) }
 
   lines = draft.page.finish()
-  if lines.all(line => line.is_empty()) { return :held([:empty_letter]) }
+  if lines.all(line => line.is_blank()) { return :held([:empty_letter]) }
 
   :letter(lines.map(line => line + template.line_ending).join(""))
 }
@@ -236,7 +236,7 @@ fn Draft.add_joined_lines(
 }
 
 fn text_lines(take filled: Page) -> List<Text> {
-  filled.finish().map(line => "{line.trim()}").filter(line => not line.is_empty())
+  filled.finish().map(line => "{line.trim()}").filter(line => not line.is_blank())
 }
 
 // With nothing to list and no {{else}}, the sentence would have a hole, as in "Please bring ."

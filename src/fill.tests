@@ -75,6 +75,25 @@ test "a line whose only section is left out leaves no blank line" {
   expect filled(text, `{}`) == "A¶B¶"
 }
 
+// Text that's pasted from a word processor or a web page often has these.
+const invisible: List<Text> = ["\u{a0}", "\u{3000}", "\u{200b}", "\u{feff}", "\r"]
+
+test "spaces of any kind beside a section mark leave no blank line" {
+  text = `A¶~{{#if a}}¶B¶{{/if}}~ ¶C`.replace("~", each(invisible))
+  expect filled(text, `{"a": 1}`) == "A¶B¶C¶"
+}
+
+test "spaces of any kind aren't an item of a phrase" {
+  text = `{{#join}}¶a¶~{{#if b}}b{{/if}}¶c¶{{/join}}; {{#join xs}}~{{else}}none{{/join}}`
+  expect filled(text.replace("~", each(invisible)), `{"xs": [1, 2]}`) == "a and c; none¶"
+}
+
+test "a page break stays, but isn't an item or a letter by itself" {
+  text = `A¶{{#if a}}~{{/if}}¶{{#join}}a¶~¶b{{/join}}`.replace("~", "\u{c}")
+  expect filled(text, `{"a": 1}`) == "A¶\u{c}¶a and b¶"
+  expect filled("\u{c}", `{}`) == "held: the letter came out empty"
+}
+
 test "an optional paragraph leaves one blank line, wherever the template puts its spacing" {
   text = each(
     `A¶¶{{#if a}}¶B¶{{/if}}¶¶C`,

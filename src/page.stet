@@ -35,4 +35,8 @@ pub fn Page.finish(take self) -> List<Text> {
   layout.tidy(@lines).map(line => if line is :text(text) { copy text } else { "" })
 }
 
-fn is_spaces(text: Str) -> Bool { text.bytes.all(byte => byte is ' ' | '\t') }
+const page_break: u8 = 12
+
+// Spaces of every kind count, since a no-break space looks like any other. A page break has to
+// stay.
+fn is_spaces(text: Str) -> Bool { text.is_blank() and not text.has(page_break) }

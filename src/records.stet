@@ -45,7 +45,7 @@ fn read_value(node: json.Node) -> Value {
     :number(written) => :number(written)
     :text(text) => {
       trimmed = unicode.trim(text)
-      if trimmed.is_empty() { :missing } else { :text(trimmed) }
+      if trimmed.is_blank() { :missing } else { :text(trimmed) }
     }
     :list(items) => :list(Frozen.of(items.map(item => read_value(item))))
     :object(members) => {

@@ -23,7 +23,7 @@ test "false is a value, and text is trimmed" {
 }
 
 test "null, blank text and an empty record are missing, and hide an outer value" {
-  empty = each("null", `""`, `" \n\u00a0"`, `{}`)
+  empty = each("null", `""`, `" \n\u00a0"`, `"\u200b"`, `"\ufeff "`, `{}`)
   source = `{"name": "Office", "recipients": [{"name": EMPTY}]}`.replace("EMPTY", empty)
   expect value_of(source, "name") == :missing
 }

@@ -4,10 +4,13 @@
 pub type Value =
   | missing  // A null, a blank text, an empty record, or a name that no record has.
   | flag(Bool)
-  | number(Text)  // As it was written, so that 19.50 keeps its last digit.
-  | text(Text)
+  | number(Visible)  // As it was written, so that 19.50 keeps its last digit.
+  | text(Visible)
   | list(Frozen<List<Value>>)
   | record(Frozen<Map<Text, Value>>)
+
+// A value that nobody could see would leave a hole in a letter.
+pub type Visible = Text where not it.is_blank()
 
 // The steps of a name such as `address.city`. With no steps, it means the innermost value itself.
 pub data Name { steps: List<Text> }
