@@ -1,44 +1,52 @@
-// Compares whole letters with a slow model, which works on lines and shares no code with the
-// program.
+// Compares whole letters and their problems with a slow model, which works on lines and shares no
+// code with the program.
 import ./fill
 import ./records
 import ./template { Source }
 
-type Key = a | b
-
-table Entry | json: Str | shown: Str {
-  absent    | ""        | ""
-  zero      | "0"       | "0"
-  word      | `"w"`     | "w"
-  refused   | "false"   | "no"
-  null      | "null"    | ""
+table Entry | json: Str   | shown: Str {
+  absent    | ""          | ""
+  zero      | "0"         | "0"
+  word      | `"w"`       | "w"
+  refused   | "false"     | "no"
+  null      | "null"      | ""
+  lines     | `"p\n\nq "` | "p\n\nq"
 }
 
-// A record with no `items` of its own finds those of a record further out.
-data Record { a: Entry, b: Entry, items: Few<Record>? }
+// A record with no `items` or `home` of its own finds those of a record further out.
+data Record { a: Entry, b: Entry, items: Few<Record>? = none, home: Optional<Record> = [] }
 
 type Few<T> = List<T> where it.size <= 4
+type Optional<T> = List<T> where it.size <= 1
+
+table Key | written: Str {
+  a       | "a"
+  b       | "b"
+  home_a  | "home.a"
+}
 
 // Each of these is written on lines of its own.
 type Block =
   | words
   | blank
+  | comment
   | field(Key)
+  | indented_field(Key)
   | optional_line(Key)
-  | condition(Key, Few<Block>, Few<Block>)
-  | repeat(Few<Block>)
+  | condition(Key, Parts)
+  | unless(Key, Parts)
+  | repeat(Parts)
+  | enter(Parts)
   | phrase(Key)
 
-fn Record.entry(self, key: Key) -> Entry {
-  if key is :a { @a } else { @b }
-}
+// The blocks before and after a section's {{else}}, if it has one.
+data Parts { body: Few<Block>, otherwise: Few<Block>? }
 
 fn Record.json(self) -> Text {
   var members: List<Text> = [`"id": 1`]
-  for key in Key.all {
-    if @entry(key) is not :absent { members.push("\"{key.name}\": {@entry(key).json}") }
-  }
-
+  if @a is not :absent { members.push("\"a\": {@a.json}") }
+  if @b is not :absent { members.push("\"b\": {@b.json}") }
+  for home in @home { members.push("\"home\": {home.json()}") }
   if @items is some(items) {
     members.push("\"items\": [{items.map(item => item.json()).join(",")}]")
   }
@@ -46,71 +54,125 @@ fn Record.json(self) -> Text {
   "\{{members.join(",")}}"
 }
 
+// Square brackets stand for doubled braces.
 fn written(blocks: [Block]) -> Text { blocks.map(block => block.written()).join("") }
 
 fn Block.written(self) -> Text {
   match self {
     :words => "Words.\n"
     :blank => "\n"
-    :field(key) => "- <{key.name}>\n"
-    :optional_line(key) => "<#if {key.name}>Maybe.</if>\n"
-    :condition(key, yes, no) => " <#if {key.name}>\n{written(yes)}<else> \n{written(no)}\t</if>\n"
-    :repeat(body) => "<#each items>\n{written(body)}  </each>\n"
-    :phrase(key) => "See <#join items><#if {key.name}><{key.name}></if><else>none</join>.\n"
+    :comment => "[! Why. ]\n"
+    :field(key) => "- [{key.written}]\n"
+    :indented_field(key) => "  [{key.written}]\n"
+    :optional_line(key) => "[#if {key.written}]Maybe.[/if]\n"
+    :condition(key, parts) => parts.written("if", key.written)
+    :unless(key, parts) => parts.written("unless", key.written)
+    :repeat(parts) => parts.written("each", "items")
+    :enter(parts) => parts.written("with", "home")
+    :phrase(key) => "See [#join items][#if {key.written}][{key.written}][/if][else]none[/join].\n"
   }
 }
 
-fn find_entry(scopes: [Record], key: Key) -> Entry {
-  scopes.map(scope => scope.entry(key)).filter(entry => entry is not :absent).last() else :absent
+fn Parts.written(self, word: Str, subject: Str) -> Text {
+  otherwise = @otherwise.map(blocks => "[else]\u{a0}\n{written(blocks)}") else ""
+  " [#{word} {subject}]\n{written(@body)}{otherwise}\t[/{word}]\n"
 }
 
-fn is_real(entry: Entry) -> Bool { entry is :zero | :word }
+// Where a block stands: on `line`, and inside `scopes`, whose last the report calls `within`.
+data Spot { scopes: List<Record>, line: Int = 1, within: Text = "" }
 
-// The letter has a character for each line of a gap: _ for a blank line, and # for a line of marks.
-data Expected { letter: Text = "", missing: Set<Text> = Set() }
+fn Spot.below(self, lines: Int) -> Spot { Spot { ..self, line: @line + lines } }
 
-fn Expected.find_items(edit self, scopes: [Record]) -> List<Record> {
-  for scope in reverse scopes {
-    if scope.items is some(items) { return items }
+fn Spot.inside(self, record: Record, name: Str) -> Spot {
+  Spot { ..self, scopes: @scopes + [record], within: " in {name}{@within}" }
+}
+
+fn Spot.home(self) -> Record? { @scopes.flat_map(scope => scope.home).last() }
+fn Spot.items(self) -> Few<Record>? { @scopes.filter_map(scope => scope.items).last() }
+
+fn Spot.entry(self, key: Key) -> Entry {
+  if key is :home_a { return @home()?.a else :absent }
+
+  entries = @scopes.map(scope => if key is :a { scope.a } else { scope.b })
+  entries.filter(entry => entry is not :absent).last() else :absent
+}
+
+fn Spot.holds(self, key: Key) -> Bool { @entry(key) is not :absent | :null | :refused }
+
+// The letter has each line of text between bars, and a character for each line of a gap: _ for a
+// blank line, and # for a line of marks.
+data Expected { letter: Text = "", problems: List<Text> = [] }
+
+fn Expected.report(edit self, name: Str, fault: Str, spot: Spot) {
+  _ = @problems.push_unique("{name}{spot.within} {fault} (t, line {spot.line})")
+}
+
+// The first line begins with `lead`, and the others that aren't blank with `indent`.
+fn Expected.add_text(edit self, lead: Str, text: Str, indent: Str = "") {
+  for index, line in text.lines() {
+    @letter.add(if line == "" { "_" } else { "|{if index == 0 { lead } else { indent }}{line}|" })
   }
-
-  _ = @missing.add("items")
-  []
 }
 
-fn Expected.add(edit self, blocks: [Block], scopes: [Record]) {
+fn Expected.shown(edit self, key: Key, spot: Spot) -> Text {
+  shown = spot.entry(key).shown
+  if shown == "" { @report(key.written, "is missing", spot) }
+  shown
+}
+
+fn Expected.add(edit self, blocks: [Block], start: Spot) {
+  var spot = start
   for block in blocks {
-    match block {
-      :words => @letter.add("|Words.|")
-      :blank => @letter.add("_")
-      :field(key) => {
-        shown = find_entry(scopes, key).shown
-        if shown == "" { _ = @missing.add(key.name) }
-        @letter.add("|- {shown}|")
+    @add_block(block, spot)
+    spot = spot.below(block.written().count("\n"))
+  }
+}
+
+fn Expected.add_block(edit self, block: Block, spot: Spot) {
+  match block {
+    :words => @letter.add("|Words.|")
+    :blank => @letter.add("_")
+    :comment => @letter.add("#")
+    :field(key) => @add_text("- ", @shown(key, spot))
+    :indented_field(key) => @add_text("  ", @shown(key, spot), indent: "  ")
+    :optional_line(key) => @letter.add(if spot.holds(key) { "|Maybe.|" } else { "#" })
+    :condition(key, parts) => @add_part(parts, spot.holds(key), spot)
+    :unless(key, parts) => @add_part(parts, not spot.holds(key), spot)
+    :repeat(parts) => {
+      items = spot.items() else return @report("items", "is missing", spot)
+      if items.is_empty() { @add_part(parts, false, spot) }
+      for index, item in items {
+        @add_part(parts, true, spot.inside(item, "item {index + 1} of items"))
       }
-      :optional_line(key) =>
-        @letter.add(if is_real(find_entry(scopes, key)) { "|Maybe.|" } else { "#" })
-      :condition(key, yes, no) => {
-        @letter.add("#")
-        if is_real(find_entry(scopes, key)) { @add(yes, scopes) } else { @add(no, scopes) }
-        @letter.add("#")
-      }
-      :repeat(body) => {
-        @letter.add("#")
-        for item in @find_items(scopes) {
-          @add(body, scopes + [item])
-          @letter.add("#")
-        }
-      }
-      :phrase(key) => {
-        entries = @find_items(scopes).map(item => find_entry(scopes + [item], key))
-        @letter.add("|See {spoken(entries.filter(is_real).map(entry => entry.shown))}.|")
-      }
+    }
+    :enter(parts) => if spot.home() is some(home) {
+      @add_part(parts, true, spot.inside(home, "home"))
+    } else if parts.otherwise is none {
+      @report("home", "is missing", spot)
+    } else {
+      @add_part(parts, false, spot)
+    }
+    :phrase(key) => {
+      items = spot.items() else return @report("items", "is missing", spot)
+      chosen = items.map(item => spot.inside(item, "")).filter(inner => inner.holds(key))
+      parts = chosen.map(inner => inner.entry(key).shown.replace("\n\n", " "))
+      @letter.add("|See {spoken(parts)}.|")
     }
   }
 }
 
-fn spoken(items: [Str]) -> Text {
+fn Expected.add_part(edit self, parts: Parts, is_body: Bool, spot: Spot) {
+  @letter.add("#")
+  if is_body {
+    @add(parts.body, spot.below(1))
+  } else if parts.otherwise is some(blocks) {
+    @add(blocks, spot.below(written(parts.body).count("\n") + 2))
+  }
+
+  @letter.add("#")
+}
+
+fn spoken(items: [Text]) -> Text {
   match items {
     [] => "none"
     [only] => only
@@ -134,32 +196,47 @@ fn Expected.text(self) -> Text {
   text
 }
 
-test "letters match the model" (blocks: List<Block>, own: Record, has_common_values: Bool) {
-  common = if has_common_values {
-    Record { a: :word, b: :zero, items: some([Record { a: :zero, b: :absent, items: none }]) }
-  } else {
-    Record { a: :absent, b: :absent, items: none }
-  }
+data Case { common: Record, own: Record }
 
+fn Case.expected(self, blocks: [Block]) -> Expected {
   var expected = Expected {}
-  expected.add(blocks, [common, own])
+  expected.add(blocks, Spot { scopes: [@common, @own] })
+  expected
+}
 
-  text = written(blocks).replace("<", `{{`).replace(">", `}}`)
+fn Case.check(self, blocks: [Block]) {
+  text = written(blocks).replace("[", `{{`).replace("]", `}}`)
   all = records.parse(
-    common.json().replace_first(`"id": 1`, "\"recipients\": [{own.json()}], \"id\": 1")
+    @common.json().replace_first(`"id": 1`, "\"recipients\": [{@own.json()}], \"id\": 1")
   )
+
+  expected = @expected(blocks)
   match fill.fill(template.parse(Source { file: "t", text }), [all.common, all.recipients[0]]) {
     :letter(letter) => {
-      expect expected.missing.is_empty() and not letter.is_blank()
+      expect expected.problems.is_empty() and not letter.is_blank()
       expect letter == expected.text()
     }
-    :held(problems) => if expected.missing.is_empty() {
+    :held(problems) => if expected.problems.is_empty() {
       expect expected.text().is_blank() and problems == [:empty_letter]
     } else {
-      expect problems.all(problem => problem is :field(_, :missing, _))
-      expect Set.of(problems.map(problem => "{"{problem}".cut(' ').0}")) == expected.missing
+      expect problems.map(problem => "{problem}") == expected.problems
     }
   }
+}
+
+test "letters match the model" (blocks: List<Block>, own: Record, has_common_values: Bool) {
+  inner = Record { a: :zero, b: :absent }
+  common = if has_common_values {
+    Record { a: :word, b: :zero, items: some([inner]), home: [inner] }
+  } else {
+    Record { a: :absent, b: :absent }
+  }
+
+  case = Case { common, own }
+  case.check(blocks)
+
+  // A long template nearly always lacks some value, and then its text wouldn't be compared.
+  case.check(blocks.filter(block => case.expected([block]).problems.is_empty()))
 }
 
 table Fragment | text: Str {
