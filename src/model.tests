@@ -11,10 +11,17 @@ table Entry | json: Str   | shown: Str {
   refused   | "false"     | "no"
   null      | "null"      | ""
   lines     | `"p\n\nq "` | "p\n\nq"
+  comma     | `"x, y"`    | "x, y"
 }
 
-// A record with no `items` or `home` of its own finds those of a record further out.
-data Record { a: Entry, b: Entry, items: Few<Record>? = none, home: Optional<Record> = [] }
+// A record with no `tags`, `items` or `home` of its own finds those of a record further out.
+data Record {
+  a: Entry,
+  b: Entry,
+  tags: Few<Entry>? = none,
+  items: Few<Record>? = none,
+  home: Optional<Record> = [],
+}
 
 type Few<T> = List<T> where it.size <= 4
 type Optional<T> = List<T> where it.size <= 1
@@ -23,6 +30,13 @@ table Key | written: Str {
   a       | "a"
   b       | "b"
   home_a  | "home.a"
+}
+
+table Style | written: Str | word: Str {
+  plain     | ""           | "and"
+  all       | " | and"     | "and"
+  either    | " | or"      | "or"
+  commas    | "|commas"    | ""
 }
 
 // Each of these is written on lines of its own.
@@ -38,6 +52,11 @@ type Block =
   | repeat(Parts)
   | enter(Parts)
   | phrase(Key)
+  | list_field(Style)
+  | list_loop
+  | join_items(Style, Parts)
+  | join_lines(Style, Parts)
+  | piece(in_sentence: Bool)
 
 // The blocks before and after a section's {{else}}, if it has one.
 data Parts { body: Few<Block>, otherwise: Few<Block>? }
@@ -46,6 +65,12 @@ fn Record.json(self) -> Text {
   var members: List<Text> = [`"id": 1`]
   if @a is not :absent { members.push("\"a\": {@a.json}") }
   if @b is not :absent { members.push("\"b\": {@b.json}") }
+  if @tags is some(tags) {
+    members.push(
+      "\"tags\": [{tags.map(tag => if tag is :absent { `""` } else { tag.json }).join(",")}]"
+    )
+  }
+
   for home in @home { members.push("\"home\": {home.json()}") }
   if @items is some(items) {
     members.push("\"items\": [{items.map(item => item.json()).join(",")}]")
@@ -70,6 +95,11 @@ fn Block.written(self) -> Text {
     :repeat(parts) => parts.written("each", "items")
     :enter(parts) => parts.written("with", "home")
     :phrase(key) => "See [#join items][#if {key.written}][{key.written}][/if][else]none[/join].\n"
+    :list_field(style) => "Take [tags{style.written}].\n"
+    :list_loop => "[#each tags]\n- [.]\n[/each]\n"
+    :join_items(style, parts) => parts.written("join", "items{style.written}")
+    :join_lines(style, parts) => parts.written("join", style.written)
+    :piece(in_sentence) => if in_sentence { "- [> piece]\n" } else { "  [> piece]\n" }
   }
 }
 
@@ -78,8 +108,15 @@ fn Parts.written(self, word: Str, subject: Str) -> Text {
   " [#{word} {subject}]\n{written(@body)}{otherwise}\t[/{word}]\n"
 }
 
-// Where a block stands: on `line`, and inside `scopes`, whose last the report calls `within`.
-data Spot { scopes: List<Record>, line: Int = 1, within: Text = "" }
+// Where a block stands: on `line` of `file`, and inside `scopes`, whose last the report calls
+// `within`. `piece` is what it gets if it includes one.
+data Spot {
+  scopes: List<Record>,
+  piece: List<Block>,
+  file: Text = "t",
+  line: Int = 1,
+  within: Text = "",
+}
 
 fn Spot.below(self, lines: Int) -> Spot { Spot { ..self, line: @line + lines } }
 
@@ -87,7 +124,12 @@ fn Spot.inside(self, record: Record, name: Str) -> Spot {
   Spot { ..self, scopes: @scopes + [record], within: " in {name}{@within}" }
 }
 
+fn Spot.at_item(self, items: [Record], at: Int) -> Spot {
+  @inside(items[at], "item {at + 1} of items")
+}
+
 fn Spot.home(self) -> Record? { @scopes.flat_map(scope => scope.home).last() }
+fn Spot.tags(self) -> Few<Entry>? { @scopes.filter_map(scope => scope.tags).last() }
 fn Spot.items(self) -> Few<Record>? { @scopes.filter_map(scope => scope.items).last() }
 
 fn Spot.entry(self, key: Key) -> Entry {
@@ -104,7 +146,7 @@ fn Spot.holds(self, key: Key) -> Bool { @entry(key) is not :absent | :null | :re
 data Expected { letter: Text = "", problems: List<Text> = [] }
 
 fn Expected.report(edit self, name: Str, fault: Str, spot: Spot) {
-  _ = @problems.push_unique("{name}{spot.within} {fault} (t, line {spot.line})")
+  @problems.push("{name}{spot.within} {fault} ({spot.file}, line {spot.line})")
 }
 
 // The first line begins with `lead`, and the others that aren't blank with `indent`.
@@ -138,26 +180,106 @@ fn Expected.add_block(edit self, block: Block, spot: Spot) {
     :optional_line(key) => @letter.add(if spot.holds(key) { "|Maybe.|" } else { "#" })
     :condition(key, parts) => @add_part(parts, spot.holds(key), spot)
     :unless(key, parts) => @add_part(parts, not spot.holds(key), spot)
-    :repeat(parts) => {
+    :repeat(parts) => @add_loop(parts, spot)
+    :enter(parts) => @add_home(parts, spot)
+    :phrase(key) => @add_sentence(key, spot)
+    :list_field(style) => {
+      if spot.tags()?.size == 0 { @report("tags", "has nothing to list", spot) }
+      @add_text("Take ", "{spoken(@shown_tags(spot), style)}.")
+    }
+    :list_loop => {
+      @letter.add("#")
+      for tag in @shown_tags(spot) { @add_text("- ", tag) }
+      @letter.add("#")
+    }
+    :join_items(style, parts) => {
       items = spot.items() else return @report("items", "is missing", spot)
-      if items.is_empty() { @add_part(parts, false, spot) }
-      for index, item in items {
-        @add_part(parts, true, spot.inside(item, "item {index + 1} of items"))
-      }
+      drafts = List.filled_by(items.size, at => part_apart(parts, spot.at_item(items, at)))
+      phrases = drafts.map(draft => draft.text_lines().join(" ")).filter(item => item != "")
+      @add_joined("items", drafts.flat_map(draft => draft.problems), phrases, style, parts, spot)
     }
-    :enter(parts) => if spot.home() is some(home) {
-      @add_part(parts, true, spot.inside(home, "home"))
-    } else if parts.otherwise is none {
-      @report("home", "is missing", spot)
-    } else {
-      @add_part(parts, false, spot)
+    :join_lines(style, parts) => {
+      draft = part_apart(parts, spot)
+      @add_joined("#join", draft.problems, draft.text_lines(), style, parts, spot)
     }
-    :phrase(key) => {
-      items = spot.items() else return @report("items", "is missing", spot)
-      chosen = items.map(item => spot.inside(item, "")).filter(inner => inner.holds(key))
-      parts = chosen.map(inner => inner.entry(key).shown.replace("\n\n", " "))
-      @letter.add("|See {spoken(parts)}.|")
-    }
+    :piece(in_sentence) => @add_piece(in_sentence, spot)
+  }
+}
+
+fn Expected.add_loop(edit self, parts: Parts, spot: Spot) {
+  items = spot.items() else return @report("items", "is missing", spot)
+  if items.is_empty() { @add_part(parts, false, spot) }
+  for at in 0..items.size { @add_part(parts, true, spot.at_item(items, at)) }
+}
+
+fn Expected.add_home(edit self, parts: Parts, spot: Spot) {
+  if spot.home() is some(home) { return @add_part(parts, true, spot.inside(home, "home")) }
+  if parts.otherwise is none { return @report("home", "is missing", spot) }
+
+  @add_part(parts, false, spot)
+}
+
+fn Expected.add_sentence(edit self, key: Key, spot: Spot) {
+  items = spot.items() else return @report("items", "is missing", spot)
+  chosen = items.map(item => spot.inside(item, "")).filter(inner => inner.holds(key))
+  parts = chosen.map(inner => inner.entry(key).shown.replace("\n\n", " "))
+  @letter.add("|See {spoken(parts, :plain)}.|")
+}
+
+fn Expected.shown_tags(edit self, spot: Spot) -> List<Text> {
+  if spot.tags() is none { @report("tags", "is missing", spot) }
+  var shown = List<Text>()
+  for index, tag in spot.tags() else [] {
+    if tag.shown == "" { @report("item {index + 1} of tags", "is missing", spot) }
+    shown.push(tag.shown)
+  }
+
+  shown
+}
+
+// Fills a section's body by itself.
+fn part_apart(parts: Parts, spot: Spot) -> Expected {
+  var draft = Expected {}
+  draft.add_part(parts, true, spot)
+  draft
+}
+
+fn Expected.text_lines(self) -> List<Text> {
+  @text().lines().map(line => "{line.trim()}").filter(line => line != "")
+}
+
+fn Expected.add_joined(
+  edit self,
+  name: Str,
+  problems: [Text],
+  items: [Text],
+  style: Style,
+  parts: Parts,
+  spot: Spot,
+) {
+  if not problems.is_empty() {
+    @problems.extend(problems)
+  } else if not items.is_empty() {
+    @add_text(" ", spoken(items, style))
+  } else if parts.otherwise is not none {
+    @add_part(parts, false, spot)
+  } else {
+    within = if name == "#join" { "" } else { spot.within }
+    @report(name, "has nothing to list", Spot { ..spot, within })
+  }
+}
+
+fn Expected.add_piece(edit self, in_sentence: Bool, spot: Spot) {
+  var draft = Expected { letter: "#" }
+  draft.add(spot.piece, Spot { ..spot, piece: [], file: "pieces", line: 2 })
+  draft.letter.add("#")
+  @problems.extend(draft.problems)
+  if draft.text() == "" {
+    @letter.add(if in_sentence { "|- |" } else { "#" })
+  } else if in_sentence {
+    @add_text("- ", draft.text())
+  } else {
+    @add_text("  ", draft.text(), indent: "  ")
   }
 }
 
@@ -172,12 +294,15 @@ fn Expected.add_part(edit self, parts: Parts, is_body: Bool, spot: Spot) {
   @letter.add("#")
 }
 
-fn spoken(items: [Text]) -> Text {
+fn spoken(items: [Text], style: Style) -> Text {
+  if style is :commas and not items.is_empty() { return items.join(", ") }
+
+  pause = if items.any(item => item.contains(", ")) { "; " } else { ", " }
   match items {
     [] => "none"
     [only] => only
-    [first, second] => "{first} and {second}"
-    else => "{items[..items.size - 1].join(", ")}, and {items[items.size - 1]}"
+    [first, second] => "{first} {style.word} {second}"
+    else => "{items[..items.size - 1].join(pause)}{pause}{style.word} {items[items.size - 1]}"
   }
 }
 
@@ -196,22 +321,32 @@ fn Expected.text(self) -> Text {
   text
 }
 
-data Case { common: Record, own: Record }
+data Case { common: Record, own: Record, piece: Few<Block> }
+
+fn source(file: Str, text: Str) -> Source {
+  Source { file, text: text.replace("[", `{{`).replace("]", `}}`) }
+}
+
+// A piece can't include itself, so it includes an empty one instead.
+fn Case.pieces(self) -> Source {
+  body = written(@piece).replace("> piece", "> empty")
+  source("pieces", "[#piece piece]\n{body}[/piece]\n[#piece empty][/piece]")
+}
 
 fn Case.expected(self, blocks: [Block]) -> Expected {
   var expected = Expected {}
-  expected.add(blocks, Spot { scopes: [@common, @own] })
+  expected.add(blocks, Spot { scopes: [@common, @own], piece: @piece })
   expected
 }
 
 fn Case.check(self, blocks: [Block]) {
-  text = written(blocks).replace("[", `{{`).replace("]", `}}`)
+  parsed = template.parse(source("t", written(blocks)), [@pieces()])
   all = records.parse(
     @common.json().replace_first(`"id": 1`, "\"recipients\": [{@own.json()}], \"id\": 1")
   )
 
   expected = @expected(blocks)
-  match fill.fill(template.parse(Source { file: "t", text }), [all.common, all.recipients[0]]) {
+  match fill.fill(parsed, [all.common, all.recipients[0]]) {
     :letter(letter) => {
       expect expected.problems.is_empty() and not letter.is_blank()
       expect letter == expected.text()
@@ -219,20 +354,31 @@ fn Case.check(self, blocks: [Block]) {
     :held(problems) => if expected.problems.is_empty() {
       expect expected.text().is_blank() and problems == [:empty_letter]
     } else {
-      expect problems.map(problem => "{problem}") == expected.problems
+      expect problems.map(problem => "{problem}") == Set.of(expected.problems).keys()
     }
   }
 }
 
-test "letters match the model" (blocks: List<Block>, own: Record, has_common_values: Bool) {
+test "letters match the model" (
+  blocks: List<Block>,
+  piece: Few<Block>,
+  own: Record,
+  has_common_values: Bool,
+) {
   inner = Record { a: :zero, b: :absent }
   common = if has_common_values {
-    Record { a: :word, b: :zero, items: some([inner]), home: [inner] }
+    Record {
+      a: :word,
+      b: :zero,
+      tags: some([:zero, :word, :word]),
+      items: some([inner, inner]),
+      home: [inner],
+    }
   } else {
     Record { a: :absent, b: :absent }
   }
 
-  case = Case { common, own }
+  case = Case { common, own, piece }
   case.check(blocks)
 
   // A long template nearly always lacks some value, and then its text wouldn't be compared.
