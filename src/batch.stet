@@ -32,8 +32,22 @@ pub fn prepare(template: Template, records: Records, label_field: Str) -> Batch 
       and fill.fill(template, [records.common, record]) == :held(held.problems)
   }
 
+  // No two letters get the same file name.
+  claim every later in 0..result.letters.size {
+    every earlier in 0..later {
+      result.file_name(result.letters[earlier].recipient)
+        != result.file_name(result.letters[later].recipient)
+    }
+  }
+
   var letters = List<Letter>(), held = List<Held>()
   for index, record in records.recipients {
+    invariant every later in 0..letters.size {
+      every earlier in 0..later {
+        letters[earlier].recipient.number < letters[later].recipient.number
+      }
+    }
+
     recipient = Recipient { number: index + 1, label: label_of(record, label_field) }
     match fill.fill(template, [records.common, record]) {
       :letter(text) => letters.push(Letter { recipient, text })
@@ -58,12 +72,19 @@ const longest_label_bytes = 80
 // The number keeps names apart and in order. Only the letters and digits of the label are used, so
 // that a record can't choose a path.
 pub fn Batch.file_name(self, recipient: Recipient) -> Text {
+  // Names differ in their digits, so they stay apart on a disk that ignores case or accents.
+  claim if recipient.number > 0 { leading_number(result) == recipient.number }
+
   number = recipient.number.zero_pad(max(3, "{@size()}".size))
   label = unicode.nfc(unicode.lower(recipient.label else ""))
   words = unicode.split_where(label, c => not is_in_word(c)).filter(word => not word.is_empty())
   if words.is_empty() { return "{number}.txt" }
 
   "{number}-{words.join("-").first_bytes(longest_label_bytes).trim_suffix("-")}.txt"
+}
+
+spec fn leading_number(name: [u8]) -> Int? {
+  parsed_int(name[..name.find_where(byte => not '0' <= byte <= '9') else name.size])
 }
 
 // Many scripts write their vowels as combining marks, whose categories begin with M.

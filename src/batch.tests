@@ -18,6 +18,14 @@ test "a file's name has only the letters and digits of the label" {
   expect batch_of(`[{"due": 1, "name": "` + label + `"}]`).file_names() == ["{expected}"]
 }
 
+test "whatever the label, a file's name is one that can be saved" (label: Text, repeats: u8) {
+  batch = Batch { letters: [], held: [] }
+  name = batch.file_name(Recipient { number: 7, label: label.repeat(repeats) })
+  expect name == "007.txt" or (name.starts_with("007-") and name.ends_with(".txt"))
+  expect name.size <= "007-.txt".size + 80
+  expect name.trim_suffix(".txt").bytes.all(byte => byte is 'a'..='z' | '0'..='9' | '-' | 128..=255)
+}
+
 test "a long label is cut short, and numbers are wide enough to sort" {
   record = `{"due": 1, "who": {"id": "` + "é".repeat(300) + `"}}`
   batch = batch_of("[{List.filled(1000, record).join(",")}]", "who.id")
