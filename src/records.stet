@@ -11,6 +11,9 @@ pub data Records { common: Value, recipients: List<Value> }
 
 // Accepts a list of recipients, or a record that has that list as its "recipients".
 pub fn parse(source: [u8]) -> Records {
+  // The values that the letters share don't lead to the other recipients.
+  claim if succeeds { result.common.member("recipients") is none }
+
   document = json.parse_with(source, json.Options { max_depth: deepest_nesting })
   root = document.root()
   match root.value() {
@@ -39,6 +42,9 @@ fn read_recipients(list: json.Node) -> List<Value> {
 }
 
 fn read_value(node: json.Node) -> Value {
+  // No number is taken for a missing value, or changed.
+  claim if node.value() is :number(written) { result is :number(kept) and kept == written }
+
   match node.value() {
     :null => :missing
     :bool(is_set) => :flag(is_set)
