@@ -1,4 +1,5 @@
 // Decides which blank lines a letter keeps.
+import ./sheet { Gap, Row, final_gap, spaced, up_to_last_text }
 
 pub type Line =
   | text(Text)
@@ -22,12 +23,17 @@ pub fn tidy(lines: [Line]) -> List<Line> {
   // Where no line was emptied, the spacing is as it was typed.
   claim if every line in lines { line is not :emptied } { result == lines }
 
+  // The paragraphs keep just the spacing that's described above.
+  claim texts(result) == spaced(rows(lines))
+
   var kept = List<Line>()
 
   // These describe the gap since the last line of text.
   var run = 0, longest_run = 0, has_emptied = false
   for at, line in lines {
     invariant kept.filter(each => each is :text(_)) == lines[..at].filter(each => each is :text(_))
+    invariant texts(kept) == up_to_last_text(rows(lines[..at]))
+    invariant final_gap(rows(lines[..at])) == Gap { last_run: run, longest_run, has_emptied }
     invariant 0 <= run <= longest_run
     invariant kept.count(each => each is :blank) + longest_run
       <= lines[..at].count(each => each is :blank)
@@ -67,4 +73,16 @@ pub fn tidy(lines: [Line]) -> List<Line> {
 
 spec fn is_single_spaced(lines: [Line]) -> Bool {
   every at in 1..lines.size { not (lines[at - 1] is :blank and lines[at] is :blank) }
+}
+
+pub spec fn rows(lines: [Line]) -> [Row] {
+  lines.map(line => match line {
+    :text(text) => Row.text(text)
+    :blank => :blank
+    :emptied => :emptied
+  })
+}
+
+pub spec fn texts(lines: [Line]) -> [[u8]] {
+  lines.map(line => if line is :text(text) { text.bytes } else { [] })
 }

@@ -1,0 +1,137 @@
+// Says what a page looks like after any run of strokes. Only claims use this, and it's kept apart
+// from page.stet and layout.stet so that one slip can't change both.
+
+// One thing that's put on a page.
+pub spec type Stroke =
+  | text(List<u8>)   // The template's own text, with no line break.
+  | value(List<u8>)  // A value, a phrase or a piece, which may have several lines.
+  | mark             // A mark that prints nothing.
+  | line_break
+
+pub spec type Row = text(List<u8>) | blank | emptied
+
+// `rows` are the lines that have ended, and the other fields describe the one that hasn't.
+pub spec data Sheet { rows: List<Row>, current: List<u8>, has_mark: Bool }
+
+pub spec fn drawn(strokes: [Stroke]) -> Sheet {
+  last = strokes.last() else return Sheet { rows: [], current: [], has_mark: false }
+  sheet = drawn(strokes[..strokes.size - 1])
+  match last {
+    :text(text) => sheet.with_text(text)
+    :value(value) =>
+      sheet.with_lines(lines_of(value), if is_spacing(sheet.current) { sheet.current } else { [] })
+    :mark => Sheet { ..sheet, has_mark: true }
+    :line_break => sheet.with_break()
+  }
+}
+
+pub spec fn Sheet.with_text(self, text: [u8]) -> Sheet {
+  Sheet { ..self, current: @current + text }
+}
+
+// A line that shows nothing is emptied if a mark stood on it, and is only blank if none did.
+pub spec fn Sheet.with_break(self) -> Sheet {
+  row: Row = if not is_spacing(@current) {
+    :text(@current)
+  } else if @has_mark {
+    :emptied
+  } else {
+    :blank
+  }
+
+  Sheet { rows: @rows + [row], current: [], has_mark: false }
+}
+
+pub spec fn Sheet.with_lines(self, lines: [[u8]], indent: [u8]) -> Sheet {
+  last = lines.last() else return self
+  if lines.size == 1 { return @with_text(last) }
+
+  @with_lines(lines[..lines.size - 1], indent)
+    .with_break()
+    .with_text(if last.size == 0 { [] } else { indent + last })
+}
+
+pub spec fn lines_of(text: [u8]) -> [[u8]] {
+  opaque
+  all = text.line_list()
+  if all.size == 0 or not all[0].starts_with("\u{feff}") { return all }
+  if text.size == 3 { [] } else { [all[0][3..]] + all[1..] }
+}
+
+pub spec fn is_invisible(text: [u8]) -> Bool {
+  every code in utf8_chars(text) { is_blank_char(code) }
+}
+
+// A page break can't be seen, but it isn't mere spacing.
+pub spec fn is_spacing(text: [u8]) -> Bool { is_invisible(text) and not text.has(12) }
+
+// The lines of the finished page.
+pub spec fn laid_out(strokes: [Stroke]) -> [[u8]] {
+  sheet = drawn(strokes)
+  spaced(
+    if sheet.has_mark or sheet.current.size > 0 { sheet.with_break().rows } else { sheet.rows }
+  )
+}
+
+// A gap is the rows between two lines of text, or before the first, or after the last.
+pub spec data Gap { last_run: Int, longest_run: Int, has_emptied: Bool }
+
+pub spec fn final_gap(rows: [Row]) -> Gap {
+  claim 0 <= result.last_run <= result.longest_run
+
+  if rows.last() is none | some(:text(_)) {
+    return Gap { last_run: 0, longest_run: 0, has_emptied: false }
+  }
+
+  gap = final_gap(rows[..rows.size - 1])
+  if rows[rows.size - 1] is :emptied { return Gap { ..gap, last_run: 0, has_emptied: true } }
+
+  Gap { ..gap, last_run: gap.last_run + 1, longest_run: max(gap.longest_run, gap.last_run + 1) }
+}
+
+// A gap keeps its longest run of blank lines. One at an edge keeps none if a line in it was
+// emptied.
+pub spec fn Gap.lines(self, is_at_edge: Bool) -> [[u8]] {
+  range_list(0, if is_at_edge and @has_emptied { 0 } else { @longest_run }).map(_ => "".bytes)
+}
+
+pub spec fn spaced(rows: [Row]) -> [[u8]] { up_to_last_text(rows) + final_gap(rows).lines(true) }
+
+pub spec fn up_to_last_text(rows: [Row]) -> [[u8]] {
+  last = rows.last() else return []
+  earlier = up_to_last_text(rows[..rows.size - 1])
+  :text(text) = last else return earlier
+
+  earlier + final_gap(rows[..rows.size - 1]).lines(earlier.size == 0) + [text]
+}
+
+// A line that has a mark, and otherwise only spacing, is emptied.
+pub proof fn a_line_of_marks_is_emptied(before: [Stroke], line: [Stroke]) {
+  require before.last() is none | some(:line_break)
+  require any stroke in line { stroke is :mark }
+  require every stroke in line {
+    stroke is :mark or (stroke is :text(text) and is_utf8(text) and is_spacing(text))
+  }
+
+  claim drawn(before + line + [:line_break]).rows == drawn(before).rows + [:emptied]
+
+  stays_spacing(before, line)
+}
+
+proof fn stays_spacing(before: [Stroke], line: [Stroke]) {
+  require before.last() is none | some(:line_break)
+  require every stroke in line {
+    stroke is :mark or (stroke is :text(text) and is_utf8(text) and is_spacing(text))
+  }
+
+  spec sheet = drawn(before + line)
+  claim sheet.rows == drawn(before).rows and is_utf8(sheet.current) and is_spacing(sheet.current)
+  claim sheet.has_mark == any stroke in line { stroke is :mark }
+
+  if line.last() is some(last) {
+    earlier = line[..line.size - 1]
+    stays_spacing(before, earlier)
+    prove (before + line)[..before.size + earlier.size] == before + earlier
+    if last is :text(text) { utf8_chars_join(drawn(before + earlier).current, text) }
+  }
+}
