@@ -1,10 +1,12 @@
 // Fills a template for one recipient.
 import ./marks { Place }
 import ./page { Page }
-import ./phrase { Style }
+import ./phrase { Style, phrased }
 import ./required { can_be_shown, has_all_values, has_values, is_single }
+import ./sheet { Stroke, laid_out }
 import ./template { Branches, Field, Node, Template }
 import ./values { Name, Value, look_up, meaning }
+import ./wording { all_strokes, item_parts, letter_lines, repeated, shown, strokes, visible_lines }
 
 pub type Outcome = letter(Text) | held(List<Problem>)
 
@@ -32,6 +34,11 @@ pub fn fill(template: Template, scopes: [Value]) -> Outcome {
   // No letter is written with a value missing, and none is held back without a reason.
   claim if result is :letter(_) { has_all_values(template.nodes, scopes) }
   claim if result is :held(problems) { problems.size > 0 }
+
+  // A letter has just the text that its template and records give it.
+  claim if result is :letter(text) {
+    text == letter_lines(template, scopes).map(line => line + template.line_ending.bytes).join("")
+  }
 
   var draft = Draft { page: Page(), problems: [] }
   draft.add_nodes(template.nodes, Context { scopes, within: none })
@@ -68,14 +75,25 @@ spec fn reports_unless(before: Draft, after: Draft, is_complete: Bool) -> Bool {
     or (is_complete and after.problems.size == before.problems.size)
 }
 
+// Unless there's a new problem, the page has gained just these strokes.
+spec fn writes(before: Draft, after: Draft, added: [Stroke]) -> Bool {
+  after.problems.size > before.problems.size or after.page.strokes == before.page.strokes + added
+}
+
 fn Draft.add_nodes(edit self, nodes: [Node], context: Context) {
   claim reports_unless(old self, self, has_all_values(nodes, context.scopes))
+  claim writes(old self, self, all_strokes(nodes, context.scopes))
 
-  for node in nodes { @add_node(node, context) }
+  for at, node in nodes {
+    invariant writes(old self, self, all_strokes(nodes[..at], context.scopes))
+
+    @add_node(node, context)
+  }
 }
 
 fn Draft.add_node(edit self, node: Node, context: Context) {
   claim reports_unless(old self, self, has_values(node, context.scopes))
+  claim writes(old self, self, strokes(node, context.scopes))
 
   match node {
     :text(text) => @page.add(text)
@@ -93,6 +111,7 @@ fn Draft.add_node(edit self, node: Node, context: Context) {
 
 fn Draft.add_field(edit self, field: Field, style: Style, context: Context) {
   claim reports_unless(old self, self, can_be_shown(meaning(context.scopes, field.name)))
+  claim writes(old self, self, strokes(:field(field, style), context.scopes))
 
   value = look_up(context.scopes, field.name)
   if value is :list(items) { return @add_list(field, items, style, context) }
@@ -105,6 +124,7 @@ fn Draft.add_field(edit self, field: Field, style: Style, context: Context) {
 
 fn Draft.add_list(edit self, field: Field, items: [Value], style: Style, context: Context) {
   claim reports_unless(old self, self, items.size > 0 and every item in items { is_single(item) })
+  claim writes(old self, self, [:value(phrased(items.map(item => shown(item)), style))])
 
   if items.is_empty() {
     @problems.push(:field(context.describe(field.name), :empty, field.place))
@@ -112,6 +132,11 @@ fn Draft.add_list(edit self, field: Field, items: [Value], style: Style, context
 
   var parts = List<Text>()
   for index, item in items {
+    invariant @page.strokes == old @page.strokes
+    invariant if @problems.size == old @problems.size {
+      parts == items[..index].map(done => shown(done))
+    }
+
     if item.printed() is some(text) {
       parts.push(text)
     } else {
@@ -124,6 +149,7 @@ fn Draft.add_list(edit self, field: Field, items: [Value], style: Style, context
 
 fn Draft.add_condition(edit self, name: Name, branches: Branches, context: Context) {
   claim reports_unless(old self, self, has_values(:when(name, branches), context.scopes))
+  claim writes(old self, self, strokes(:when(name, branches), context.scopes))
 
   @page.note_mark()
   if look_up(context.scopes, name).counts() {
@@ -137,6 +163,7 @@ fn Draft.add_condition(edit self, name: Name, branches: Branches, context: Conte
 // they owe nothing.
 fn Draft.add_loop(edit self, field: Field, branches: Branches, context: Context) {
   claim reports_unless(old self, self, has_values(:each(field, branches), context.scopes))
+  claim writes(old self, self, strokes(:each(field, branches), context.scopes))
 
   @page.note_mark()
   value = look_up(context.scopes, field.name)
@@ -144,7 +171,12 @@ fn Draft.add_loop(edit self, field: Field, branches: Branches, context: Context)
     value else return @reject(value, :not_list, context.describe(field.name), field.place)
 
   if items.is_empty() { @add_nodes(branches.otherwise, context) }
-  for index, item in items { @add_item(field, index, item, branches.body, context) }
+  for index, item in items {
+    invariant items.size == 0
+      or writes(old self, self, [:mark] + repeated(branches, items[..index], context.scopes))
+
+    @add_item(field, index, item, branches.body, context)
+  }
 }
 
 // An item that's missing has no names, so all of them would be taken from the records around it.
@@ -161,6 +193,7 @@ fn Draft.add_item(
     self,
     item is not :missing and has_all_values(body, context.scopes + [item]),
   )
+  claim writes(old self, self, all_strokes(body, context.scopes + [item]))
 
   description = context.describe_item(list.name, index)
   if item is :missing {
@@ -172,6 +205,7 @@ fn Draft.add_item(
 
 fn Draft.add_record(edit self, field: Field, branches: Branches, context: Context) {
   claim reports_unless(old self, self, has_values(:enter(field, branches), context.scopes))
+  claim writes(old self, self, strokes(:enter(field, branches), context.scopes))
 
   value = look_up(context.scopes, field.name)
   description = context.describe(field.name)
@@ -195,6 +229,7 @@ fn Draft.add_joined_items(
     self,
     has_values(:join_items(field, style, branches), context.scopes),
   )
+  claim writes(old self, self, strokes(:join_items(field, style, branches), context.scopes))
 
   value = look_up(context.scopes, field.name)
   description = context.describe(field.name)
@@ -203,6 +238,11 @@ fn Draft.add_joined_items(
   problems_before = @problems.size
   var parts = List<Text>()
   for index, item in items {
+    invariant @page.strokes == old @page.strokes
+    invariant if @problems.size == problems_before {
+      parts == item_parts(branches, items[..index], context.scopes)
+    }
+
     invariant if @problems.size == problems_before {
       every done in items[..index] {
         done is not :missing and has_all_values(branches.body, context.scopes + [done])
@@ -211,8 +251,8 @@ fn Draft.add_joined_items(
 
     outer_page = replace(edit @page, Page())
     @add_item(field, index, item, branches.body, context)
-    lines = text_lines(replace(edit @page, outer_page))
-    if not lines.is_empty() { parts.push(lines.join(" ")) }
+    part = text_lines(replace(edit @page, outer_page)).join(" ")
+    if not part.is_blank() { parts.push(part) }
   }
 
   if @problems.size > problems_before { return }
@@ -227,6 +267,7 @@ fn Draft.add_joined_lines(
   context: Context,
 ) {
   claim reports_unless(old self, self, has_all_values(branches.body, context.scopes))
+  claim writes(old self, self, strokes(:join_lines(place, style, branches), context.scopes))
 
   problems_before = @problems.size
   parts = text_lines(@fill_apart(branches.body, context))
@@ -236,7 +277,12 @@ fn Draft.add_joined_lines(
 }
 
 fn text_lines(take filled: Page) -> List<Text> {
-  filled.finish().map(line => "{line.trim()}").filter(line => not line.is_blank())
+  claim result == visible_lines(filled.strokes)
+
+  spec expected = laid_out(filled.strokes).map(line => line.trim())
+  lines = filled.finish().map(line => "{line.trim()}")
+  prove lines == expected
+  lines.filter(line => not line.is_blank())
 }
 
 // With nothing to list and no {{else}}, the sentence would have a hole, as in "Please bring ."
@@ -249,6 +295,15 @@ fn Draft.add_phrase(
   context: Context,
 ) {
   claim reports_unless(old self, self, parts.size > 0 or otherwise.size > 0)
+  claim writes(
+    old self,
+    self,
+    if parts.size > 0 {
+      [:value(phrased(parts, style))]
+    } else {
+      all_strokes(otherwise, context.scopes)
+    },
+  )
 
   if not parts.is_empty() { return @page.insert(phrase.join(parts, style)) }
   if otherwise.is_empty() { return @problems.push(if_empty) }
@@ -259,6 +314,10 @@ fn Draft.add_phrase(
 // A piece is inserted as a value is, so it can stand in a sentence or be indented as a block.
 fn Draft.add_piece(edit self, nodes: [Node], context: Context) {
   claim reports_unless(old self, self, has_all_values(nodes, context.scopes))
+  claim writes(old self, self, [
+    :mark,
+    :value(laid_out(all_strokes(nodes, context.scopes)).join("\n")),
+  ])
 
   lines = @fill_apart(nodes, context).finish()
   @page.note_mark()
@@ -268,6 +327,8 @@ fn Draft.add_piece(edit self, nodes: [Node], context: Context) {
 // Fills the nodes on a page of their own.
 fn Draft.fill_apart(edit self, nodes: [Node], context: Context) -> Page {
   claim reports_unless(old self, self, has_all_values(nodes, context.scopes))
+  claim @page.strokes == old @page.strokes
+  claim @problems.size > old @problems.size or result.strokes == all_strokes(nodes, context.scopes)
 
   outer_page = replace(edit @page, Page())
   @add_nodes(nodes, context)

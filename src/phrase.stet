@@ -8,14 +8,7 @@ pub table Style | written: Str {
 
 // Gives "a", "a and b" or "a, b, and c".
 pub fn join(items: [Text], style: Style) -> Text {
-  claim result.bytes
-    == if items.size <= 1 {
-      separated(items, [])
-    } else {
-      separated(items[..items.size - 1], pause(items, style))
-        + last_pause(items, style)
-        + items[items.size - 1].bytes
-    }
+  claim result == phrased(items, style)
 
   // With "Paris, France" among the items, commas wouldn't show where each one ends.
   has_inner_comma = items.any(item => item.contains(", "))
@@ -49,16 +42,20 @@ fn separator(index: Size, count: Size, style: Style, has_inner_comma: Bool) -> T
   if index == count - 1 { "{pause}{style.written} " } else { pause }
 }
 
-spec fn separated(items: [Text], between: [u8]) -> [u8] {
-  last = items.last() else return []
-  if items.size == 1 {
-    last.bytes
-  } else {
-    separated(items[..items.size - 1], between) + between + last.bytes
-  }
+pub spec fn phrased(items: [[u8]], style: Style) -> [u8] {
+  if items.size <= 1 { return separated(items, []) }
+
+  separated(items[..items.size - 1], pause(items, style))
+    + last_pause(items, style)
+    + items[items.size - 1]
 }
 
-spec fn pause(items: [Text], style: Style) -> [u8] {
+spec fn separated(items: [[u8]], between: [u8]) -> [u8] {
+  last = items.last() else return []
+  if items.size == 1 { last } else { separated(items[..items.size - 1], between) + between + last }
+}
+
+spec fn pause(items: [[u8]], style: Style) -> [u8] {
   if style is not :commas and items.any(item => item.contains(", ")) {
     "; ".bytes
   } else {
@@ -66,7 +63,7 @@ spec fn pause(items: [Text], style: Style) -> [u8] {
   }
 }
 
-spec fn last_pause(items: [Text], style: Style) -> [u8] {
+spec fn last_pause(items: [[u8]], style: Style) -> [u8] {
   before = if items.size == 2 { " ".bytes } else { pause(items, style) }
   match style {
     :every_one => before + "and ".bytes

@@ -1,0 +1,93 @@
+// Says what a letter's text is, if the records have all of its values. Only claims use this, and
+// it's kept apart from the code that fills a letter so that one slip can't change both.
+import ./phrase { Style, phrased }
+import ./sheet { Stroke, is_invisible, laid_out }
+import ./template { Branches, Node, Template }
+import ./values { Value, meaning }
+
+pub spec fn letter_lines(template: Template, scopes: [Value]) -> [[u8]] {
+  laid_out(all_strokes(template.nodes, scopes))
+}
+
+pub spec fn all_strokes(nodes: [Node], scopes: [Value]) -> [Stroke] {
+  nodes.flat_map(node => strokes(node, scopes))
+}
+
+pub spec fn strokes(node: Node, scopes: [Value]) -> [Stroke] {
+  match node {
+    :text(text) => [:text(text)]
+    :line_break => [:line_break]
+    :silent => [:mark]
+    :field(field, style) => match meaning(scopes, field.name) {
+      :list(items) => [:value(phrased(items.map(item => shown(item)), style))]
+      else => [:value(shown(meaning(scopes, field.name)))]
+    }
+    :when(name, branches) => if holds(meaning(scopes, name)) {
+      [:mark] + all_strokes(branches.body, scopes)
+    } else {
+      [:mark] + all_strokes(branches.otherwise, scopes)
+    }
+    :each(field, branches) => if items_of(meaning(scopes, field.name)).size > 0 {
+      [:mark] + repeated(branches, items_of(meaning(scopes, field.name)), scopes)
+    } else {
+      [:mark] + all_strokes(branches.otherwise, scopes)
+    }
+    :enter(field, branches) => if meaning(scopes, field.name) is :missing {
+      all_strokes(branches.otherwise, scopes)
+    } else {
+      all_strokes(branches.body, scopes + [meaning(scopes, field.name)])
+    }
+    :join_items(field, style, branches) => {
+      parts = item_parts(branches, items_of(meaning(scopes, field.name)), scopes)
+      if parts.size > 0 {
+        [:value(phrased(parts, style))]
+      } else {
+        all_strokes(branches.otherwise, scopes)
+      }
+    }
+    :join_lines(_, style, branches) => {
+      parts = visible_lines(all_strokes(branches.body, scopes))
+      if parts.size > 0 {
+        [:value(phrased(parts, style))]
+      } else {
+        all_strokes(branches.otherwise, scopes)
+      }
+    }
+    :piece(nodes) => [:mark, :value(laid_out(all_strokes(nodes, scopes)).join("\n"))]
+  }
+}
+
+pub spec fn repeated(branches: Branches, items: [Value], scopes: [Value]) -> [Stroke] {
+  last = items.last() else return []
+  repeated(branches, items[..items.size - 1], scopes) + all_strokes(branches.body, scopes + [last])
+}
+
+// Every item of the list is a part of the phrase, on one line, unless it comes out blank.
+pub spec fn item_parts(branches: Branches, items: [Value], scopes: [Value]) -> [[u8]] {
+  last = items.last() else return []
+  earlier = item_parts(branches, items[..items.size - 1], scopes)
+  part = visible_lines(all_strokes(branches.body, scopes + [last])).join(" ")
+  if is_invisible(part) { earlier } else { earlier + [part] }
+}
+
+pub spec fn visible_lines(strokes: [Stroke]) -> [[u8]] {
+  laid_out(strokes).map(line => line.trim()).filter(line => not is_invisible(line))
+}
+
+// Whether {{#if}} includes its section. Only these three values leave it out, so zero doesn't.
+pub spec fn holds(value: Value) -> Bool {
+  not (value is :missing | :flag(false) or (value is :list(items) and items.size == 0))
+}
+
+pub spec fn shown(value: Value) -> [u8] {
+  match value {
+    :number(written) | :text(written) => written
+    :flag(true) => "yes"
+    :flag(false) => "no"
+    else => []
+  }
+}
+
+pub spec fn items_of(value: Value) -> [Value] {
+  if value is :list(items) { items } else { [] }
+}
