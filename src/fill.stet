@@ -266,7 +266,11 @@ fn Draft.add_joined_lines(
   branches: Branches,
   context: Context,
 ) {
-  claim reports_unless(old self, self, has_all_values(branches.body, context.scopes))
+  claim reports_unless(
+    old self,
+    self,
+    has_values(:join_lines(place, style, branches), context.scopes),
+  )
   claim writes(old self, self, strokes(:join_lines(place, style, branches), context.scopes))
 
   problems_before = @problems.size
@@ -294,7 +298,11 @@ fn Draft.add_phrase(
   if_empty: Problem,
   context: Context,
 ) {
-  claim reports_unless(old self, self, parts.size > 0 or otherwise.size > 0)
+  claim reports_unless(
+    old self,
+    self,
+    parts.size > 0 or (otherwise.size > 0 and has_all_values(otherwise, context.scopes)),
+  )
   claim writes(
     old self,
     self,

@@ -191,6 +191,15 @@ test "join's else is used when there's nothing to list" {
   expect filled(text, `{}`) == "held: xs is missing (t, line 2)"
 }
 
+test "a join's else needs its values only when it's used" {
+  text = each(
+    `{{#join xs}}{{.}}{{else}}{{b}}{{/join}}`,
+    `{{#join}}{{#if xs}}1{{/if}}{{else}}{{b}}{{/join}}`,
+  )
+  expect filled(text, `{"xs": [1]}`) == "1¶"
+  expect filled(text, `{"xs": []}`) == "held: b is missing (t, line 1)"
+}
+
 test "join with no name lists its own lines" {
   text = `Bring {{#join}}¶{{#if a}}ID{{/if}}¶¶{{#each xs}}¶  form {{.}}¶{{/each}}¶{{/join}}.`
   expect filled(text, `{"a": true, "xs": [1, 2]}`) == "Bring ID, form 1, and form 2.¶"

@@ -1,10 +1,10 @@
 // Says which values a letter needs. Only claims use this, and it's kept apart from the code that
 // fills a letter so that one slip can't change both.
-import ./template { Node }
+import ./template { Branches, Node }
 import ./values { Value, meaning }
+import ./wording { all_strokes, holds, item_parts, visible_lines }
 
-// Whether the records have every value that these nodes would use. It leaves out the {{else}} of a
-// join, since whether that's used depends on the text that the items come out as.
+// Whether the records have every value that these nodes would use.
 pub spec fn has_all_values(nodes: [Node], scopes: [Value]) -> Bool {
   every node in nodes { has_values(node, scopes) }
 }
@@ -13,7 +13,7 @@ pub spec fn has_values(node: Node, scopes: [Value]) -> Bool {
   match node {
     :text(_) | :line_break | :silent => true
     :field(field, _) => can_be_shown(meaning(scopes, field.name))
-    :when(name, branches) => if meaning(scopes, name).counts() {
+    :when(name, branches) => if holds(meaning(scopes, name)) {
       has_all_values(branches.body, scopes)
     } else {
       has_all_values(branches.otherwise, scopes)
@@ -25,17 +25,24 @@ pub spec fn has_values(node: Node, scopes: [Value]) -> Bool {
       }
     :enter(field, branches) => match meaning(scopes, field.name) {
       :record(_) => has_all_values(branches.body, scopes + [meaning(scopes, field.name)])
-      :missing => branches.otherwise.size > 0 and has_all_values(branches.otherwise, scopes)
+      :missing => has_fallback(branches, scopes)
       else => false
     }
     :join_items(field, _, branches) => meaning(scopes, field.name) is :list(items)
-      and (items.size > 0 or branches.otherwise.size > 0)
+      and (item_parts(branches, items, scopes).size > 0 or has_fallback(branches, scopes))
       and every item in items {
         item is not :missing and has_all_values(branches.body, scopes + [item])
       }
     :join_lines(_, _, branches) => has_all_values(branches.body, scopes)
+      and (visible_lines(all_strokes(branches.body, scopes)).size > 0
+        or has_fallback(branches, scopes))
     :piece(nodes) => has_all_values(nodes, scopes)
   }
+}
+
+// Whether there's an {{else}}, and the records have its values.
+spec fn has_fallback(branches: Branches, scopes: [Value]) -> Bool {
+  branches.otherwise.size > 0 and has_all_values(branches.otherwise, scopes)
 }
 
 pub spec fn can_be_shown(value: Value) -> Bool {
