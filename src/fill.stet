@@ -2,10 +2,13 @@
 import ./marks { Place }
 import ./page { Page }
 import ./phrase { Style, phrased }
-import ./required { can_be_shown, has_all_values, has_values, is_single }
+import ./reasons {
+  Reason, View, all_reasons, as_reasons, has_text, holes, item_reasons, reasons, reasons_to_hold,
+}
+import ./required { has_all_values }
 import ./sheet { Stroke, laid_out }
 import ./template { Branches, Field, Node, Template }
-import ./values { Name, Value, look_up, meaning }
+import ./values { Name, Value, look_up }
 import ./wording { all_strokes, item_parts, letter_lines, repeated, shown, strokes, visible_lines }
 
 pub type Outcome = letter(Text) | held(List<Problem>)
@@ -31,9 +34,16 @@ Problem is Shown {
 
 // `scopes` are the records that names are looked up in, with the recipient's last.
 pub fn fill(template: Template, scopes: [Value]) -> Outcome {
-  // No letter is written with a value missing, and none is held back without a reason.
-  claim if result is :letter(_) { has_all_values(template.nodes, scopes) }
-  claim if result is :held(problems) { problems.size > 0 }
+  // No letter is written with a value missing, and a complete one is written unless it has no text.
+  claim (result is :letter(_))
+    == (has_all_values(template.nodes, scopes) and has_text(template, scopes))
+
+  // One that's held back has a problem. Each problem is a real one, and none is left out.
+  claim if result is :held(problems) {
+    problems.size > 0
+      and every given in as_reasons(problems) { reasons_to_hold(template, scopes).has(given) }
+      and every real in reasons_to_hold(template, scopes) { as_reasons(problems).has(real) }
+  }
 
   // A letter has just the text that its template and records give it.
   claim if result is :letter(text) {
@@ -53,6 +63,8 @@ pub fn fill(template: Template, scopes: [Value]) -> Outcome {
 // `within` tells the report which value is the innermost, as in "item 2 of loans".
 type Context { scopes: List<Value>, within: Text? }
 
+spec fn Context.view(self) -> View { View { scopes: @scopes, within: @within } }
+
 fn Context.enter(self, value: Value, description: Str) -> Context {
   Context { scopes: @scopes + [value], within: description }
 }
@@ -69,10 +81,10 @@ fn Context.describe_item(self, list: Name, index: Size) -> Text {
 // Filling carries on after a problem, so that one report names everything that needs mending.
 type Draft { page: Page, problems: List<Problem> }
 
-// No problem is forgotten, and there's a new one unless the values were all there.
-spec fn reports_unless(before: Draft, after: Draft, is_complete: Bool) -> Bool {
-  after.problems.size > before.problems.size
-    or (is_complete and after.problems.size == before.problems.size)
+// The draft has gained just these problems, and has forgotten none.
+spec fn reports(before: Draft, after: Draft, added: [Reason]) -> Bool {
+  after.problems.size == before.problems.size + added.size
+    and as_reasons(after.problems) == as_reasons(before.problems) + added
 }
 
 // Unless there's a new problem, the page has gained just these strokes.
@@ -80,11 +92,17 @@ spec fn writes(before: Draft, after: Draft, added: [Stroke]) -> Bool {
   after.problems.size > before.problems.size or after.page.strokes == before.page.strokes + added
 }
 
+spec fn fills(before: Draft, after: Draft, node: Node, context: Context) -> Bool {
+  reports(before, after, reasons(node, context.view()))
+    and writes(before, after, strokes(node, context.scopes))
+}
+
 fn Draft.add_nodes(edit self, nodes: [Node], context: Context) {
-  claim reports_unless(old self, self, has_all_values(nodes, context.scopes))
+  claim reports(old self, self, all_reasons(nodes, context.view()))
   claim writes(old self, self, all_strokes(nodes, context.scopes))
 
   for at, node in nodes {
+    invariant reports(old self, self, all_reasons(nodes[..at], context.view()))
     invariant writes(old self, self, all_strokes(nodes[..at], context.scopes))
 
     @add_node(node, context)
@@ -92,8 +110,7 @@ fn Draft.add_nodes(edit self, nodes: [Node], context: Context) {
 }
 
 fn Draft.add_node(edit self, node: Node, context: Context) {
-  claim reports_unless(old self, self, has_values(node, context.scopes))
-  claim writes(old self, self, strokes(node, context.scopes))
+  claim fills(old self, self, node, context)
 
   match node {
     :text(text) => @page.add(text)
@@ -110,8 +127,7 @@ fn Draft.add_node(edit self, node: Node, context: Context) {
 }
 
 fn Draft.add_field(edit self, field: Field, style: Style, context: Context) {
-  claim reports_unless(old self, self, can_be_shown(meaning(context.scopes, field.name)))
-  claim writes(old self, self, strokes(:field(field, style), context.scopes))
+  claim fills(old self, self, :field(field, style), context)
 
   value = look_up(context.scopes, field.name)
   if value is :list(items) { return @add_list(field, items, style, context) }
@@ -123,7 +139,15 @@ fn Draft.add_field(edit self, field: Field, style: Style, context: Context) {
 }
 
 fn Draft.add_list(edit self, field: Field, items: [Value], style: Style, context: Context) {
-  claim reports_unless(old self, self, items.size > 0 and every item in items { is_single(item) })
+  claim reports(
+    old self,
+    self,
+    if items.size == 0 {
+      [:field(context.view().title(field.name), :empty, field.place)]
+    } else {
+      holes(field, items, context.view())
+    },
+  )
   claim writes(old self, self, [:value(phrased(items.map(item => shown(item)), style))])
 
   if items.is_empty() {
@@ -132,6 +156,8 @@ fn Draft.add_list(edit self, field: Field, items: [Value], style: Style, context
 
   var parts = List<Text>()
   for index, item in items {
+    invariant items.size == 0
+      or reports(old self, self, holes(field, items[..index], context.view()))
     invariant @page.strokes == old @page.strokes
     invariant if @problems.size == old @problems.size {
       parts == items[..index].map(done => shown(done))
@@ -148,8 +174,7 @@ fn Draft.add_list(edit self, field: Field, items: [Value], style: Style, context
 }
 
 fn Draft.add_condition(edit self, name: Name, branches: Branches, context: Context) {
-  claim reports_unless(old self, self, has_values(:when(name, branches), context.scopes))
-  claim writes(old self, self, strokes(:when(name, branches), context.scopes))
+  claim fills(old self, self, :when(name, branches), context)
 
   @page.note_mark()
   if look_up(context.scopes, name).counts() {
@@ -162,8 +187,7 @@ fn Draft.add_condition(edit self, name: Name, branches: Branches, context: Conte
 // A list that's missing isn't taken for an empty one, or a misspelled name could tell everyone that
 // they owe nothing.
 fn Draft.add_loop(edit self, field: Field, branches: Branches, context: Context) {
-  claim reports_unless(old self, self, has_values(:each(field, branches), context.scopes))
-  claim writes(old self, self, strokes(:each(field, branches), context.scopes))
+  claim fills(old self, self, :each(field, branches), context)
 
   @page.note_mark()
   value = look_up(context.scopes, field.name)
@@ -172,6 +196,8 @@ fn Draft.add_loop(edit self, field: Field, branches: Branches, context: Context)
 
   if items.is_empty() { @add_nodes(branches.otherwise, context) }
   for index, item in items {
+    invariant items.size == 0
+      or reports(old self, self, item_reasons(branches, field, items[..index], context.view()))
     invariant items.size == 0
       or writes(old self, self, [:mark] + repeated(branches, items[..index], context.scopes))
 
@@ -188,10 +214,15 @@ fn Draft.add_item(
   body: [Node],
   context: Context,
 ) {
-  claim reports_unless(
+  spec title = context.view().item_title(list.name, index)
+  claim reports(
     old self,
     self,
-    item is not :missing and has_all_values(body, context.scopes + [item]),
+    if item is :missing {
+      [:field(title, :missing, list.place)]
+    } else {
+      all_reasons(body, context.view().inside(item, title))
+    },
   )
   claim writes(old self, self, all_strokes(body, context.scopes + [item]))
 
@@ -204,8 +235,7 @@ fn Draft.add_item(
 }
 
 fn Draft.add_record(edit self, field: Field, branches: Branches, context: Context) {
-  claim reports_unless(old self, self, has_values(:enter(field, branches), context.scopes))
-  claim writes(old self, self, strokes(:enter(field, branches), context.scopes))
+  claim fills(old self, self, :enter(field, branches), context)
 
   value = look_up(context.scopes, field.name)
   description = context.describe(field.name)
@@ -224,12 +254,7 @@ fn Draft.add_joined_items(
   branches: Branches,
   context: Context,
 ) {
-  claim reports_unless(
-    old self,
-    self,
-    has_values(:join_items(field, style, branches), context.scopes),
-  )
-  claim writes(old self, self, strokes(:join_items(field, style, branches), context.scopes))
+  claim fills(old self, self, :join_items(field, style, branches), context)
 
   value = look_up(context.scopes, field.name)
   description = context.describe(field.name)
@@ -243,11 +268,7 @@ fn Draft.add_joined_items(
       parts == item_parts(branches, items[..index], context.scopes)
     }
 
-    invariant if @problems.size == problems_before {
-      every done in items[..index] {
-        done is not :missing and has_all_values(branches.body, context.scopes + [done])
-      }
-    }
+    invariant reports(old self, self, item_reasons(branches, field, items[..index], context.view()))
 
     outer_page = replace(edit @page, Page())
     @add_item(field, index, item, branches.body, context)
@@ -266,12 +287,7 @@ fn Draft.add_joined_lines(
   branches: Branches,
   context: Context,
 ) {
-  claim reports_unless(
-    old self,
-    self,
-    has_values(:join_lines(place, style, branches), context.scopes),
-  )
-  claim writes(old self, self, strokes(:join_lines(place, style, branches), context.scopes))
+  claim fills(old self, self, :join_lines(place, style, branches), context)
 
   problems_before = @problems.size
   parts = text_lines(@fill_apart(branches.body, context))
@@ -298,20 +314,14 @@ fn Draft.add_phrase(
   if_empty: Problem,
   context: Context,
 ) {
-  claim reports_unless(
-    old self,
-    self,
-    parts.size > 0 or (otherwise.size > 0 and has_all_values(otherwise, context.scopes)),
-  )
-  claim writes(
-    old self,
-    self,
-    if parts.size > 0 {
-      [:value(phrased(parts, style))]
-    } else {
-      all_strokes(otherwise, context.scopes)
-    },
-  )
+  claim if parts.size > 0 {
+    reports(old self, self, []) and writes(old self, self, [:value(phrased(parts, style))])
+  } else if otherwise.size > 0 {
+    reports(old self, self, all_reasons(otherwise, context.view()))
+      and writes(old self, self, all_strokes(otherwise, context.scopes))
+  } else {
+    reports(old self, self, as_reasons([if_empty]))
+  }
 
   if not parts.is_empty() { return @page.insert(phrase.join(parts, style)) }
   if otherwise.is_empty() { return @problems.push(if_empty) }
@@ -321,11 +331,7 @@ fn Draft.add_phrase(
 
 // A piece is inserted as a value is, so it can stand in a sentence or be indented as a block.
 fn Draft.add_piece(edit self, nodes: [Node], context: Context) {
-  claim reports_unless(old self, self, has_all_values(nodes, context.scopes))
-  claim writes(old self, self, [
-    :mark,
-    :value(laid_out(all_strokes(nodes, context.scopes)).join("\n")),
-  ])
+  claim fills(old self, self, :piece(nodes), context)
 
   lines = @fill_apart(nodes, context).finish()
   @page.note_mark()
@@ -334,7 +340,7 @@ fn Draft.add_piece(edit self, nodes: [Node], context: Context) {
 
 // Fills the nodes on a page of their own.
 fn Draft.fill_apart(edit self, nodes: [Node], context: Context) -> Page {
-  claim reports_unless(old self, self, has_all_values(nodes, context.scopes))
+  claim reports(old self, self, all_reasons(nodes, context.view()))
   claim @page.strokes == old @page.strokes
   claim @problems.size > old @problems.size or result.strokes == all_strokes(nodes, context.scopes)
 

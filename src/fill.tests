@@ -200,6 +200,11 @@ test "a join's else needs its values only when it's used" {
   expect filled(text, `{"xs": []}`) == "held: b is missing (t, line 1)"
 }
 
+test "a join whose body lacks a value names that, and not its else's" {
+  expect filled(`{{#join}}{{a}}{{else}}{{b}}{{/join}} {{c}}`, `{}`)
+    == "held: a is missing (t, line 1); c is missing (t, line 1)"
+}
+
 test "join with no name lists its own lines" {
   text = `Bring {{#join}}¶{{#if a}}ID{{/if}}¶¶{{#each xs}}¶  form {{.}}¶{{/each}}¶{{/join}}.`
   expect filled(text, `{"a": true, "xs": [1, 2]}`) == "Bring ID, form 1, and form 2.¶"

@@ -1,0 +1,147 @@
+// Says why a letter is held back. Only claims use this, and it's kept apart from the code that
+// fills a letter so that one slip can't change both.
+import ./fill { Fault, Problem }
+import ./marks { Place }
+import ./required { has_all_values, has_values, is_single }
+import ./sheet { is_invisible }
+import ./template { Branches, Field, Node, Template }
+import ./values { Name, Value, meaning }
+import ./wording { all_strokes, holds, item_parts, letter_lines, visible_lines }
+
+// A Problem, whose name has no limit on its size.
+pub spec type Reason = field(name: List<u8>, fault: Fault, place: Place) | empty_letter
+
+pub spec fn as_reasons(problems: [Problem]) -> [Reason] {
+  problems.map(problem => match problem {
+    :field(name, fault, place) => Reason.field(name, fault, place)
+    :empty_letter => :empty_letter
+  })
+}
+
+pub spec fn reasons_to_hold(template: Template, scopes: [Value]) -> [Reason] {
+  found = all_reasons(template.nodes, View { scopes, within: none })
+  if found.size == 0 and not has_text(template, scopes) { [:empty_letter] } else { found }
+}
+
+pub spec fn has_text(template: Template, scopes: [Value]) -> Bool {
+  any line in letter_lines(template, scopes) { not is_invisible(line) }
+}
+
+// The records that a node sees, and what the report calls the innermost one.
+pub spec data View { scopes: List<Value>, within: List<u8>? }
+
+pub spec fn View.inside(self, value: Value, title: [u8]) -> View {
+  View { scopes: @scopes + [value], within: title }
+}
+
+pub spec fn View.title(self, name: Name) -> [u8] {
+  within = @within else return if name.steps.size == 0 { "." } else { name.steps.join(".") }
+  if name.steps.size == 0 { within } else { name.steps.join(".") + " in " + within }
+}
+
+pub spec fn View.item_title(self, list: Name, index: Int) -> [u8] {
+  "item " + signed_decimal(index + 1) + " of " + @title(list)
+}
+
+pub spec fn all_reasons(nodes: [Node], view: View) -> [Reason] {
+  claim (result.size == 0) == has_all_values(nodes, view.scopes)
+
+  last = nodes.last() else return []
+  all_reasons(nodes[..nodes.size - 1], view) + reasons(last, view)
+}
+
+pub spec fn reasons(node: Node, view: View) -> [Reason] {
+  // There's a reason just when the records lack a value that the node uses.
+  claim (result.size == 0) == has_values(node, view.scopes)
+
+  match node {
+    :text(_) | :line_break | :silent => []
+    :field(field, _) => match meaning(view.scopes, field.name) {
+      :number(_) | :text(_) | :flag(_) => []
+      :list(items) => if items.size == 0 {
+        [reason(field, :empty, view)]
+      } else {
+        holes(field, items, view)
+      }
+      :record(_) => [reason(field, :not_printable, view)]
+      :missing => [reason(field, :missing, view)]
+    }
+    :when(name, branches) => if holds(meaning(view.scopes, name)) {
+      all_reasons(branches.body, view)
+    } else {
+      all_reasons(branches.otherwise, view)
+    }
+    :each(field, branches) => match meaning(view.scopes, field.name) {
+      :list(items) => if items.size == 0 {
+        all_reasons(branches.otherwise, view)
+      } else {
+        item_reasons(branches, field, items, view)
+      }
+      :missing => [reason(field, :missing, view)]
+      else => [reason(field, :not_list, view)]
+    }
+    :enter(field, branches) => match meaning(view.scopes, field.name) {
+      :record(_) => all_reasons(
+        branches.body,
+        view.inside(meaning(view.scopes, field.name), view.title(field.name)),
+      )
+      :missing => fallback_reasons(branches, reason(field, :missing, view), view)
+      else => [reason(field, :not_record, view)]
+    }
+    // Until a join's body has its values, nobody can tell whether its {{else}} is needed.
+    :join_items(field, _, branches) => match meaning(view.scopes, field.name) {
+      :list(items) => {
+        found = item_reasons(branches, field, items, view)
+        if found.size > 0 or item_parts(branches, items, view.scopes).size > 0 { return found }
+
+        fallback_reasons(branches, reason(field, :empty, view), view)
+      }
+      :missing => [reason(field, :missing, view)]
+      else => [reason(field, :not_list, view)]
+    }
+    :join_lines(place, _, branches) => {
+      found = all_reasons(branches.body, view)
+      if found.size > 0 or visible_lines(all_strokes(branches.body, view.scopes)).size > 0 {
+        return found
+      }
+
+      fallback_reasons(branches, :field("#join", :empty, place), view)
+    }
+    :piece(nodes) => all_reasons(nodes, view)
+  }
+}
+
+spec fn reason(field: Field, fault: Fault, view: View) -> Reason {
+  :field(view.title(field.name), fault, field.place)
+}
+
+pub spec fn fallback_reasons(branches: Branches, without_else: Reason, view: View) -> [Reason] {
+  if branches.otherwise.size == 0 { [without_else] } else { all_reasons(branches.otherwise, view) }
+}
+
+// The items of a list field that can't be printed.
+pub spec fn holes(list: Field, items: [Value], view: View) -> [Reason] {
+  claim (result.size == 0) == every item in items { is_single(item) }
+
+  last = items.last() else return []
+  earlier = holes(list, items[..items.size - 1], view)
+  title = view.item_title(list.name, items.size - 1)
+  match last {
+    :number(_) | :text(_) | :flag(_) => earlier
+    :missing => earlier + [:field(title, :missing, list.place)]
+    :list(_) | :record(_) => earlier + [:field(title, :not_printable, list.place)]
+  }
+}
+
+pub spec fn item_reasons(branches: Branches, list: Field, items: [Value], view: View) -> [Reason] {
+  claim (result.size == 0) == every item in items {
+    item is not :missing and has_all_values(branches.body, view.scopes + [item])
+  }
+
+  last = items.last() else return []
+  earlier = item_reasons(branches, list, items[..items.size - 1], view)
+  title = view.item_title(list.name, items.size - 1)
+  if last is :missing { return earlier + [:field(title, :missing, list.place)] }
+
+  earlier + all_reasons(branches.body, view.inside(last, title))
+}
