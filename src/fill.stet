@@ -237,6 +237,7 @@ fn Draft.add_item(
 fn Draft.add_record(edit self, field: Field, branches: Branches, context: Context) {
   claim fills(old self, self, :enter(field, branches), context)
 
+  @page.note_mark()
   value = look_up(context.scopes, field.name)
   description = context.describe(field.name)
   match value {

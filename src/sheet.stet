@@ -135,3 +135,39 @@ proof fn stays_spacing(before: [Stroke], line: [Stroke]) {
     if last is :text(text) { utf8_chars_join(drawn(before + earlier).current, text) }
   }
 }
+
+// Whatever comes before and after a mark, its line is either emptied or has something to show.
+pub proof fn a_marked_line_is_never_blank(before: [Stroke], after: [Stroke]) {
+  require before.last() is some(:mark)
+  claim drawn(before + after).has_no_blank_at(drawn(before).rows.size)
+
+  if after.last() is some(last) {
+    earlier = after[..after.size - 1]
+    a_marked_line_is_never_blank(before, earlier)
+    prove (before + after)[..before.size + earlier.size] == before + earlier
+    if last is :value(value) {
+      sheet = drawn(before + earlier)
+      lines_add_no_blank(
+        sheet,
+        lines_of(value),
+        if is_spacing(sheet.current) { sheet.current } else { [] },
+        drawn(before).rows.size,
+      )
+    }
+  }
+}
+
+// The row at `at` is emptied or shows something, or else it's still being written and has a mark.
+pub spec fn Sheet.has_no_blank_at(self, at: Int) -> Bool {
+  match @rows.get(at) {
+    some(:text(text)) => not is_spacing(text)
+    some(:emptied) => true
+    some(:blank) => false
+    none => at == @rows.size and @has_mark
+  }
+}
+
+proof fn lines_add_no_blank(sheet: Sheet, lines: [[u8]], indent: [u8], at: Int) {
+  require sheet.has_no_blank_at(at)
+  claim sheet.with_lines(lines, indent).has_no_blank_at(at)
+}

@@ -21,7 +21,13 @@ pub type Node =
 pub data Field { name: Name, place: Place }
 
 // The parts before and after {{else}}. A part is empty only if the template leaves it out.
-pub data Branches { body: List<Node>, otherwise: List<Node> }
+pub type Branches { pub readonly body: List<Node>, pub readonly otherwise: List<Node> }
+  // A part keeps a trace of the marks that open and close it.
+  claim is_between_marks(@body) and is_between_marks(@otherwise)
+
+spec fn is_between_marks(part: [Node]) -> Bool {
+  part.size == 0 or (part[0] is :silent and part[part.size - 1] is :silent)
+}
 
 pub data Source { file: Text, text: Text }
 

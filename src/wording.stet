@@ -1,7 +1,7 @@
 // Says what a letter's text is, if the records have all of its values. Only claims use this, and
 // it's kept apart from the code that fills a letter so that one slip can't change both.
 import ./phrase { Style, phrased }
-import ./sheet { Stroke, is_invisible, laid_out }
+import ./sheet { Stroke, drawn, is_invisible, laid_out }
 import ./template { Branches, Node, Template }
 import ./values { Value, meaning }
 
@@ -10,10 +10,15 @@ pub spec fn letter_lines(template: Template, scopes: [Value]) -> [[u8]] {
 }
 
 pub spec fn all_strokes(nodes: [Node], scopes: [Value]) -> [Stroke] {
-  nodes.flat_map(node => strokes(node, scopes))
+  claim if nodes.first() is some(:silent) { result.first() is some(:mark) }
+
+  last = nodes.last() else return []
+  all_strokes(nodes[..nodes.size - 1], scopes) + strokes(last, scopes)
 }
 
 pub spec fn strokes(node: Node, scopes: [Value]) -> [Stroke] {
+  claim if node is :silent { result == [:mark] }
+
   match node {
     :text(text) => [:text(text)]
     :line_break => [:line_break]
@@ -33,9 +38,9 @@ pub spec fn strokes(node: Node, scopes: [Value]) -> [Stroke] {
       [:mark] + all_strokes(branches.otherwise, scopes)
     }
     :enter(field, branches) => if meaning(scopes, field.name) is :missing {
-      all_strokes(branches.otherwise, scopes)
+      [:mark] + all_strokes(branches.otherwise, scopes)
     } else {
-      all_strokes(branches.body, scopes + [meaning(scopes, field.name)])
+      [:mark] + all_strokes(branches.body, scopes + [meaning(scopes, field.name)])
     }
     :join_items(field, style, branches) => {
       parts = item_parts(branches, items_of(meaning(scopes, field.name)), scopes)
@@ -90,4 +95,61 @@ pub spec fn shown(value: Value) -> [u8] {
 
 pub spec fn items_of(value: Value) -> [Value] {
   if value is :list(items) { items } else { [] }
+}
+
+// Wherever a section stands, neither the line that it opens on nor the one that it closes on is
+// left blank. A #join needs no such rule, since it prints a phrase or its {{else}} part.
+pub proof fn a_section_leaves_no_blank_line(
+  before: [Stroke],
+  section: Node,
+  after: [Stroke],
+  scopes: [Value],
+) {
+  require section is :when(_, _) | :each(_, _) | :enter(_, _) | :silent
+
+  spec through = before + strokes(section, scopes)
+  claim drawn(through + after).has_no_blank_at(drawn(before).rows.size)
+  claim drawn(through + after).has_no_blank_at(drawn(through).rows.size)
+
+  own = strokes(section, scopes)
+  a_section_is_between_marks(section, scopes)
+  prove through + after == (before + [:mark]) + (own[1..] + after)
+  sheet.a_marked_line_is_never_blank(before + [:mark], own[1..] + after)
+  sheet.a_marked_line_is_never_blank(through, after)
+}
+
+proof fn a_section_is_between_marks(section: Node, scopes: [Value]) {
+  require section is :when(_, _) | :each(_, _) | :enter(_, _) | :silent
+  claim strokes(section, scopes).first() is some(:mark)
+    and strokes(section, scopes).last() is some(:mark)
+
+  if section is :when(_, branches) { a_part_is_between_marks(branches, scopes) }
+  if section is :enter(field, branches) {
+    a_part_is_between_marks(branches, scopes)
+    a_part_is_between_marks(branches, scopes + [meaning(scopes, field.name)])
+  }
+
+  if section is :each(field, branches) {
+    a_part_is_between_marks(branches, scopes)
+    passes_end_with_a_mark(branches, items_of(meaning(scopes, field.name)), scopes)
+  }
+}
+
+// That goes for the line of an {{else}} too, and for each pass of a loop.
+pub proof fn a_part_is_between_marks(branches: Branches, scopes: [Value]) {
+  claim is_between_marks(all_strokes(branches.body, scopes))
+  claim is_between_marks(all_strokes(branches.otherwise, scopes))
+}
+
+spec fn is_between_marks(part: [Stroke]) -> Bool {
+  part.size == 0 or (part[0] is :mark and part[part.size - 1] is :mark)
+}
+
+proof fn passes_end_with_a_mark(branches: Branches, items: [Value], scopes: [Value]) {
+  claim repeated(branches, items, scopes).last() is none | some(:mark)
+
+  if items.last() is some(last) {
+    a_part_is_between_marks(branches, scopes + [last])
+    passes_end_with_a_mark(branches, items[..items.size - 1], scopes)
+  }
 }
