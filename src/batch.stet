@@ -97,6 +97,9 @@ pub fn Batch.summary(self) -> Text {
 }
 
 pub fn Batch.report(self) -> Text {
+  // Everyone who was held back has an entry, with a line for each of their problems.
+  claim result == @summary() + "\n" + @held.flat_map(held => entry(held))
+
   var report = "{@summary()}\n"
   for held in @held {
     report.add("\nRecipient {held.recipient.number}")
@@ -106,4 +109,17 @@ pub fn Batch.report(self) -> Text {
   }
 
   report
+}
+
+spec fn entry(held: Held) -> [u8] {
+  label: [u8] = if held.recipient.label is some(text) { " ({text})" } else { "" }
+  "\nRecipient {held.recipient.number}"
+    + label
+    + "\n"
+    + held.problems.flat_map(problem => problem_line(problem))
+}
+
+spec fn problem_line(problem: Problem) -> [u8] {
+  :field(name, fault, place) = problem else return "  the letter came out empty\n"
+  "  {name} {fault.message} ({place.file}, line {place.line})\n"
 }
