@@ -6,7 +6,7 @@ import ./reasons {
   Reason, View, all_reasons, as_reasons, has_text, holes, item_reasons, reasons, reasons_to_hold,
 }
 import ./required { has_all_values }
-import ./sheet { Stroke, laid_out }
+import ./sheet { Stroke, is_invisible, laid_out }
 import ./template { Branches, Field, Node, Template }
 import ./values { Name, Value, look_up }
 import ./wording { all_strokes, item_parts, letter_lines, repeated, shown, strokes, visible_lines }
@@ -315,6 +315,7 @@ fn Draft.add_phrase(
   if_empty: Problem,
   context: Context,
 ) {
+  proved require every part in parts { not is_invisible(part) }
   claim if parts.size > 0 {
     reports(old self, self, []) and writes(old self, self, [:value(phrased(parts, style))])
   } else if otherwise.size > 0 {

@@ -1,4 +1,5 @@
 // Joins the items of a list into a phrase.
+import ./sheet { is_invisible }
 
 pub table Style | written: Str {
   every_one     | "and"
@@ -8,6 +9,8 @@ pub table Style | written: Str {
 
 // Gives "a", "a and b" or "a, b, and c".
 pub fn join(items: [Text], style: Style) -> Text {
+  // A blank item would leave a stray comma, so no caller may pass one.
+  proved require every item in items { not is_invisible(item) }
   claim result == phrased(items, style)
 
   // With "Paris, France" among the items, commas wouldn't show where each one ends.
