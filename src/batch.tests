@@ -26,6 +26,17 @@ test "whatever the label, a file's name is one that can be saved" (label: Text, 
   expect name.trim_suffix(".txt").bytes.all(byte => byte is 'a'..='z' | '0'..='9' | '-' | 128..=255)
 }
 
+test "a label is spelled one way in a file's name, and doesn't end with a hyphen" {
+  expect batch_of(`[{"due": 1, "name": "Zoe\u0308"}]`).file_names() == ["001-zo\u{eb}.txt"]
+
+  word = "a".repeat(79)
+  expect batch_of("[\{\"due\": 1, \"name\": \"{word} b\"}]").file_names() == ["001-{word}.txt"]
+}
+
+test "those held back count toward the width of the numbers" {
+  expect batch_of(`[{"due": 1}` + `, {}`.repeat(999) + "]").file_names() == ["0001.txt"]
+}
+
 test "a long label is cut short, and numbers are wide enough to sort" {
   record = `{"due": 1, "who": {"id": "` + "é".repeat(300) + `"}}`
   batch = batch_of("[{List.filled(1000, record).join(",")}]", "who.id")

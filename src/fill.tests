@@ -17,6 +17,11 @@ test "fields are filled" {
   expect filled(`{{First Name}}`, `{"First Name": "Ann"}`) == "Ann¶"
 }
 
+test "spaces around a mark's words don't matter" {
+  text = `{{ # if  a . b }}{{ a . b }}{{ else }}no{{ / if }}{{ >  p }}{{#piece  p }}!{{ / piece }}`
+  expect filled(text, `{"a": {"b": 1}}`) == "1!¶"
+}
+
 test "zero and false are printed" {
   expect filled(`{{a}} {{b}} {{c}}`, `{"a": 0, "b": 0.00, "c": false}`) == "0 0.00 no¶"
 }

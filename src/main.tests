@@ -32,6 +32,39 @@ test "a letter that's held back has no file, and the others are written" with sc
   })
 }
 
+data Member { is_named: Bool, has_due: Bool }
+type Members = List<Member> where it.size <= 12
+
+test "each recipient gets their own file or an entry, even if all have one name" (members: Members)
+    with scenarios {
+  with_tool(() => {
+    entries = List.filled_by(members.size, at => {
+      name = if members[at].is_named { `"Ann"` } else { "null" }
+      due = if members[at].has_due { "{at}" } else { "null" }
+      "\{\"name\": {name}, \"due\": {due}}"
+    })
+
+    write_file("owing", `{{due}}`)
+    write_file("members", "[{entries.join(",")}]")
+    expect run_command("owing members out").exit_code
+      == if members.all(member => member.has_due) { 0 } else { 1 }
+
+    var held = ""
+    for at, member in members {
+      (suffix, label) = if member.is_named { ("-ann", " (Ann)") } else { ("", "") }
+      letter = read_file("out/letters/{(at + 1).zero_pad(3)}{suffix}.txt")
+      if member.has_due {
+        expect letter == "{at}\n"
+      } else {
+        expect letter is none
+        held.add("\nRecipient {at + 1}{label}\n  due is missing (owing, line 1)\n")
+      }
+    }
+
+    expect (try read_file("out/report.txt")).cut('\n').1 == held
+  })
+}
+
 const example_template: [u8] = embed "../example/reminder.txt"
 const example_pieces: [u8] = embed "../example/pieces.txt"
 const example_records: [u8] = embed "../example/members.json"

@@ -22,6 +22,12 @@ test "false is a value, and text is trimmed" {
   expect value_of(`[{"name": " Ann Lee\n"}]`, "name").printed() == "Ann Lee"
 }
 
+test "text loses only the whitespace at its ends" (middle: Text) {
+  text = ".{middle}."
+  source = "[\{\"a\": {json.encode("\u{a0} {text}\t\u{3000}")}}]"
+  expect value_of(source, "a").printed() == text
+}
+
 test "null, blank text and an empty record are missing, and hide an outer value" {
   empty = each("null", `""`, `" \n\u00a0"`, `"\u200b"`, `"\ufeff "`, `{}`)
   source = `{"name": "Office", "recipients": [{"name": EMPTY}]}`.replace("EMPTY", empty)

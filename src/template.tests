@@ -12,6 +12,11 @@ test "a broken mark is refused, with its line" {
   expect mistake_in(`{{a | nor}}`) == `t, line 1: only "and", "or" or "commas" can follow a |`
 }
 
+test "a name can't have a character that marks use" {
+  name = "a{each("#", "/", ">", "!", "\{")}b"
+  expect mistake_in(`{{` + name + `}}`) == "t, line 1: \"{name}\" isn't a name"
+}
+
 test "a broken section is refused" {
   expect mistake_in(`{{#if a}}` + "\n") == "t, line 1: #if is never closed"
   expect mistake_in(`{{/if}}`) == "t, line 1: /if has no #if before it"
@@ -28,6 +33,11 @@ test "a broken section is refused" {
 test "sections may nest 1,000 deep" {
   expect mistake_in(`{{#if a}}`.repeat(1000) + `{{/if}}`.repeat(1000)) == "none"
   expect mistake_in(`{{#if a}}`.repeat(1001)) == "t, line 1: this is nested more than 1000 deep"
+}
+
+test "a piece counts as a level of nesting" {
+  text = `{{#piece p}}{{/piece}}` + `{{#if a}}`.repeat(1000) + `{{> p}}` + `{{/if}}`.repeat(1000)
+  expect mistake_in(text) == "t, line 1: this is nested more than 1000 deep"
 }
 
 test "a broken piece is refused" {
