@@ -103,7 +103,6 @@ fn Draft.add_nodes(edit self, nodes: [Node], context: Context) {
 
   for at, node in nodes {
     invariant reports(old self, self, all_reasons(nodes[..at], context.view()))
-    invariant writes(old self, self, all_strokes(nodes[..at], context.scopes))
 
     @add_node(node, context)
   }
@@ -158,7 +157,6 @@ fn Draft.add_list(edit self, field: Field, items: [Value], style: Style, context
   for index, item in items {
     invariant items.size == 0
       or reports(old self, self, holes(field, items[..index], context.view()))
-    invariant @page.strokes == old @page.strokes
     invariant if @problems.size == old @problems.size {
       parts == items[..index].map(done => shown(done))
     }
@@ -264,7 +262,6 @@ fn Draft.add_joined_items(
   problems_before = @problems.size
   var parts = List<Text>()
   for index, item in items {
-    invariant @page.strokes == old @page.strokes
     invariant if @problems.size == problems_before {
       parts == item_parts(branches, items[..index], context.scopes)
     }

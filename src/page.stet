@@ -43,7 +43,7 @@ pub fn Page.insert(edit self, value: Str) {
 
   indent = if is_spaces(@paper.current) { copy @paper.current } else { "" }
   lines = value.lines()
-  prove lines == lines_of(value) by { unfold lines_of(value) }
+  prove lines == lines_of(value)
   @paper.add_lines(lines, indent)
   @strokes = proof_only(@strokes + [:value(value)])
 }

@@ -144,7 +144,6 @@ pub proof fn a_marked_line_is_never_blank(before: [Stroke], after: [Stroke]) {
   if after.last() is some(last) {
     earlier = after[..after.size - 1]
     a_marked_line_is_never_blank(before, earlier)
-    prove (before + after)[..before.size + earlier.size] == before + earlier
     if last is :value(value) {
       sheet = drawn(before + earlier)
       lines_add_no_blank(

@@ -113,8 +113,11 @@ pub proof fn a_section_leaves_no_blank_line(
 
   own = strokes(section, scopes)
   a_section_is_between_marks(section, scopes)
-  prove through + after == (before + [:mark]) + (own[1..] + after)
+
+  // The opening mark keeps the first line from being blank.
   sheet.a_marked_line_is_never_blank(before + [:mark], own[1..] + after)
+
+  // The closing mark does the same for the last.
   sheet.a_marked_line_is_never_blank(through, after)
 }
 
@@ -123,14 +126,7 @@ proof fn a_section_is_between_marks(section: Node, scopes: [Value]) {
   claim strokes(section, scopes).first() is some(:mark)
     and strokes(section, scopes).last() is some(:mark)
 
-  if section is :when(_, branches) { a_part_is_between_marks(branches, scopes) }
-  if section is :enter(field, branches) {
-    a_part_is_between_marks(branches, scopes)
-    a_part_is_between_marks(branches, scopes + [meaning(scopes, field.name)])
-  }
-
   if section is :each(field, branches) {
-    a_part_is_between_marks(branches, scopes)
     passes_end_with_a_mark(branches, items_of(meaning(scopes, field.name)), scopes)
   }
 }
@@ -149,7 +145,6 @@ proof fn passes_end_with_a_mark(branches: Branches, items: [Value], scopes: [Val
   claim repeated(branches, items, scopes).last() is none | some(:mark)
 
   if items.last() is some(last) {
-    a_part_is_between_marks(branches, scopes + [last])
     passes_end_with_a_mark(branches, items[..items.size - 1], scopes)
   }
 }
