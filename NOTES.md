@@ -13,6 +13,7 @@
 1. No letter goes out with a hole in it. If a required value is missing, the letter is held back and
    the report names the field.
 2. Every recipient gets either one letter or one entry in the report, never both and never neither.
+   No two letters have the same file name.
 3. A name means the value in the innermost record that has it, and never another recipient's.
 4. Zero is a real value. It's printed, and a section that depends on it is included.
 5. Section marks leave no blank lines behind, and tidying up never loses a line of text.
@@ -24,6 +25,7 @@
 - A list that `#each` or `#join` names is required, even with an `{{else}}`. Missing isn't empty.
 - A list's item that's missing holds the letter back, as does a phrase with nothing in it and no
   `{{else}}`, a value of the wrong kind, and a letter that comes out with no text.
+- The `{{else}}` of a `#join` isn't checked for missing values until its body has all of its own.
 - A name in `#if` that no record has is false, so a misspelled condition isn't reported.
 - Three or more items are parted by semicolons if one contains ", ", except with `| commas`.
 - True and false print as "yes" and "no". Text loses the whitespace at its ends, and marks in it

@@ -48,18 +48,42 @@ A line that has marks on it and comes out blank is dropped. The blank lines arou
 so an optional paragraph can be spaced like any other.
 
 ## What's proved
-- A letter is only produced if the records have every value that it uses. The `{{else}}` part of a
-  `#join` is only tested, and so is that a complete letter isn't held back.
-- Every recipient ends up exactly once among the letters or those held back, with a result that
-  depends on no other recipient's record.
-- A name gets its value from the innermost record that has it.
-- Every number, zero included, can be printed and makes `#if` true.
-- Tidying keeps every line of text in order, drops every line that marks left empty, and makes no
-  double space unless one was typed. Telling those kinds of line apart is only tested.
-- A list of any length is joined with all of its items in order, and the right commas, semicolons
-  and conjunction. Gathering the items is only tested.
+The proofs begin once the template and the records have been read, and end with the text and the
+name of each letter, and the text of the report. They're about runs that finish.
+
+- **Missing values.** A letter is produced if, and only if, the records have every value that it
+  uses and it has some text. That includes the `{{else}}` part of a `#join`.
+- **The report.** Every problem that's given is a real one, with the field's name, the item that
+  it's in and the place of its mark. None is left out, and each gets a line in the report. What's
+  inside a section whose own list or record is missing isn't examined, and nor is the `{{else}}` of
+  a `#join` whose body has a problem.
+- **Recipients.** Each ends up exactly once among the letters or those held back, with a result that
+  depends on no other recipient's record. The shared values don't include the `recipients` list. No
+  two letters get the same file name, since each name begins with its recipient's number.
+- **Names.** A name gets its value from the innermost record that has it.
+- **The text.** A letter is, byte for byte, what src/wording.stet and src/sheet.stet describe. The
+  next three rules are part of that, and have claims of their own as well.
+- **Zero.** A JSON number is kept as it was written. Every number, zero included, makes `#if` true
+  and is printed. Filing a number under its key or in its list is only tested.
+- **Blank lines.** The line on which an `#if`, `#unless`, `#each` or `#with` opens or closes is
+  never left blank, and a line with only marks and spaces on it is dropped. Tidying keeps every
+  line of text in order, keeps the spacing between paragraphs, and makes no double space unless one
+  was typed.
+- **Lists.** A phrase of any length has each item that isn't blank, in order, with the right commas,
+  semicolons and conjunction. No blank item gets a comma.
+
+src/required.stet says which values a letter needs, and src/reasons.stet which problems it has.
+`stet prove --list-claims` lists the claims.
 
 ## What's only tested
-Reading templates and records, the text of whole letters (against a model, on generated templates),
-the report's wording, and the names of files. Saving is tested under simulated crashes, disk faults
-and two runs at once. Indexes and arithmetic that aren't proved safe are checked at run time.
+- Reading a template: its marks, pieces, line numbers and mistakes. Generated templates with every
+  kind of section, field and piece are compared with a model, from their text to the letter or its
+  problems.
+- Reading the records, apart from the two points above. That includes what counts as missing.
+- The label in a file's name and in the report, and the report's first line.
+- The exit codes, and that each letter is saved under its name. Saving is tested under simulated
+  crashes, disk faults and two runs at once.
+
+## What's checked at run time
+That no text or number in the records is kept as a blank value, which the proof about commas relies
+on. So are indexes and arithmetic that aren't proved safe.
