@@ -66,9 +66,9 @@ name of each letter, and the text of the report. They're about runs that finish.
 - **Zero.** A JSON number is kept as it was written. Every number, zero included, makes `#if` true
   and is printed. Filing a number under its key or in its list is only tested.
 - **Blank lines.** The line on which an `#if`, `#unless`, `#each` or `#with` opens or closes is
-  never left blank, and a line with only marks and spaces on it is dropped. Tidying keeps every
-  line of text in order, keeps the spacing between paragraphs, and makes no double space unless one
-  was typed.
+  never left blank, and a line with only spaces and marks that print nothing is dropped. Tidying
+  keeps every line of text in order, keeps the spacing between paragraphs, and makes no double space
+  unless one was typed.
 - **Lists.** A phrase of any length has each item that isn't blank, in order, with the right commas,
   semicolons and conjunction. No blank item gets a comma.
 
