@@ -93,6 +93,11 @@ test "spaces of any kind aren't an item of a phrase" {
   expect filled(text.replace("~", each(invisible)), `{"xs": [1, 2]}`) == "a and c; none¶"
 }
 
+test "a value or a line that has only a direction mark is blank" {
+  expect filled(`Dear {{name}},`, `{"name": "\u202a\u202c"}`) == "held: name is missing (t, line 1)"
+  expect filled(`A¶~{{#if a}}¶B¶{{/if}}¶C`.replace("~", "\u{200f}"), `{"a": 1}`) == "A¶B¶C¶"
+}
+
 test "a page break stays, but isn't an item or a letter by itself" {
   text = `A¶{{#if a}}~{{/if}}¶{{#join}}a¶~¶b{{/join}}`.replace("~", "\u{c}")
   expect filled(text, `{"a": 1}`) == "A¶\u{c}¶a and b¶"
