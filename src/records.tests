@@ -1,3 +1,4 @@
+import ./unseen
 import ./values { Name, look_up }
 
 // Returns what the name means for the first recipient.
@@ -32,6 +33,22 @@ test "null, blank text and an empty record are missing, and hide an outer value"
   empty = each("null", `""`, `" \n\u00a0"`, `"\u200b"`, `"\ufeff "`, `{}`)
   source = `{"name": "Office", "recipients": [{"name": EMPTY}]}`.replace("EMPTY", empty)
   expect value_of(source, "name") == :missing
+}
+
+test "each character that can't be seen is a missing value" {
+  for c in unseen.every_char() {
+    expect value_of("[\{\"a\": {json.encode("{c}")}}]", "a") == :missing
+  }
+}
+
+test "text is missing just when none of it can be seen" (
+  before: unseen.Run,
+  middle: Char?,
+  after: unseen.Run,
+) {
+  text = "{before.text()}{middle.map(c => "{c}") else ""}{after.text()}"
+  is_seen = middle is some(c) and not unseen.every_char().has(c)
+  expect (value_of("[\{\"a\": {json.encode(text)}}]", "a") != :missing) == is_seen
 }
 
 test "a name is looked up from the recipient outward" {

@@ -1,5 +1,6 @@
 // Says what a page looks like after any run of strokes. Only claims use this, and it's kept apart
 // from page.stet and layout.stet so that one slip can't change both.
+import unicode
 
 // One thing that's put on a page.
 pub spec type Stroke =
@@ -59,7 +60,15 @@ pub spec fn lines_of(text: [u8]) -> [[u8]] {
 }
 
 pub spec fn is_invisible(text: [u8]) -> Bool {
-  every code in utf8_chars(text) { is_blank_char(code) }
+  every code in utf8_chars(text) { has_no_ink(code) }
+}
+
+// Whitespace, a control character, or one that Unicode says isn't drawn, such as a direction mark.
+pub spec fn has_no_ink(code: Int) -> Bool {
+  is_blank_char(code)
+    or code < 0x20
+    or 0x7f <= code <= 0x9f
+    or unicode.is_default_ignorable_spec(code)
 }
 
 // A page break can't be seen, but it isn't mere spacing.
