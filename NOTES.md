@@ -34,8 +34,9 @@
 - A mark has to fit on one line, and a `}}` with no `{{` is a mistake in the template.
 - Of the runs of blank lines around a dropped line, the longest stays. At the start or the end of a
   letter, none does. Other blank lines stay, without their spaces.
-- No-break, wide and zero-width spaces are as blank as any other, in a value, a line or an item. A
-  line with a page break (form feed) stays, but isn't an item, or a letter by itself.
+- A value, a line or an item is blank if it has only spaces of any kind, control characters and
+  characters that aren't drawn, such as direction marks and soft hyphens. A line with a page break
+  (form feed) stays, but isn't an item, or a letter by itself.
 - A piece loses the blank lines at its ends. A piece or a value that stands first on an indented
   line has all of its lines indented.
 - A piece has one definition, and can't include itself. Its sections are checked only if the

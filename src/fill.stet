@@ -1,4 +1,5 @@
 // Fills a template for one recipient.
+import ./ink
 import ./marks { Place }
 import ./page { Page }
 import ./phrase { Style, phrased }
@@ -55,7 +56,7 @@ pub fn fill(template: Template, scopes: [Value]) -> Outcome {
   if not draft.problems.is_empty() { return :held(Set.of(draft.problems).keys()) }
 
   lines = draft.page.finish()
-  if lines.all(line => line.is_blank()) { return :held([:empty_letter]) }
+  if lines.all(line => ink.is_blank(line)) { return :held([:empty_letter]) }
 
   :letter(lines.map(line => line + template.line_ending).join(""))
 }
@@ -271,7 +272,7 @@ fn Draft.add_joined_items(
     outer_page = replace(edit @page, Page())
     @add_item(field, index, item, branches.body, context)
     part = text_lines(replace(edit @page, outer_page)).join(" ")
-    if not part.is_blank() { parts.push(part) }
+    if not ink.is_blank(part) { parts.push(part) }
   }
 
   if @problems.size > problems_before { return }
@@ -300,7 +301,7 @@ fn text_lines(take filled: Page) -> List<Text> {
   spec expected = laid_out(filled.strokes).map(line => line.trim())
   lines = filled.finish().map(line => "{line.trim()}")
   prove lines == expected
-  lines.filter(line => not line.is_blank())
+  lines.filter(line => not ink.is_blank(line))
 }
 
 // With nothing to list and no {{else}}, the sentence would have a hole, as in "Please bring ."

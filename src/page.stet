@@ -1,4 +1,5 @@
 // Collects the lines of a letter as it's filled.
+import ./ink
 import ./layout { Line }
 import ./sheet { Sheet, Stroke, drawn, is_spacing, laid_out, lines_of }
 
@@ -81,6 +82,5 @@ fn Paper.add_lines(edit self, lines: [Str], indent: Str) {
 
 const page_break: u8 = 12
 
-// Spaces of every kind count, since a no-break space looks like any other. A page break has to
-// stay.
-fn is_spaces(text: Str) -> Bool { text.is_blank() and not text.has(page_break) }
+// All that can't be seen counts, except that a page break has to stay.
+fn is_spaces(text: Str) -> Bool { ink.is_blank(text) and not text.has(page_break) }

@@ -1,6 +1,7 @@
 // Reads the file of records, which is JSON.
 import json
 import unicode
+import ./ink
 import ./values { Value }
 
 // Deeper records would risk overflowing the stack.
@@ -51,7 +52,7 @@ fn read_value(node: json.Node) -> Value {
     :number(written) => :number(written)
     :text(text) => {
       trimmed = unicode.trim(text)
-      if trimmed.is_blank() { :missing } else { :text(trimmed) }
+      if ink.is_blank(trimmed) { :missing } else { :text(trimmed) }
     }
     :list(items) => :list(Frozen.of(items.map(item => read_value(item))))
     :object(members) => {

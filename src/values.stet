@@ -1,4 +1,5 @@
 // The values that letters are filled from, and how a name finds one.
+import ./ink
 
 // Lists and records are shared, so that entering one doesn't copy it.
 pub type Value =
@@ -10,7 +11,7 @@ pub type Value =
   | record(Frozen<Map<Text, Value>>)
 
 // A value that nobody could see would leave a hole in a letter.
-pub type Visible = Text where not it.is_blank()
+pub type Visible = Text where not ink.is_blank(it)
 
 // The steps of a name such as `address.city`. With no steps, it means the innermost value itself.
 pub data Name { steps: List<Text> }
