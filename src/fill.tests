@@ -93,6 +93,15 @@ test "spaces of any kind aren't an item of a phrase" {
   expect filled(text.replace("~", each(invisible)), `{"xs": [1, 2]}`) == "a and c; none¶"
 }
 
+test "spaces of any kind around an item don't come between it and its comma" {
+  text = `Bring {{#join}}¶~~a~¶~~b~¶~~c~¶{{/join}}.`.replace("~", "\u{a0}")
+  expect filled(text, `{}`) == "Bring a, b, and c.¶"
+}
+
+test "a zero-width space doesn't keep the whitespace at a value's end" {
+  expect filled(`{{a}}, hello`, `{"a": "Ann\n\n\u200b"}`) == "Ann\u{200b}, hello¶"
+}
+
 test "a value or a line that has only a direction mark is blank" {
   expect filled(`Dear {{name}},`, `{"name": "\u202a\u202c"}`) == "held: name is missing (t, line 1)"
   expect filled(`A¶~{{#if a}}¶B¶{{/if}}¶C`.replace("~", "\u{200f}"), `{"a": 1}`) == "A¶B¶C¶"
