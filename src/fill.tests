@@ -1,5 +1,7 @@
+import json
 import ./records
 import ./template { Source }
+import ./unseen
 
 // Returns the letter, or else "held: " and its problems. In `text`, ¶ stands for a line break, as
 // it does in the result.
@@ -100,6 +102,25 @@ test "spaces of any kind around an item don't come between it and its comma" {
 
 test "a zero-width space doesn't keep the whitespace at a value's end" {
   expect filled(`{{a}}, hello`, `{"a": "Ann\n\n\u200b"}`) == "Ann\u{200b}, hello¶"
+}
+
+test "whatever can't be seen around a value or an item takes no room in a letter" (
+  before: unseen.Run,
+  after: unseen.Run,
+) {
+  item = "{before.text()}x y{after.text()}"
+  value = json.encode("{before.text()}\n{item}\n{after.text()}")
+  record = `{"x": ~, "xs": [~, ~, ~]}`.replace("~", value)
+  text =
+    each(`{{x}}, {{x}}, and {{x}}`, `{{xs}}`, `{{#join xs}}~{{/join}}`, `{{#join}}¶~¶~¶~¶{{/join}}`)
+
+  letter = filled("<{text.replace("~", item)}>", record)
+  expect unseen.as_read(letter) == "<x y, x y, and x y>¶"
+
+  // A joiner or a direction mark may belong to the word beside it, so it stays. A byte-order mark
+  // needn't.
+  kept = "{before.without_spaces()}x y{after.without_spaces()}"
+  expect letter.replace("\u{feff}", "").count(kept.replace("\u{feff}", "")) == 3
 }
 
 test "a value or a line that has only a direction mark is blank" {

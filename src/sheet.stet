@@ -71,6 +71,18 @@ pub spec fn has_no_ink(code: Int) -> Bool {
     or unicode.is_default_ignorable_spec(code)
 }
 
+// The text without the whitespace that comes before all of its ink, or after it.
+pub spec fn trimmed(text: [u8]) -> [u8] {
+  codes = utf8_chars(text)
+  start = codes.find_where(code => not has_no_ink(code)) else codes.size
+  end = (codes[start..].find_last_where(code => not has_no_ink(code)) else -1) + start + 1
+  unicode.utf8_of_chars(unspaced(codes[..start]) + codes[start..end] + unspaced(codes[end..]))
+}
+
+pub spec fn unspaced(codes: [Int]) -> [Int] {
+  codes.filter(code => not is_blank_char(code) or code is 0x200b..=0x200d | 0x2060 | 0xfeff)
+}
+
 // A page break can't be seen, but it isn't mere spacing.
 pub spec fn is_spacing(text: [u8]) -> Bool { is_invisible(text) and not text.has(12) }
 

@@ -1,23 +1,35 @@
 // Characters that can't be seen, for other tests to draw from.
 import unicode
 
-pub table Unseen | text: Str {
-  space          | " "
-  tab            | "\t"
-  no_break       | "\u{a0}"
-  narrow         | "\u{202f}"
-  wide           | "\u{3000}"
-  zero_width     | "\u{200b}"
-  joiner         | "\u{200d}"
-  byte_order     | "\u{feff}"
-  right_to_left  | "\u{200f}"
-  soft_hyphen    | "\u{ad}"
-  nul            | "\u{0}"
+pub table Unseen | text: Str  | is_space: Bool {
+  space          | " "        | true
+  tab            | "\t"       | true
+  no_break       | "\u{a0}"   | true
+  narrow         | "\u{202f}" | true
+  wide           | "\u{3000}" | true
+  zero_width     | "\u{200b}" | false
+  joiner         | "\u{200d}" | false
+  byte_order     | "\u{feff}" | false
+  right_to_left  | "\u{200f}" | false
+  soft_hyphen    | "\u{ad}"   | false
+  nul            | "\u{0}"    | false
 }
 
 pub data Run { chars: List<Unseen> } where chars.size <= 3
 
 pub fn Run.text(self) -> Text { @chars.map(c => c.text).join("") }
+
+pub fn Run.without_spaces(self) -> Text { Run { chars: @chars.filter(c => not c.is_space) }.text() }
+
+// Leaves out the characters that take no room.
+pub fn as_read(text: Str) -> Text {
+  var seen = "{text}"
+  for c in Unseen.all {
+    if not c.is_space { seen = seen.replace(c.text, "") }
+  }
+
+  seen
+}
 
 // These come from Unicode's tables, and not from the program's own idea of them.
 pub fn every_char() -> List<Char> {

@@ -1,7 +1,7 @@
 // Says what a letter's text is, if the records have all of its values. Only claims use this, and
 // it's kept apart from the code that fills a letter so that one slip can't change both.
 import ./phrase { Style, phrased }
-import ./sheet { Stroke, drawn, is_invisible, laid_out }
+import ./sheet { Stroke, drawn, is_invisible, laid_out, trimmed }
 import ./template { Branches, Node, Template }
 import ./values { Value, meaning }
 
@@ -76,7 +76,7 @@ pub spec fn item_parts(branches: Branches, items: [Value], scopes: [Value]) -> [
 }
 
 pub spec fn visible_lines(strokes: [Stroke]) -> [[u8]] {
-  laid_out(strokes).map(line => line.trim()).filter(line => not is_invisible(line))
+  laid_out(strokes).map(line => trimmed(line)).filter(line => not is_invisible(line))
 }
 
 // Whether {{#if}} includes its section. Only these three values leave it out, so zero doesn't.
