@@ -28,8 +28,9 @@
 - The `{{else}}` of a `#join` isn't checked for missing values until its body has all of its own.
 - A name in `#if` that no record has is false, so a misspelled condition isn't reported.
 - Three or more items are parted by semicolons if one contains ", ", except with `| commas`.
-- True and false print as "yes" and "no". Text loses the whitespace at its ends, and marks in it
-  aren't filled.
+- True and false print as "yes" and "no". Marks in a value aren't filled.
+- A value or an item loses the whitespace before the first character that can be seen, and after the
+  last. Characters that take no room, such as joiners, stay.
 - Names are case-sensitive and may contain spaces, but none of `. { } | # / > !`.
 - A mark has to fit on one line, and a `}}` with no `{{` is a mistake in the template.
 - Of the runs of blank lines around a dropped line, the longest stays. At the start or the end of a

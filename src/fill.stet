@@ -298,8 +298,8 @@ fn Draft.add_joined_lines(
 fn text_lines(take filled: Page) -> List<Text> {
   claim result == visible_lines(filled.strokes)
 
-  spec expected = laid_out(filled.strokes).map(line => line.trim())
-  lines = filled.finish().map(line => "{line.trim()}")
+  spec expected = laid_out(filled.strokes).map(line => sheet.trimmed(line))
+  lines = filled.finish().map(line => ink.trim(line))
   prove lines == expected
   lines.filter(line => not ink.is_blank(line))
 }

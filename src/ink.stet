@@ -1,7 +1,7 @@
 // Tells the text that a reader can see from the text that they can't. Whatever is pasted from a web
 // page, a phone or a word processor has some of that, and Str.is_blank knows only the spaces.
 import unicode
-import ./sheet { has_no_ink, is_invisible }
+import ./sheet { has_no_ink, is_invisible, trimmed, unspaced }
 
 fn has_ink(c: Char) -> Bool {
   claim result == not has_no_ink(Int(c))
@@ -20,3 +20,32 @@ pub fn is_blank(text: Str) -> Bool {
   prove is_invisible(text) == every c in text.char_list() { has_no_ink(Int(c)) }
   text.chars.all(c => not has_ink(c))
 }
+
+// Removes the whitespace that comes before all of the ink, or after it. The other characters there
+// take no room, and stay because a joiner or a direction mark may belong to the word beside it.
+pub fn trim(text: Str) -> Text {
+  claim result == trimmed(text)
+
+  chars = text.char_list()
+  start = chars.find_where(c => has_ink(c)) else chars.size
+  end = (chars[start..].find_last_where(c => has_ink(c)) else -1) + start + 1
+  kept = without_spaces(chars[..start]) + chars[start..end] + without_spaces(chars[end..])
+  result_text = Text.from_chars(kept)
+  prove codes(chars) == utf8_chars(text)
+  prove start == (codes(chars).find_where(code => not has_no_ink(code)) else chars.size)
+  prove codes(chars[start..]) == codes(chars)[start..]
+  prove end
+    == (codes(chars)[start..].find_last_where(code => not has_no_ink(code)) else -1) + start + 1
+  prove codes(kept)
+    == unspaced(codes(chars)[..start]) + codes(chars)[start..end] + unspaced(codes(chars)[end..])
+  proof unicode.utf8_round_trips_text(result_text)
+  result_text
+}
+
+fn without_spaces(chars: [Char]) -> List<Char> {
+  claim codes(result) == unspaced(codes(chars))
+
+  chars.filter(c => not c.is_space())
+}
+
+spec fn codes(chars: [Char]) -> [Int] { chars.map(c => Int(u32(c))) }

@@ -1,6 +1,5 @@
 // Reads the file of records, which is JSON.
 import json
-import unicode
 import ./ink
 import ./values { Value }
 
@@ -51,7 +50,7 @@ fn read_value(node: json.Node) -> Value {
     :bool(is_set) => :flag(is_set)
     :number(written) => :number(written)
     :text(text) => {
-      trimmed = unicode.trim(text)
+      trimmed = ink.trim(text)
       if ink.is_blank(trimmed) { :missing } else { :text(trimmed) }
     }
     :list(items) => :list(Frozen.of(items.map(item => read_value(item))))
