@@ -18,3 +18,8 @@ test "items that have commas are parted by semicolons, but amounts aren't" {
   expect join(["Rome", "Paris, Texas"], :every_one) == "Rome and Paris, Texas"
   expect join(["$1,200", "$5", "$0"], :every_one) == "$1,200, $5, and $0"
 }
+
+test "an item's comma counts before a line break or a no-break space too" {
+  item = each("Paris,\nTexas", "Paris,\u{a0}Texas")
+  expect join(["Rome", item, "Oslo"], :every_one) == "Rome; {item}; and Oslo"
+}
