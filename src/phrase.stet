@@ -1,5 +1,5 @@
 // Joins the items of a list into a phrase.
-import ./sheet { is_invisible }
+import ./sheet { has_no_ink, is_invisible }
 
 pub table Style | written: Str {
   every_one     | "and"
@@ -59,11 +59,17 @@ spec fn separated(items: [[u8]], between: [u8]) -> [u8] {
 }
 
 spec fn pause(items: [[u8]], style: Style) -> [u8] {
-  if style is not :commas and items.any(item => item.contains(", ")) {
+  if style is not :commas and items.any(item => reads_as_two(item)) {
     "; ".bytes
   } else {
     ", ".bytes
   }
+}
+
+// A comma parts what's around it unless there's ink straight after it, as there is in 1,200.
+spec fn reads_as_two(item: [u8]) -> Bool {
+  codes = utf8_chars(item)
+  any at in 1..codes.size { codes[at - 1] == ',' and has_no_ink(codes[at]) }
 }
 
 spec fn last_pause(items: [[u8]], style: Style) -> [u8] {
