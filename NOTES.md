@@ -27,7 +27,8 @@
   `{{else}}`, a value of the wrong kind, and a letter that comes out with no text.
 - The `{{else}}` of a `#join` isn't checked for missing values until its body has all of its own.
 - A name in `#if` that no record has is false, so a misspelled condition isn't reported.
-- Three or more items are parted by semicolons if one contains ", ", except with `| commas`.
+- Three or more items are parted by semicolons if one has a comma before a space or a line break,
+  except with `| commas`.
 - True and false print as "yes" and "no". Marks in a value aren't filled.
 - A value or an item loses the whitespace before the first character that can be seen, and after the
   last. Characters that take no room, such as joiners, stay.

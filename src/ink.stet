@@ -3,7 +3,7 @@
 import unicode
 import ./sheet { has_no_ink, is_invisible, trimmed, unspaced }
 
-fn has_ink(c: Char) -> Bool {
+pub fn has_ink(c: Char) -> Bool {
   claim result == not has_no_ink(Int(c))
 
   match c {

@@ -1,4 +1,5 @@
 // Joins the items of a list into a phrase.
+import ./ink
 import ./sheet { has_no_ink, is_invisible }
 
 pub table Style | written: Str {
@@ -14,7 +15,7 @@ pub fn join(items: [Text], style: Style) -> Text {
   claim result == phrased(items, style)
 
   // With "Paris, France" among the items, commas wouldn't show where each one ends.
-  has_inner_comma = items.any(item => item.contains(", "))
+  has_inner_comma = items.any(item => has_parting_comma(item))
   var phrase = ""
   for index, item in items {
     invariant phrase.bytes
@@ -34,6 +35,18 @@ pub fn join(items: [Text], style: Style) -> Text {
   }
 
   phrase
+}
+
+fn has_parting_comma(item: Str) -> Bool {
+  claim result == reads_as_two(item)
+
+  chars = item.char_list()
+  prove chars.map(c => Int(u32(c))) == utf8_chars(item)
+  for at in 1..chars.size {
+    if chars[at - 1] == ',' and not ink.has_ink(chars[at]) { return true }
+  }
+
+  false
 }
 
 // Returns what comes before the item at `index`, which isn't the first.
