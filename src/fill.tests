@@ -24,6 +24,19 @@ test "spaces around a mark's words don't matter" {
   expect filled(text, `{"a": {"b": 1}}`) == "1!¶"
 }
 
+test "a no-break space in a mark doesn't lose a paragraph" {
+  text = each(`{{#if late~}}¶Pay.¶{{/if}}`, `{{#if paid}}¶Thanks.¶{{else~}}¶Pay.¶{{/if}}`)
+  expect filled("A¶{text.replace("~", "\u{a0}")}", `{"late": true}`) == "A¶Pay.¶"
+}
+
+test "a space after a key doesn't lose a paragraph" {
+  expect filled(`A¶{{#if late}}¶Pay.¶{{/if}}`, `{"late ": true}`) == "A¶Pay.¶"
+}
+
+test "an accent that's stored another way doesn't lose a paragraph" {
+  expect filled(`A¶{{#if dû}}¶Pay.¶{{/if}}`, `{"du\u0302": true}`) == "A¶Pay.¶"
+}
+
 test "zero and false are printed" {
   expect filled(`{{a}} {{b}} {{c}}`, `{"a": 0, "b": 0.00, "c": false}`) == "0 0.00 no¶"
 }
