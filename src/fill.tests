@@ -37,6 +37,40 @@ test "an accent that's stored another way doesn't lose a paragraph" {
   expect filled(`A¶{{#if dû}}¶Pay.¶{{/if}}`, `{"du\u0302": true}`) == "A¶Pay.¶"
 }
 
+// In these, ~ is where a space may be, _ is where one has to be, and ^ is inside a word.
+const every_mark: List<Text> = [
+  `{{~#~if_due_d^ate~}}1{{~el^se~}}no{{~/~if~}}`,
+  `{{~#unless_due_date~}}no{{~else~}}1{{~/unless~}}`,
+  `{{~#i^f_other~}}no{{~else~}}{{~due_date~}}{{/if}}`,
+  `{{~#with_café~}}{{~n~}}{{~/with~}}`,
+  `{{~café~.~n~}}`,
+  `{{~#each_xs~}}{{~.~}}{{~/each~}}`,
+  `{{~xs~|~or~}}`,
+  `{{~#join_xs~|~commas~}}{{.}}{{~/join~}}`,
+  `{{~#join_|~or~}}1{{~/join~}}`,
+  `{{~#piece_my_piece~}}1{{~/piece~}}{{~>~my piece~}}`,
+  `{{~! why }}1`,
+]
+
+test "marks and keys that look the same mean the same" (in_marks: Spelling, in_keys: Spelling) {
+  keys = `{"~due_d^ate~": 1, "~café~": {"~n~": 1}, "~xs~": [1]}`
+  record = in_keys.apply(keys, piece => json.encode(piece).trim_chars("\""))
+  for text in every_mark {
+    expect filled(in_marks.apply(text, piece => "{piece}"), record) == "1¶"
+  }
+}
+
+data Spelling { run: unseen.Run, has_loose_accents: Bool, has_no_break_spaces: Bool }
+
+fn Spelling.apply(self, text: Str, escape: fn(Str) -> Text) -> Text {
+  space = if @has_no_break_spaces { "\u{a0}" } else { " " }
+  text
+    .replace("~", escape(@run.text()))
+    .replace("_", escape("{@run.text()}{space}"))
+    .replace("^", escape(@run.without_spaces()))
+    .replace("é", if @has_loose_accents { "e\u{301}" } else { "é" })
+}
+
 test "zero and false are printed" {
   expect filled(`{{a}} {{b}} {{c}}`, `{"a": 0, "b": 0.00, "c": false}`) == "0 0.00 no¶"
 }
