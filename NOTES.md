@@ -33,6 +33,8 @@
 - A value or an item loses the whitespace before the first character that can be seen, and after the
   last. Characters that take no room, such as joiners, stay.
 - Names are case-sensitive and may contain spaces, but none of `. { } | # / > !`.
+- Marks and keys are read as they look: the kind and number of spaces, characters that aren't drawn
+  and the way that an accent is stored make no difference.
 - A mark has to fit on one line, and a `}}` with no `{{` is a mistake in the template.
 - Of the runs of blank lines around a dropped line, the longest stays. At the start or the end of a
   letter, none does. Other blank lines stay, without their spaces.
@@ -44,7 +46,8 @@
 - A piece has one definition, and can't include itself. Its sections are checked only if the
   template uses it. In a `--pieces` file, text outside the definitions is ignored.
 - Files are UTF-8. A letter ends with a line break, and uses CR LF if its template has one.
-- A mistake in the template, a repeated key or a recipient that isn't a record stops the whole run.
+- A mistake in the template, a recipient that isn't a record, or two keys of one record that look
+  the same, such as "a" and "a ", stop the whole run.
 - No letter can look up the `recipients` list.
 - A file's name has the label's letters and digits, in lower case, up to 80 bytes. The label comes
   from the recipient's own record, and without one the name is just the number.

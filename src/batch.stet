@@ -1,6 +1,7 @@
 // Fills a letter for every recipient, names its file, and writes the report.
 import unicode
 import ./fill { Problem }
+import ./ink
 import ./records { Records }
 import ./template { Template }
 import ./values { Value }
@@ -60,7 +61,7 @@ pub fn prepare(template: Template, records: Records, label_field: Str) -> Batch 
 
 // This doesn't look outward, since a value that everyone shares tells nobody apart.
 fn label_of(record: Value, field: Str) -> Text? {
-  label = try record.follow(field.split('.').map(step => "{step}")).printed()
+  label = try record.follow(field.split('.').map(step => ink.as_seen(step))).printed()
   unicode.words(label).join(" ")
 }
 

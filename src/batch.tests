@@ -33,6 +33,11 @@ test "a label is spelled one way in a file's name, and doesn't end with a hyphen
   expect batch_of("[\{\"due\": 1, \"name\": \"{word} b\"}]").file_names() == ["001-{word}.txt"]
 }
 
+test "the label's field is found as a mark's would be" {
+  batch = batch_of(`[{"due": 1, "who ": {"id": 7}}]`, "who . id\u{a0}")
+  expect batch.file_names() == ["001-7.txt"]
+}
+
 test "those held back count toward the width of the numbers" {
   expect batch_of(`[{"due": 1}` + `, {}`.repeat(999) + "]").file_names() == ["0001.txt"]
 }

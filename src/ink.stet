@@ -49,3 +49,14 @@ fn without_spaces(chars: [Char]) -> List<Char> {
 }
 
 spec fn codes(chars: [Char]) -> [Int] { chars.map(c => Int(u32(c))) }
+
+// Spells text one way, so that names which look the same are equal. It has just the ink, with one
+// plain space between its words, and its accents in their usual form.
+pub fn as_seen(text: Str) -> Text {
+  var seen = ""
+  for c in text.chars {
+    if has_ink(c) or c.is_space() { seen.push_char(c) }
+  }
+
+  unicode.nfc(unicode.words(seen).join(" "))
+}

@@ -46,7 +46,10 @@ fn read_batch(options: Options) -> Batch {
   }
 
   json = read_source(options.records)
-  all_records = records.parse(json.text) catch e { fail BadInput { message: "{json.file}: {e}" } }
+  all_records = records.parse(json.text) catch e {
+    fail BadInput { message: "{json.file}: {records.explain(e)}" }
+  }
+
   batch.prepare(parsed, all_records, options.label)
 }
 

@@ -126,11 +126,13 @@ test "input that can't be used is refused, and nothing is written" with scenario
   with_tool(() => {
     write_file("broken", `{{name`)
     write_file("latin", [0xe9])
+    write_file("twice", `[{"due": 1, "due ": 2}]`)
     for (arguments, message) in [
       ("x all out", "x: no such file or folder"),
       ("latin all out", "latin: it isn't UTF-8 text"),
       ("broken all out", `broken, line 1: {{ has no }} on its line`),
       ("t t out", "t: must be JSON, but has a syntax error at byte 1"),
+      ("t twice out", `twice: "[0].due ": looks the same as another key of its record`),
     ] {
       expect run_command(arguments)
         == CommandResult { exit_code: 2, stderr: "letters: {message}\n" }

@@ -1,4 +1,5 @@
 // Splits a template into its text, its line breaks and its marks.
+import ./ink
 import ./phrase { Style }
 import ./values { Name }
 
@@ -69,7 +70,7 @@ fn add_line(edit tokens: List<Token>, line: Str, place: Place) {
     (inside, some(after_mark)) = opened.cut_text(`}}`)
       else fail Mistake { place, message: `{{ has no }} on its line` }
 
-    tokens.push(:mark(parse_mark(inside.trim(), place), place))
+    tokens.push(:mark(parse_mark(ink.as_seen(inside), place), place))
     rest = after_mark
   }
 }
@@ -102,7 +103,7 @@ fn parse_mark(inside: Str, place: Place) -> Mark {
 
 fn parse_opening(opening: Str, place: Place) -> Mark {
   (word, rest) = opening.trim().cut(' ')
-  subject = (rest else "").trim()
+  subject = rest else ""
   if word == "piece" { return :define(parse_name(subject, place).written()) }
 
   :open(parse_section(word, subject, place))

@@ -14,21 +14,30 @@ pub fn parse(source: [u8]) -> Records {
   // The values that the letters share don't lead to the other recipients.
   claim if succeeds { result.common.member("recipients") is none }
 
-  document = json.parse_with(source, json.Options { max_depth: deepest_nesting })
+  // by_name refuses a repeated key, and can say where it is.
+  options = json.Options { max_depth: deepest_nesting, allow_duplicates: true }
+  document = json.parse_with(source, options)
   root = document.root()
   match root.value() {
     :list(_) => Records { common: :missing, recipients: read_recipients(root) }
     :object(members) => {
       // The list is left out, so that no letter can reach another recipient's values.
+      named = by_name(members)
       var common = Map<Text, Value>()
-      for member in members {
-        if member.name != "recipients" { common[member.name] = read_value(member.value) }
+      for name, node in named {
+        if name != "recipients" { common[name] = read_value(node) }
       }
 
-      Records { common: record_of(common), recipients: read_recipients(root.at("recipients")) }
+      list = named.get("recipients") else fail root.at("recipients").error("is needed")
+      Records { common: record_of(common), recipients: read_recipients(list) }
     }
     else => fail root.error("must be a list of recipients, or a record that has \"recipients\"")
   }
+}
+
+// An Error prints itself for a log, with the keys in its path hidden, but the user needs them.
+pub fn explain(refusal: json.Error) -> Text {
+  if refusal.path.is_empty() { "{refusal}" } else { "\"{refusal.path}\": {refusal.reason}" }
 }
 
 fn read_recipients(list: json.Node) -> List<Value> {
@@ -43,7 +52,9 @@ fn read_recipients(list: json.Node) -> List<Value> {
 
 fn read_value(node: json.Node) -> Value {
   // No number is taken for a missing value, or changed.
-  claim if node.value() is :number(written) { result is :number(kept) and kept == written }
+  claim if node.value() is :number(written) {
+    succeeds and result is :number(kept) and kept == written
+  }
 
   match node.value() {
     :null => :missing
@@ -56,11 +67,26 @@ fn read_value(node: json.Node) -> Value {
     :list(items) => :list(Frozen.of(items.map(item => read_value(item))))
     :object(members) => {
       var record = Map<Text, Value>()
-      for member in members { record[member.name] = read_value(member.value) }
+      for name, inner in by_name(members) { record[name] = read_value(inner) }
       record_of(record)
     }
     :missing | :raw => panic("every value in a parsed document is there, and was parsed")
   }
+}
+
+// Keys are spelled as the names in marks are. If two then match, nobody could tell which was meant.
+fn by_name(members: json.Members) -> Map<Text, json.Node> {
+  var named = Map<Text, json.Node>()
+  for member in members {
+    name = ink.as_seen(member.name)
+    if named.has(name) {
+      fail member.value.error("looks the same as another key of its record")
+    }
+
+    named[name] = member.value
+  }
+
+  named
 }
 
 fn record_of(take members: Map<Text, Value>) -> Value {

@@ -9,7 +9,7 @@ fn value_of(source: Str, name: Str) -> Value {
 }
 
 fn refusal(source: Str) -> Text {
-  _ = parse(source) catch e { return "{e}" }
+  _ = parse(source) catch e { return explain(e) }
   "accepted"
 }
 
@@ -67,6 +67,7 @@ test "only the first step of a name searches outward" {
 
 test "a letter can't reach the list of recipients" {
   expect value_of(`{"recipients": [{"a": 1}, {"a": 2}]}`, "recipients") == :missing
+  expect value_of(`{" recipients": [{"a": 1}, {"a": 2}]}`, "recipients") == :missing
 }
 
 test "a byte-order mark is skipped" {
@@ -77,8 +78,15 @@ test "a file of another shape is refused" {
   expect refusal("3") == `must be a list of recipients, or a record that has "recipients"`
   expect refusal(`{"people": []}`).ends_with("is needed")
   expect refusal(`[{"a": 1}, null]`).ends_with("must be a record, in braces")
-  expect refusal(`[{"a": 1, "a": 2}]`) == "has a duplicate key in an object"
   expect refusal("[\n\{\"a\": 1,}]") == "must be JSON, but has a syntax error at line 2, column 9"
+}
+
+test "a key that's repeated, or looks as if it is, is refused with its place" {
+  reason = "looks the same as another key of its record"
+  expect refusal(`[{}, {"a": 1, "a": 2}]`) == "\"[1].a\": {reason}"
+  expect refusal(`[{"b": [{"a": 1, "a ": 2}]}]`).ends_with(reason)
+  expect refusal(`{"a": 1, "a": 2, "recipients": []}`) == "\"a\": {reason}"
+  expect refusal(`{"recipients": [], "recipients\u00a0": [{"a": 1}]}`).ends_with(reason)
 }
 
 test "records may nest 1,000 deep" {
