@@ -98,6 +98,11 @@ test "a letter has the template's line endings, and no byte-order mark" {
   expect filled("\u{feff}a\r\n" + `{{a}}`, `{"a": "1\n2"}`) == "a\r¶1\r¶2\r¶"
 }
 
+test "a section mark leaves no blank line in a template whose lines end with CR alone" {
+  text = `A~{{#if a}}~B~{{/if}}~C`.replace("~", "\r") + each("", "\r", "\n")
+  expect filled(text, `{"a": 1}`) == "A¶B¶C¶"
+}
+
 test "a condition holds for any real value, including zero" {
   text = `{{#if a}}yes{{else}}no{{/if}} {{#unless a}}no{{else}}yes{{/unless}}`
   for value in ["0", "0.00", "-1", `"0"`, "true", "[0]", `{"b": 0}`] {
