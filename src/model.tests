@@ -321,16 +321,23 @@ fn Expected.text(self) -> Text {
   text
 }
 
-data Case { common: Record, own: Record, piece: Few<Block> }
+// How the lines of a file end, and those of a letter that has it as its template.
+table Ending | written: Str | printed: Str {
+  lf         | "\n"         | "\n"
+  cr_lf      | "\r\n"       | "\r\n"
+  cr         | "\r"         | "\n"
+}
 
-fn source(file: Str, text: Str) -> Source {
-  Source { file, text: text.replace("[", `{{`).replace("]", `}}`) }
+data Case { common: Record, own: Record, piece: Few<Block>, ending: Ending, piece_ending: Ending }
+
+fn source(file: Str, text: Str, ending: Ending) -> Source {
+  Source { file, text: text.replace("[", `{{`).replace("]", `}}`).replace("\n", ending.written) }
 }
 
 // A piece can't include itself, so it includes an empty one instead.
 fn Case.pieces(self) -> Source {
   body = written(@piece).replace("> piece", "> empty")
-  source("pieces", "[#piece piece]\n{body}[/piece]\n[#piece empty][/piece]")
+  source("pieces", "[#piece piece]\n{body}[/piece]\n[#piece empty][/piece]", @piece_ending)
 }
 
 fn Case.expected(self, blocks: [Block]) -> Expected {
@@ -340,7 +347,7 @@ fn Case.expected(self, blocks: [Block]) -> Expected {
 }
 
 fn Case.check(self, blocks: [Block]) {
-  parsed = template.parse(source("t", written(blocks)), [@pieces()])
+  parsed = template.parse(source("t", written(blocks), @ending), [@pieces()])
   all = records.parse(
     @common.json().replace_first(`"id": 1`, "\"recipients\": [{@own.json()}], \"id\": 1")
   )
@@ -349,7 +356,7 @@ fn Case.check(self, blocks: [Block]) {
   match fill.fill(parsed, [all.common, all.recipients[0]]) {
     :letter(letter) => {
       expect expected.problems.is_empty() and not letter.is_blank()
-      expect letter == expected.text()
+      expect letter == expected.text().replace("\n", @ending.printed)
     }
     :held(problems) => if expected.problems.is_empty() {
       expect expected.text().is_blank() and problems == [:empty_letter]
@@ -364,6 +371,8 @@ test "letters match the model" (
   piece: Few<Block>,
   own: Record,
   has_common_values: Bool,
+  ending: Ending,
+  piece_ending: Ending,
 ) {
   inner = Record { a: :zero, b: :absent }
   common = if has_common_values {
@@ -378,7 +387,7 @@ test "letters match the model" (
     Record { a: :absent, b: :absent }
   }
 
-  case = Case { common, own, piece }
+  case = Case { common, own, piece, ending, piece_ending }
   case.check(blocks)
 
   // A long template nearly always lacks some value, and then its text wouldn't be compared.
