@@ -45,7 +45,8 @@
   line has all of its lines indented.
 - A piece has one definition, and can't include itself. Its sections are checked only if the
   template uses it. In a `--pieces` file, text outside the definitions is ignored.
-- Files are UTF-8. A letter ends with a line break, and uses CR LF if its template has one.
+- Files are UTF-8. A letter ends with a line break, and uses CR LF if its template has one. A
+  template whose lines all end with CR alone is read too, and its letters use LF.
 - A mistake in the template, a recipient that isn't a record, or two keys of one record that look
   the same, such as "a" and "a ", stop the whole run.
 - No letter can look up the `recipients` list.

@@ -47,12 +47,20 @@ pub fn Section.word(self) -> Str {
 
 pub fn tokenize(file: Str, source: Str) -> List<Token> {
   var tokens = List<Token>()
-  for index, line in source.trim_prefix("\u{feff}").lines() {
+  text = with_line_feeds(source.trim_prefix("\u{feff}"))
+  for index, line in text.lines() {
     add_line(edit tokens, line, Place { file, line: index + 1 })
     tokens.push(:line_break)
   }
 
   tokens
+}
+
+// Some word processors end lines with CR alone, and an editor may have added one LF at the end. In
+// any other file a lone CR is a stray, and mustn't add a line.
+fn with_line_feeds(source: Str) -> Text {
+  body = source.trim_suffix("\n")
+  if body.has('\n') { source } else { body.replace("\r", "\n") }
 }
 
 fn add_line(edit tokens: List<Token>, line: Str, place: Place) {
