@@ -17,7 +17,6 @@ pub fn is_blank(text: Str) -> Bool {
   claim result == is_invisible(text)
 
   prove text.char_list().map(c => Int(u32(c))) == utf8_chars(text)
-  prove is_invisible(text) == every c in text.char_list() { has_no_ink(Int(c)) }
   text.chars.all(c => not has_ink(c))
 }
 
@@ -30,7 +29,9 @@ pub fn trim(text: Str) -> Text {
   start = chars.find_where(c => has_ink(c)) else chars.size
   end = (chars[start..].find_last_where(c => has_ink(c)) else -1) + start + 1
   kept = without_spaces(chars[..start]) + chars[start..end] + without_spaces(chars[end..])
-  result_text = Text.from_chars(kept)
+  shortened = Text.from_chars(kept)
+
+  // These are the same steps on code points, which is how the claim puts them.
   prove codes(chars) == utf8_chars(text)
   prove start == (codes(chars).find_where(code => not has_no_ink(code)) else chars.size)
   prove codes(chars[start..]) == codes(chars)[start..]
@@ -38,8 +39,8 @@ pub fn trim(text: Str) -> Text {
     == (codes(chars)[start..].find_last_where(code => not has_no_ink(code)) else -1) + start + 1
   prove codes(kept)
     == unspaced(codes(chars)[..start]) + codes(chars)[start..end] + unspaced(codes(chars)[end..])
-  proof unicode.utf8_round_trips_text(result_text)
-  result_text
+  proof unicode.utf8_round_trips_text(shortened)
+  shortened
 }
 
 fn without_spaces(chars: [Char]) -> List<Char> {

@@ -41,7 +41,6 @@ fn has_parting_comma(item: Str) -> Bool {
   claim result == reads_as_two(item)
 
   chars = item.char_list()
-  prove chars.map(c => Int(u32(c))) == utf8_chars(item)
   for at in 1..chars.size {
     if chars[at - 1] == ',' and not ink.has_ink(chars[at]) { return true }
   }

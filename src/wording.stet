@@ -127,6 +127,7 @@ proof fn a_section_is_between_marks(section: Node, scopes: [Value]) {
     and strokes(section, scopes).last() is some(:mark)
 
   if section is :each(field, branches) {
+    // A loop ends as its last pass does.
     passes_end_with_a_mark(branches, items_of(meaning(scopes, field.name)), scopes)
   }
 }
