@@ -1,11 +1,28 @@
 # Notes
 
 ## Open questions
+- **Should a condition that no record has be reported?** It's false, and nothing says so. A slip
+  such as `{{#if overdeu}}` or `{{#if a and b}}` leaves a paragraph out of every letter, and
+  `{{elseif b}}` is taken for a field. The report could list such names, but it would also list a
+  condition that just applies to nobody this month.
 - **Should a list have a comma before its last "and"?** The spec says only "punctuated correctly".
   It has one: "a, b, and c".
 - **Should an inner record that lacks a name borrow it from further out?** The spec says so, and it
   does, so a child with no `name` is given the parent's. To limit the harm, a name that's there but
-  null or blank ends the search, and `child.name` looks only in `child`.
+  null or blank ends the search, and `child.name` looks only in `child`. But if the shared values
+  have the office's `name`, a recipient who has none, even `{}`, gets "Dear Office". Such a letter
+  could be held back instead.
+- **Should a typed comma ever be removed?** It never is, so `{{#each xs}}{{.}}, {{/each}}.` gives
+  "a, b, .", and the items "a," and "b" keep the first one's comma. Only list fields and `#join`
+  place commas. Removing one would mean guessing which were meant.
+- **Should a `#join`'s `{{else}}` be put on one line, as its phrase is?** It keeps its lines, as any
+  section does, so one that's written on lines of its own breaks a sentence that it stands in.
+  Write `{{else}}nothing{{/join}}.` there. On one line, it couldn't hold paragraphs.
+- **Is a value of several lines one item of `{{#join}}`, or several?** Several, which puts an
+  address on one line, but also puts a comma into a title that has a line break.
+- **Should the text "no" or "false" leave an `#if` out?** It doesn't. Only JSON's `false` does.
+- **Should an empty output folder keep its group and access list?** It's replaced, and keeps only
+  its permissions less the umask. To share or protect the letters, set those on the folder above.
 - **Which values are required?** Every one that a recipient's letter would use. A value is made
   optional by putting it inside `{{#if}}`.
 
@@ -26,7 +43,6 @@
 - A list's item that's missing holds the letter back, as does a phrase with nothing in it and no
   `{{else}}`, a value of the wrong kind, and a letter that comes out with no text.
 - The `{{else}}` of a `#join` isn't checked for missing values until its body has all of its own.
-- A name in `#if` that no record has is false, so a misspelled condition isn't reported.
 - Three or more items are parted by semicolons if one has a comma before a space or a line break,
   except with `| commas`.
 - True and false print as "yes" and "no". Marks in a value aren't filled.
@@ -52,5 +68,5 @@
 - No letter can look up the `recipients` list.
 - A file's name has the label's letters and digits, in lower case, up to 80 bytes. The label comes
   from the recipient's own record, and without one the name is just the number.
-- The folder above the output has to exist, and the output can't be named as `.`.
+- The folder above the output has to exist, and the output can't be `.` or a link.
 - Records may nest 1,000 deep, and so may sections and pieces, to keep within the stack.

@@ -24,7 +24,7 @@ The file is a list of recipients, or a record with that list as its `recipients`
 values that all of the letters share. A name is looked up in the innermost record first: a loop's
 item, then the recipient, then the shared values.
 
-Null, blank text and `{}` count as missing. Zero is a real value, and numbers are printed as they
+Null, `{}` and text with nothing visible in it count as missing. Zero is a real value, and numbers are printed as they
 were written.
 
 ## Templates
@@ -70,16 +70,18 @@ name of each letter, and the text of the report. They're about runs that finish.
   keeps every line of text in order, keeps the spacing between paragraphs, and makes no double space
   unless one was typed.
 - **Lists.** A phrase of any length has each item that isn't blank, in order, with the right commas,
-  semicolons and conjunction. No blank item gets a comma.
+  semicolons and conjunction. No item with nothing visible in it gets a comma. The items of a
+  `#join` lose the whitespace around them. For a list field's items, that's only tested.
 
 src/required.stet says which values a letter needs, and src/reasons.stet which problems it has.
 `stet prove --list-claims` lists the claims.
 
 ## What's only tested
-- Reading a template: its marks, pieces, line numbers and mistakes. Generated templates with every
-  kind of section, field and piece are compared with a model, from their text to the letter or its
-  problems.
+- Reading a template: its marks, pieces, line endings, line numbers and mistakes. Generated
+  templates with every kind of section, field and piece are compared with a model, from their text
+  to the letter or its problems.
 - Reading the records, apart from the two points above. That includes what counts as missing.
+- That a mark finds a key which looks the same, whatever spaces or accents they were typed with.
 - The label in a file's name and in the report, and the report's first line.
 - The exit codes, and that each letter is saved under its name. Saving is tested under simulated
   crashes, disk faults and two runs at once.
