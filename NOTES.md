@@ -1,10 +1,6 @@
 # Notes
 
 ## Open questions
-- **Should a condition that no record has be reported?** It's false, and nothing says so. A slip
-  such as `{{#if overdeu}}` or `{{#if a and b}}` leaves a paragraph out of every letter, and
-  `{{elseif b}}` is taken for a field. The report could list such names, but it would also list a
-  condition that just applies to nobody this month.
 - **Should a list have a comma before its last "and"?** The spec says only "punctuated correctly".
   It has one: "a, b, and c".
 - **Should an inner record that lacks a name borrow it from further out?** The spec says so, and it

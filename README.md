@@ -9,6 +9,7 @@ recipient, and a report of those that it held back because a value was missing.
 That writes two letters, such as tmp/january/letters/001-ann-lee.txt, and tmp/january/report.txt:
 
     2 letters written, 1 held back.
+    No record has is_child (example/reminder.txt, line 21).
 
     Recipient 3 (Cy Park)
       address.city is missing (example/pieces.txt, line 4)
@@ -47,6 +48,17 @@ For "a, b, or c", write `{{list | or}}`, and for "a, b, c", write `{{list | comm
 A line that has marks on it and comes out blank is dropped. The blank lines around it don't add up,
 so an optional paragraph can be spaced like any other.
 
+## Misspelled conditions
+A condition is the name in an `#if`, an `#unless`, or a `#with` that has an `{{else}}`. Each one that
+no record has gets a line after the summary, on standard output and in the report, with the first
+place where it's used. That only warns, since a condition may apply to nobody this month, as
+`is_child` does above. It changes no letter and no exit code.
+
+The whole template is checked, with the pieces that it uses, even where no letter reaches. A name is
+known if any record in the file has that key, at any depth and with any value, even null. The file's
+own `recipients` key doesn't count. `a.b` is known only if some record's `a` is a record that has `b`.
+A known name that's used in the wrong place, such as a loan's `late` outside its loop, gets no warning.
+
 ## What's proved
 The proofs begin once the template and the records have been read, and end with the text and the
 name of each letter, and the text of the report. They're about runs that finish.
@@ -82,6 +94,7 @@ src/required.stet says which values a letter needs, and src/reasons.stet which p
   to the letter or its problems.
 - Reading the records, apart from the two points above. That includes what counts as missing.
 - That a mark finds a key which looks the same, whatever spaces or accents they were typed with.
+- The warnings about conditions. Generated templates and files are compared with a model.
 - The label in a file's name and in the report, and the report's first line.
 - The exit codes, and that each letter is saved under its name. Saving is tested under simulated
   crashes, disk faults and two runs at once.

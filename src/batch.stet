@@ -1,9 +1,10 @@
 // Fills a letter for every recipient, names its file, and writes the report.
 import unicode
+import ./conditions
 import ./fill { Problem }
 import ./ink
 import ./records { Records }
-import ./template { Template }
+import ./template { Field, Template }
 import ./values { Value }
 
 // `number` is the recipient's position in the records, from 1, and `label` is their name.
@@ -11,7 +12,7 @@ pub data Recipient { number: Int, label: Text? }
 
 pub data Letter { recipient: Recipient, text: Text }
 pub data Held { recipient: Recipient, problems: List<Problem> }
-pub data Batch { letters: List<Letter>, held: List<Held> }
+pub data Batch { letters: List<Letter>, held: List<Held>, unknown_conditions: List<Field> = [] }
 
 pub fn prepare(template: Template, records: Records, label_field: Str) -> Batch {
   // Each recipient is accounted for exactly once.
@@ -56,7 +57,7 @@ pub fn prepare(template: Template, records: Records, label_field: Str) -> Batch 
     }
   }
 
-  Batch { letters, held }
+  Batch { letters, held, unknown_conditions: conditions.unknown(template.conditions, records) }
 }
 
 // This doesn't look outward, since a value that everyone shares tells nobody apart.
@@ -93,8 +94,15 @@ fn is_in_word(c: Char) -> Bool {
   unicode.is_letter(c) or unicode.is_digit(c) or unicode.category(c).label.starts_with("M")
 }
 
+// The counts, and then the warnings. It's printed, and it begins the report.
 pub fn Batch.summary(self) -> Text {
-  "{@letters.size.with_noun("letter", "letters")} written, {@held.size.with_commas()} held back."
+  var summary =
+    "{@letters.size.with_noun("letter", "letters")} written, {@held.size.with_commas()} held back."
+  for condition in @unknown_conditions {
+    summary.add("\nNo record has {condition.name.written()} ({condition.place}).")
+  }
+
+  summary
 }
 
 pub fn Batch.report(self) -> Text {

@@ -94,6 +94,7 @@ test "the example" with scenarios {
       """
     expect read_file("out/report.txt") == """
       2 letters written, 1 held back.
+      No record has is_child (reminder.txt, line 21).
 
       Recipient 3 (Cy Park)
         address.city is missing (pieces.txt, line 4)

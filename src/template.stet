@@ -4,7 +4,9 @@ import ./phrase { Style }
 import ./pieces { Pieces }
 import ./values { Name }
 
-pub data Template { nodes: List<Node>, line_ending: Text }
+// `conditions` are the names whose absence just changes the wording, in the order that they're
+// read, with each piece where it's used.
+pub data Template { nodes: List<Node>, conditions: List<Field>, line_ending: Text }
 
 pub type Node =
   | text(Text)
@@ -40,7 +42,9 @@ pub fn parse(source: Source, libraries: [Source] = []) -> Template {
 
   tokens = pieces.extract(marks.tokenize(source.file, source.text), edit defined)
   line_ending = if source.text.contains("\r\n") { "\r\n" } else { "\n" }
-  Template { nodes: parse_all(tokens, Nesting { defined, open_pieces: [], depth: 0 }), line_ending }
+  var conditions = List<Field>()
+  nodes = parse_all(tokens, Nesting { defined, open_pieces: [], depth: 0 }, edit conditions)
+  Template { nodes, conditions, line_ending }
 }
 
 // Deeper sections and pieces would risk overflowing the stack.
@@ -52,9 +56,9 @@ type Nesting { defined: read Pieces, open_pieces: List<Text>, depth: Int }
 // The mark that ended a run of nodes.
 type Ending = otherwise(Place) | close(Text, Place) | end
 
-fn parse_all(tokens: [Token], nesting: Nesting) -> List<Node> {
+fn parse_all(tokens: [Token], nesting: Nesting, edit conditions: List<Field>) -> List<Node> {
   var at: Size = 0
-  (nodes, ending) = parse_nodes(tokens, edit at, nesting)
+  (nodes, ending) = parse_nodes(tokens, edit at, nesting, edit conditions)
   match ending {
     :end => nodes
     :otherwise(place) => fail Mistake { place, message: `{{else}} is outside any section` }
@@ -62,7 +66,12 @@ fn parse_all(tokens: [Token], nesting: Nesting) -> List<Node> {
   }
 }
 
-fn parse_nodes(tokens: [Token], edit at: Size, nesting: Nesting) -> (List<Node>, Ending) {
+fn parse_nodes(
+  tokens: [Token],
+  edit at: Size,
+  nesting: Nesting,
+  edit conditions: List<Field>,
+) -> (List<Node>, Ending) {
   var nodes = List<Node>()
   while tokens.get(at) is some(token) {
     at += 1
@@ -71,9 +80,16 @@ fn parse_nodes(tokens: [Token], edit at: Size, nesting: Nesting) -> (List<Node>,
       :line_break => nodes.push(:line_break)
       :mark(:field(name, style), place) => nodes.push(:field(Field { name, place }, style))
       :mark(:comment | :define(_), _) => nodes.push(:silent)
-      :mark(:include(name), place) => nodes.push(parse_piece(name, nesting, place))
+      :mark(:include(name), place) => nodes.push(parse_piece(name, nesting, edit conditions, place))
       :mark(:open(section), place) => {
-        branches = parse_branches(tokens, edit at, nesting.deeper(place), section.word(), place)
+        // Whether it's a condition is known only at its end, but it goes before those inside it.
+        position = conditions.size
+        inner = nesting.deeper(place)
+        branches = parse_branches(tokens, edit at, inner, edit conditions, section.word(), place)
+        if condition_of(section, branches) is some(name) {
+          conditions.insert(position, Field { name, place })
+        }
+
         nodes.push(section_node(section, branches, place))
       }
       :mark(:otherwise, place) => return (nodes, :otherwise(place))
@@ -92,7 +108,7 @@ fn Nesting.deeper(self, place: Place) -> Nesting {
   Nesting { ..self, depth: @depth + 1 }
 }
 
-fn parse_piece(name: Str, nesting: Nesting, place: Place) -> Node {
+fn parse_piece(name: Str, nesting: Nesting, edit conditions: List<Field>, place: Place) -> Node {
   piece = nesting.defined.get(name)
     else fail Mistake { place, message: "no piece is named \"{name}\"" }
 
@@ -102,7 +118,7 @@ fn parse_piece(name: Str, nesting: Nesting, place: Place) -> Node {
 
   var inner = nesting.deeper(place)
   inner.open_pieces.push(name)
-  :piece(between_marks(parse_all(piece.tokens, inner)))
+  :piece(between_marks(parse_all(piece.tokens, inner, edit conditions)))
 }
 
 // Reads the rest of the section that `word` opened at `opened`.
@@ -110,16 +126,17 @@ fn parse_branches(
   tokens: [Token],
   edit at: Size,
   nesting: Nesting,
+  edit conditions: List<Field>,
   word: Str,
   opened: Place,
 ) -> Branches {
-  (body, ending) = parse_nodes(tokens, edit at, nesting)
+  (body, ending) = parse_nodes(tokens, edit at, nesting, edit conditions)
   if ending is not :otherwise(_) {
     check_closed(ending, word, opened)
     return Branches { body: between_marks(body), otherwise: [] }
   }
 
-  (otherwise, last_ending) = parse_nodes(tokens, edit at, nesting)
+  (otherwise, last_ending) = parse_nodes(tokens, edit at, nesting, edit conditions)
   check_closed(last_ending, word, opened)
   Branches { body: between_marks(body), otherwise: between_marks(otherwise) }
 }
@@ -138,6 +155,15 @@ fn check_closed(ending: Ending, word: Str, opened: Place) {
     }
     :otherwise(place) => fail Mistake { place, message: `a section can have only one {{else}}` }
     :end => fail Mistake { place: opened, message: "#{word} is never closed" }
+  }
+}
+
+// Any other section holds a letter back if its name is missing.
+fn condition_of(section: Section, branches: Branches) -> Name? {
+  match section {
+    :when(name) | :unless(name) => name
+    :enter(name) if not branches.otherwise.is_empty() => name
+    :enter(_) | :each(_) | :join_items(_, _) | :join_lines(_) => none
   }
 }
 
