@@ -193,6 +193,16 @@ test "unknown conditions are named once each, in the order that they're read" wi
   })
 }
 
+test "elseif is a mistake in the template" with scenarios {
+  with_tool(() => {
+    lines = [`Dear {{name}},`, `{{#if a}}`, "First.", `{{elseif b}}`, "Second.", `{{/if}}`]
+    stderr = `letters: t.txt, line 4: {{else}} has to stand alone` + "\n"
+    expect run_on(lines, `[{"name": "Ann", "a": false, "b": true}]`)
+      == CommandResult { exit_code: 2, stderr }
+    expect read_file("out/report.txt") is none
+  })
+}
+
 test "input that can't be used is refused, and nothing is written" with scenarios {
   with_tool(() => {
     write_file("broken", `{{name`)
