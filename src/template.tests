@@ -1,3 +1,5 @@
+import ./unseen
+
 fn mistake_in(text: Str) -> Text {
   _ = parse(Source { file: "t", text }) catch e { return "{e.place}: {e.message}" }
   "none"
@@ -28,6 +30,21 @@ test "a broken section is refused" {
   expect mistake_in(`{{#if a}}{{else if b}}{{/if}}`) == `t, line 1: {{else}} has to stand alone`
   expect mistake_in(`{{#if}}{{/if}}`) == "t, line 1: a mark has no name in it"
   expect mistake_in(`{{#items}}{{/items}}`) == "t, line 1: #items isn't a kind of section"
+}
+
+test "any spelling of else is refused if a space and more follow it" (gap: unseen.Run) {
+  for word in ["else", "elseif", "elsif", "elif"] {
+    for rest in ["b", "if b", "b.c", "not b", "b | or"] {
+      mark = ["", word, "\u{a0}", rest, ""].join(gap.text())
+      expect mistake_in(`{{#if a}}{{~}}{{/if}}`.replace("~", mark))
+        == `t, line 1: {{else}} has to stand alone`
+    }
+  }
+}
+
+test "a name that's only like an else is a field" {
+  name = each("elif", "elsif ", "elseif", "elif.name", "Elif Kaya", "elsewhere b", "my elif b")
+  expect mistake_in(`{{~}}`.replace("~", name)) == "none"
 }
 
 test "sections may nest 1,000 deep" {
