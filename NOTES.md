@@ -48,6 +48,7 @@
 - Marks and keys are read as they look: the kind and number of spaces, characters that aren't drawn
   and the way that an accent is stored make no difference.
 - A mark has to fit on one line, and a `}}` with no `{{` is a mistake in the template.
+- A mark that's `else`, `elseif`, `elsif` or `elif`, then a space and more, is a mistake too.
 - Of the runs of blank lines around a dropped line, the longest stays. At the start or the end of a
   letter, none does. Other blank lines stay, without their spaces.
 - A value, a line or an item is blank if it has only spaces of any kind, control characters and

@@ -101,7 +101,7 @@ fn parse_mark(inside: Str, place: Place) -> Mark {
 
   if inside.strip_prefix("/") is some(word) { return :close(word.trim()) }
   if inside == "else" { return :otherwise }
-  if inside.starts_with("else ") {
+  if inside.cut(' ') is ("else" | "elseif" | "elsif" | "elif", some(_)) {
     fail Mistake { place, message: `{{else}} has to stand alone` }
   }
 
