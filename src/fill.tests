@@ -304,6 +304,19 @@ test "join with no name lists its own lines" {
   expect filled(text, `{"xs": []}`) == "held: #join has nothing to list (t, line 1)"
 }
 
+test "a value of several lines is one item of a join, and keeps its lines outside it" {
+  text = `Bring {{#join}}¶{{a}}¶{{b}}¶{{/join}}.¶{{a}}¶`
+  expect filled(text, `{"a": "War and\nPeace", "b": "Emma"}`)
+    == "Bring War and Peace and Emma.¶War and¶Peace¶"
+}
+
+test "a piece's own lines are items of a join, but those of a value in it aren't" {
+  text = `Bring {{#join}}¶  {{> papers}}¶  {{#each books}}¶  {{.}}¶  {{/each}}¶{{/join}}.¶`
+    + `{{#piece papers}}¶your card¶{{proof}}¶{{/piece}}¶`
+  expect filled(text, `{"proof": "a gas \r\n\r\n bill", "books": ["War and\nPeace", "Emma"]}`)
+    == "Bring your card, a gas bill, War and Peace, and Emma.¶"
+}
+
 test "a piece sees the names at the place where it's used" {
   text = `{{> p}}¶{{#with o}}{{> p}}{{/with}}¶¶{{#piece p}}<{{x}}>{{/piece}}`
   expect filled(text, `{"x": 1, "o": {"x": 2}}`) == "<1>¶<2>¶"
