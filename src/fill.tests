@@ -317,6 +317,43 @@ test "a piece's own lines are items of a join, but those of a value in it aren't
     == "Bring your card, a gas bill, War and Peace, and Emma.¶"
 }
 
+// What can come between a join and a value, which stands at the ~. Each @ is a new name.
+table Wrapper | text: Str {
+  piece       | `{{> @}}`
+  condition   | `{{#if x}}¶  ~¶{{/if}}`
+  repeat      | `{{#each one}}¶~¶{{/each}}`
+  enter       | `{{#with inner}}~{{/with}}`
+  join_lines  | `{{#join}}~{{/join}}`
+  join_items  | `{{#join one}}~{{/join}}`
+  otherwise   | `{{#join}}{{else}}~{{/join}}`
+}
+
+type Wrappers = List<Wrapper> where it.size <= 4
+
+test "a line break in a value never adds an item, however the value reaches the join" (
+  wrappers: Wrappers,
+  gap: unseen.Run,
+  has_returns: Bool,
+  has_blank_line: Bool,
+) {
+  ending = gap.text() + if has_returns { "\r\n" } else { "\n" }
+  value = json.encode("p{ending.repeat(if has_blank_line { 2 } else { 1 })}{gap.text()}q")
+  record = `{"x": ~, "xs": [~, ~], "one": [1], "inner": {"n": 1}}`.replace("~", value)
+  for (field, item) in [(`{{x}}`, "p q"), (`{{xs | or}}`, "p q or p q")] {
+    var text: Text = field, pieces = ""
+    for at, wrapper in wrappers {
+      if wrapper is :piece {
+        pieces.add(`{{#piece @}}¶`.replace("@", "p{at}") + text + `¶{{/piece}}`)
+      }
+
+      text = wrapper.text.replace("@", "p{at}").replace("~", text)
+    }
+
+    letter = filled(`<{{#join}}¶a¶~¶z¶{{/join}}>`.replace("~", text) + pieces, record)
+    expect unseen.as_read(letter) == "<a, {item}, and z>¶"
+  }
+}
+
 test "a piece sees the names at the place where it's used" {
   text = `{{> p}}¶{{#with o}}{{> p}}{{/with}}¶¶{{#piece p}}<{{x}}>{{/piece}}`
   expect filled(text, `{"x": 1, "o": {"x": 2}}`) == "<1>¶<2>¶"

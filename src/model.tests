@@ -116,6 +116,7 @@ data Spot {
   file: Text = "t",
   line: Int = 1,
   within: Text = "",
+  is_in_join: Bool = false,
 }
 
 fn Spot.below(self, lines: Int) -> Spot { Spot { ..self, line: @line + lines } }
@@ -139,6 +140,10 @@ fn Spot.entry(self, key: Key) -> Entry {
   entries.filter(entry => entry is not :absent).last() else :absent
 }
 
+fn Spot.printed(self, entry: Entry) -> Text {
+  if @is_in_join { entry.shown.replace("\n\n", " ") } else { entry.shown }
+}
+
 fn Spot.holds(self, key: Key) -> Bool { @entry(key) is not :absent | :null | :refused }
 
 // The letter has each line of text between bars, and a character for each line of a gap: _ for a
@@ -157,7 +162,7 @@ fn Expected.add_text(edit self, lead: Str, text: Str, indent: Str = "") {
 }
 
 fn Expected.shown(edit self, key: Key, spot: Spot) -> Text {
-  shown = spot.entry(key).shown
+  shown = spot.printed(spot.entry(key))
   if shown == "" { @report(key.written, "is missing", spot) }
   shown
 }
@@ -199,7 +204,7 @@ fn Expected.add_block(edit self, block: Block, spot: Spot) {
       @add_joined("items", drafts.flat_map(draft => draft.problems), phrases, style, parts, spot)
     }
     :join_lines(style, parts) => {
-      draft = part_apart(parts, spot)
+      draft = part_apart(parts, Spot { ..spot, is_in_join: true })
       @add_joined("#join", draft.problems, draft.text_lines(), style, parts, spot)
     }
     :piece(in_sentence) => @add_piece(in_sentence, spot)
@@ -231,7 +236,7 @@ fn Expected.shown_tags(edit self, spot: Spot) -> List<Text> {
   var shown = List<Text>()
   for index, tag in spot.tags() else [] {
     if tag.shown == "" { @report("item {index + 1} of tags", "is missing", spot) }
-    shown.push(tag.shown)
+    shown.push(spot.printed(tag))
   }
 
   shown
