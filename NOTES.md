@@ -14,8 +14,6 @@
 - **Should a `#join`'s `{{else}}` be put on one line, as its phrase is?** It keeps its lines, as any
   section does, so one that's written on lines of its own breaks a sentence that it stands in.
   Write `{{else}}nothing{{/join}}.` there. On one line, it couldn't hold paragraphs.
-- **Is a value of several lines one item of `{{#join}}`, or several?** Several, which puts an
-  address on one line, but also puts a comma into a title that has a line break.
 - **Should the text "no" or "false" leave an `#if` out?** It doesn't. Only JSON's `false` does.
 - **Should an empty output folder keep its group and access list?** It's replaced, and keeps only
   its permissions less the umask. To share or protect the letters, set those on the folder above.

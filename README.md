@@ -45,6 +45,10 @@ were written.
 For "a, b, or c", write `{{list | or}}`, and for "a, b, c", write `{{list | commas}}`. Both work in
 `#join` too. Let those place your commas, since one that you type is always printed.
 
+Inside a `#join`, a value's own lines are joined by single spaces, even if it comes through a piece,
+a loop or a list field. So only the line breaks typed in the template or a piece part the items of
+`{{#join}}`. Elsewhere, values keep their lines.
+
 A line that has marks on it and comes out blank is dropped. The blank lines around it don't add up,
 so an optional paragraph can be spaced like any other.
 

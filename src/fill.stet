@@ -10,7 +10,10 @@ import ./required { has_all_values }
 import ./sheet { Stroke, is_invisible, laid_out }
 import ./template { Branches, Field, Node, Template }
 import ./values { Name, Value, look_up }
-import ./wording { all_strokes, item_parts, letter_lines, repeated, shown, strokes, visible_lines }
+import ./wording {
+  all_strokes, field_stroke, item_parts, letter_lines, one_line, repeated, shown, strokes,
+  visible_lines,
+}
 
 pub type Outcome = letter(Text) | held(List<Problem>)
 
@@ -52,7 +55,7 @@ pub fn fill(template: Template, scopes: [Value]) -> Outcome {
   }
 
   var draft = Draft { page: Page(), problems: [] }
-  draft.add_nodes(template.nodes, Context { scopes, within: none })
+  draft.add_nodes(template.nodes, Context { scopes, within: none, value_lines: :kept })
   if not draft.problems.is_empty() { return :held(Set.of(draft.problems).keys()) }
 
   lines = draft.page.finish()
@@ -61,14 +64,19 @@ pub fn fill(template: Template, scopes: [Value]) -> Outcome {
   :letter(lines.map(line => line + template.line_ending).join(""))
 }
 
+// Inside a #join, a value's own lines are joined by spaces, so that only typed ones can be items.
+pub type ValueLines = kept | joined
+
 // `within` tells the report which value is the innermost, as in "item 2 of loans".
-type Context { scopes: List<Value>, within: Text? }
+type Context { scopes: List<Value>, within: Text?, value_lines: ValueLines }
 
 spec fn Context.view(self) -> View { View { scopes: @scopes, within: @within } }
 
 fn Context.enter(self, value: Value, description: Str) -> Context {
-  Context { scopes: @scopes + [value], within: description }
+  Context { scopes: @scopes + [value], within: description, value_lines: @value_lines }
 }
+
+fn Context.in_join(self) -> Context { Context { ..self, value_lines: :joined } }
 
 fn Context.describe(self, name: Name) -> Text {
   within = @within else return name.written()
@@ -95,12 +103,12 @@ spec fn writes(before: Draft, after: Draft, added: [Stroke]) -> Bool {
 
 spec fn fills(before: Draft, after: Draft, node: Node, context: Context) -> Bool {
   reports(before, after, reasons(node, context.view()))
-    and writes(before, after, strokes(node, context.scopes))
+    and writes(before, after, strokes(node, context.scopes, context.value_lines))
 }
 
 fn Draft.add_nodes(edit self, nodes: [Node], context: Context) {
   claim reports(old self, self, all_reasons(nodes, context.view()))
-  claim writes(old self, self, all_strokes(nodes, context.scopes))
+  claim writes(old self, self, all_strokes(nodes, context.scopes, context.value_lines))
 
   for at, node in nodes {
     invariant reports(old self, self, all_reasons(nodes[..at], context.view()))
@@ -135,7 +143,7 @@ fn Draft.add_field(edit self, field: Field, style: Style, context: Context) {
   text = value.printed()
     else return @reject(value, :not_printable, context.describe(field.name), field.place)
 
-  @page.insert(text)
+  @add_value(text, context)
 }
 
 fn Draft.add_list(edit self, field: Field, items: [Value], style: Style, context: Context) {
@@ -148,7 +156,9 @@ fn Draft.add_list(edit self, field: Field, items: [Value], style: Style, context
       holes(field, items, context.view())
     },
   )
-  claim writes(old self, self, [:value(phrased(items.map(item => shown(item)), style))])
+  claim writes(old self, self, [
+    field_stroke(phrased(items.map(item => shown(item)), style), context.value_lines),
+  ])
 
   if items.is_empty() {
     @problems.push(:field(context.describe(field.name), :empty, field.place))
@@ -169,7 +179,18 @@ fn Draft.add_list(edit self, field: Field, items: [Value], style: Style, context
     }
   }
 
-  @page.insert(phrase.join(parts, style))
+  @add_value(phrase.join(parts, style), context)
+}
+
+fn Draft.add_value(edit self, text: Str, context: Context) {
+  claim @problems == old @problems
+  claim @page.strokes == old @page.strokes + [field_stroke(text, context.value_lines)]
+
+  if context.value_lines is :kept or not text.has('\n') { return @page.insert(text) }
+
+  var apart = Page()
+  apart.insert(text)
+  @page.insert(as_one_line(apart))
 }
 
 fn Draft.add_condition(edit self, name: Name, branches: Branches, context: Context) {
@@ -198,7 +219,11 @@ fn Draft.add_loop(edit self, field: Field, branches: Branches, context: Context)
     invariant items.size == 0
       or reports(old self, self, item_reasons(branches, field, items[..index], context.view()))
     invariant items.size == 0
-      or writes(old self, self, [:mark] + repeated(branches, items[..index], context.scopes))
+      or writes(
+        old self,
+        self,
+        [:mark] + repeated(branches, items[..index], context.scopes, context.value_lines),
+      )
 
     @add_item(field, index, item, branches.body, context)
   }
@@ -223,7 +248,7 @@ fn Draft.add_item(
       all_reasons(body, context.view().inside(item, title))
     },
   )
-  claim writes(old self, self, all_strokes(body, context.scopes + [item]))
+  claim writes(old self, self, all_strokes(body, context.scopes + [item], context.value_lines))
 
   description = context.describe_item(list.name, index)
   if item is :missing {
@@ -261,6 +286,7 @@ fn Draft.add_joined_items(
   :list(items) = value else return @reject(value, :not_list, description, field.place)
 
   problems_before = @problems.size
+  inner = context.in_join()
   var parts = List<Text>()
   for index, item in items {
     invariant if @problems.size == problems_before {
@@ -270,8 +296,8 @@ fn Draft.add_joined_items(
     invariant reports(old self, self, item_reasons(branches, field, items[..index], context.view()))
 
     outer_page = replace(edit @page, Page())
-    @add_item(field, index, item, branches.body, context)
-    part = text_lines(replace(edit @page, outer_page)).join(" ")
+    @add_item(field, index, item, branches.body, inner)
+    part = as_one_line(replace(edit @page, outer_page))
     if not ink.is_blank(part) { parts.push(part) }
   }
 
@@ -289,7 +315,7 @@ fn Draft.add_joined_lines(
   claim fills(old self, self, :join_lines(place, style, branches), context)
 
   problems_before = @problems.size
-  parts = text_lines(@fill_apart(branches.body, context))
+  parts = text_lines(@fill_apart(branches.body, context.in_join()))
 
   if @problems.size > problems_before { return }
   @add_phrase(parts, style, branches.otherwise, :field("#join", :empty, place), context)
@@ -302,6 +328,12 @@ fn text_lines(take filled: Page) -> List<Text> {
   lines = filled.finish().map(line => ink.trim(line))
   prove lines == expected
   lines.filter(line => not ink.is_blank(line))
+}
+
+fn as_one_line(take filled: Page) -> Text {
+  claim result == one_line(filled.strokes)
+
+  text_lines(filled).join(" ")
 }
 
 // With nothing to list and no {{else}}, the sentence would have a hole, as in "Please bring ."
@@ -318,7 +350,7 @@ fn Draft.add_phrase(
     reports(old self, self, []) and writes(old self, self, [:value(phrased(parts, style))])
   } else if otherwise.size > 0 {
     reports(old self, self, all_reasons(otherwise, context.view()))
-      and writes(old self, self, all_strokes(otherwise, context.scopes))
+      and writes(old self, self, all_strokes(otherwise, context.scopes, context.value_lines))
   } else {
     reports(old self, self, as_reasons([if_empty]))
   }
@@ -342,7 +374,8 @@ fn Draft.add_piece(edit self, nodes: [Node], context: Context) {
 fn Draft.fill_apart(edit self, nodes: [Node], context: Context) -> Page {
   claim reports(old self, self, all_reasons(nodes, context.view()))
   claim @page.strokes == old @page.strokes
-  claim @problems.size > old @problems.size or result.strokes == all_strokes(nodes, context.scopes)
+  claim @problems.size > old @problems.size
+    or result.strokes == all_strokes(nodes, context.scopes, context.value_lines)
 
   outer_page = replace(edit @page, Page())
   @add_nodes(nodes, context)
@@ -372,8 +405,8 @@ pub proof fn zero_reaches_the_letter(template: Template, common: Value, own: Val
   scopes = [common, own]
   prove values.meaning(scopes, due.name) is :number(kept) and kept == "0"
   if template.nodes[0] is :when(_, parts) {
-    prove all_strokes(parts.body, scopes) == [:mark, :value("0"), :mark] by {
-      unfold all_strokes(parts.body, scopes) 4
+    prove all_strokes(parts.body, scopes, :kept) == [:mark, :value("0"), :mark] by {
+      unfold all_strokes(parts.body, scopes, :kept) 4
     }
 
     prove has_all_values(parts.body, scopes)
@@ -381,8 +414,8 @@ pub proof fn zero_reaches_the_letter(template: Template, common: Value, own: Val
 
   prove has_all_values(template.nodes, scopes)
   drawing: [Stroke] = [:mark, :mark, :value("0"), :mark, :line_break]
-  prove all_strokes(template.nodes, scopes) == drawing by {
-    unfold all_strokes(template.nodes, scopes) 3
+  prove all_strokes(template.nodes, scopes, :kept) == drawing by {
+    unfold all_strokes(template.nodes, scopes, :kept) 3
   }
 
   prove sheet.lines_of("0") == ["0"] by { unfold sheet.lines_of("0") }

@@ -101,7 +101,8 @@ pub spec fn reasons(node: Node, view: View) -> [Reason] {
     }
     :join_lines(place, _, branches) => {
       found = all_reasons(branches.body, view)
-      if found.size > 0 or visible_lines(all_strokes(branches.body, view.scopes)).size > 0 {
+      if found.size > 0
+          or visible_lines(all_strokes(branches.body, view.scopes, :joined)).size > 0 {
         return found
       }
 

@@ -34,7 +34,7 @@ pub spec fn has_values(node: Node, scopes: [Value]) -> Bool {
         item is not :missing and has_all_values(branches.body, scopes + [item])
       }
     :join_lines(_, _, branches) => has_all_values(branches.body, scopes)
-      and (visible_lines(all_strokes(branches.body, scopes)).size > 0
+      and (visible_lines(all_strokes(branches.body, scopes, :joined)).size > 0
         or has_fallback(branches, scopes))
     :piece(nodes) => has_all_values(nodes, scopes)
   }

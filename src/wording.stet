@@ -1,22 +1,23 @@
 // Says what a letter's text is, if the records have all of its values. Only claims use this, and
 // it's kept apart from the code that fills a letter so that one slip can't change both.
+import ./fill { ValueLines }
 import ./phrase { Style, phrased }
 import ./sheet { Stroke, drawn, is_invisible, laid_out, trimmed }
 import ./template { Branches, Node, Template }
 import ./values { Value, meaning }
 
 pub spec fn letter_lines(template: Template, scopes: [Value]) -> [[u8]] {
-  laid_out(all_strokes(template.nodes, scopes))
+  laid_out(all_strokes(template.nodes, scopes, :kept))
 }
 
-pub spec fn all_strokes(nodes: [Node], scopes: [Value]) -> [Stroke] {
+pub spec fn all_strokes(nodes: [Node], scopes: [Value], value_lines: ValueLines) -> [Stroke] {
   claim if nodes.first() is some(:silent) { result.first() is some(:mark) }
 
   last = nodes.last() else return []
-  all_strokes(nodes[..nodes.size - 1], scopes) + strokes(last, scopes)
+  all_strokes(nodes[..nodes.size - 1], scopes, value_lines) + strokes(last, scopes, value_lines)
 }
 
-pub spec fn strokes(node: Node, scopes: [Value]) -> [Stroke] {
+pub spec fn strokes(node: Node, scopes: [Value], value_lines: ValueLines) -> [Stroke] {
   claim if node is :silent { result == [:mark] }
 
   match node {
@@ -24,56 +25,68 @@ pub spec fn strokes(node: Node, scopes: [Value]) -> [Stroke] {
     :line_break => [:line_break]
     :silent => [:mark]
     :field(field, style) => match meaning(scopes, field.name) {
-      :list(items) => [:value(phrased(items.map(item => shown(item)), style))]
-      else => [:value(shown(meaning(scopes, field.name)))]
+      :list(items) => [field_stroke(phrased(items.map(item => shown(item)), style), value_lines)]
+      else => [field_stroke(shown(meaning(scopes, field.name)), value_lines)]
     }
     :when(name, branches) => if holds(meaning(scopes, name)) {
-      [:mark] + all_strokes(branches.body, scopes)
+      [:mark] + all_strokes(branches.body, scopes, value_lines)
     } else {
-      [:mark] + all_strokes(branches.otherwise, scopes)
+      [:mark] + all_strokes(branches.otherwise, scopes, value_lines)
     }
     :each(field, branches) => if items_of(meaning(scopes, field.name)).size > 0 {
-      [:mark] + repeated(branches, items_of(meaning(scopes, field.name)), scopes)
+      [:mark] + repeated(branches, items_of(meaning(scopes, field.name)), scopes, value_lines)
     } else {
-      [:mark] + all_strokes(branches.otherwise, scopes)
+      [:mark] + all_strokes(branches.otherwise, scopes, value_lines)
     }
     :enter(field, branches) => if meaning(scopes, field.name) is :missing {
-      [:mark] + all_strokes(branches.otherwise, scopes)
+      [:mark] + all_strokes(branches.otherwise, scopes, value_lines)
     } else {
-      [:mark] + all_strokes(branches.body, scopes + [meaning(scopes, field.name)])
+      [:mark] + all_strokes(branches.body, scopes + [meaning(scopes, field.name)], value_lines)
     }
     :join_items(field, style, branches) => {
       parts = item_parts(branches, items_of(meaning(scopes, field.name)), scopes)
       if parts.size > 0 {
         [:value(phrased(parts, style))]
       } else {
-        all_strokes(branches.otherwise, scopes)
+        all_strokes(branches.otherwise, scopes, value_lines)
       }
     }
     :join_lines(_, style, branches) => {
-      parts = visible_lines(all_strokes(branches.body, scopes))
+      parts = visible_lines(all_strokes(branches.body, scopes, :joined))
       if parts.size > 0 {
         [:value(phrased(parts, style))]
       } else {
-        all_strokes(branches.otherwise, scopes)
+        all_strokes(branches.otherwise, scopes, value_lines)
       }
     }
-    :piece(nodes) => [:mark, :value(laid_out(all_strokes(nodes, scopes)).join("\n"))]
+    :piece(nodes) => [:mark, :value(laid_out(all_strokes(nodes, scopes, value_lines)).join("\n"))]
   }
 }
 
-pub spec fn repeated(branches: Branches, items: [Value], scopes: [Value]) -> [Stroke] {
+pub spec fn field_stroke(text: [u8], value_lines: ValueLines) -> Stroke {
+  :value(if value_lines is :joined and text.has('\n') { one_line([:value(text)]) } else { text })
+}
+
+pub spec fn repeated(
+  branches: Branches,
+  items: [Value],
+  scopes: [Value],
+  value_lines: ValueLines,
+) -> [Stroke] {
   last = items.last() else return []
-  repeated(branches, items[..items.size - 1], scopes) + all_strokes(branches.body, scopes + [last])
+  repeated(branches, items[..items.size - 1], scopes, value_lines)
+    + all_strokes(branches.body, scopes + [last], value_lines)
 }
 
 // Every item of the list is a part of the phrase, on one line, unless it comes out blank.
 pub spec fn item_parts(branches: Branches, items: [Value], scopes: [Value]) -> [[u8]] {
   last = items.last() else return []
   earlier = item_parts(branches, items[..items.size - 1], scopes)
-  part = visible_lines(all_strokes(branches.body, scopes + [last])).join(" ")
+  part = one_line(all_strokes(branches.body, scopes + [last], :joined))
   if is_invisible(part) { earlier } else { earlier + [part] }
 }
+
+pub spec fn one_line(strokes: [Stroke]) -> [u8] { visible_lines(strokes).join(" ") }
 
 pub spec fn visible_lines(strokes: [Stroke]) -> [[u8]] {
   laid_out(strokes).map(line => trimmed(line)).filter(line => not is_invisible(line))
@@ -104,15 +117,16 @@ pub proof fn a_section_leaves_no_blank_line(
   section: Node,
   after: [Stroke],
   scopes: [Value],
+  value_lines: ValueLines,
 ) {
   require section is :when(_, _) | :each(_, _) | :enter(_, _) | :silent
 
-  spec through = before + strokes(section, scopes)
+  spec through = before + strokes(section, scopes, value_lines)
   claim drawn(through + after).has_no_blank_at(drawn(before).rows.size)
   claim drawn(through + after).has_no_blank_at(drawn(through).rows.size)
 
-  own = strokes(section, scopes)
-  a_section_is_between_marks(section, scopes)
+  own = strokes(section, scopes, value_lines)
+  a_section_is_between_marks(section, scopes, value_lines)
 
   // The opening mark keeps the first line from being blank.
   sheet.a_marked_line_is_never_blank(before + [:mark], own[1..] + after)
@@ -121,31 +135,36 @@ pub proof fn a_section_leaves_no_blank_line(
   sheet.a_marked_line_is_never_blank(through, after)
 }
 
-proof fn a_section_is_between_marks(section: Node, scopes: [Value]) {
+proof fn a_section_is_between_marks(section: Node, scopes: [Value], value_lines: ValueLines) {
   require section is :when(_, _) | :each(_, _) | :enter(_, _) | :silent
-  claim strokes(section, scopes).first() is some(:mark)
-    and strokes(section, scopes).last() is some(:mark)
+  claim strokes(section, scopes, value_lines).first() is some(:mark)
+    and strokes(section, scopes, value_lines).last() is some(:mark)
 
   if section is :each(field, branches) {
     // A loop ends as its last pass does.
-    passes_end_with_a_mark(branches, items_of(meaning(scopes, field.name)), scopes)
+    passes_end_with_a_mark(branches, items_of(meaning(scopes, field.name)), scopes, value_lines)
   }
 }
 
 // That goes for the line of an {{else}} too, and for each pass of a loop.
-pub proof fn a_part_is_between_marks(branches: Branches, scopes: [Value]) {
-  claim is_between_marks(all_strokes(branches.body, scopes))
-  claim is_between_marks(all_strokes(branches.otherwise, scopes))
+pub proof fn a_part_is_between_marks(branches: Branches, scopes: [Value], value_lines: ValueLines) {
+  claim is_between_marks(all_strokes(branches.body, scopes, value_lines))
+  claim is_between_marks(all_strokes(branches.otherwise, scopes, value_lines))
 }
 
 spec fn is_between_marks(part: [Stroke]) -> Bool {
   part.size == 0 or (part[0] is :mark and part[part.size - 1] is :mark)
 }
 
-proof fn passes_end_with_a_mark(branches: Branches, items: [Value], scopes: [Value]) {
-  claim repeated(branches, items, scopes).last() is none | some(:mark)
+proof fn passes_end_with_a_mark(
+  branches: Branches,
+  items: [Value],
+  scopes: [Value],
+  value_lines: ValueLines,
+) {
+  claim repeated(branches, items, scopes, value_lines).last() is none | some(:mark)
 
   if items.last() is some(last) {
-    passes_end_with_a_mark(branches, items[..items.size - 1], scopes)
+    passes_end_with_a_mark(branches, items[..items.size - 1], scopes, value_lines)
   }
 }
