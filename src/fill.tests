@@ -283,6 +283,15 @@ test "join's else is used when there's nothing to list" {
   expect filled(text, `{}`) == "held: xs is missing (t, line 2)"
 }
 
+test "a join's else is put on one line, and prints nothing if it's blank" {
+  text = `Bring {{#join xs}}¶  {{.}}¶{{else}}¶  nothing¶¶  at all¶{{/join}}.¶`
+    + `Come with {{#join}}¶  {{#if child}}a parent{{/if}}¶{{else}}¶  nobody¶{{/join}}.¶`
+    + `{{#join xs}}{{.}}{{else}}¶¶{{/join}}¶Goodbye.¶`
+  expect filled(text, `{"xs": []}`) == "Bring nothing at all.¶Come with nobody.¶Goodbye.¶"
+  expect filled(text, `{"xs": ["a", "b"], "child": true}`)
+    == "Bring a and b.¶Come with a parent.¶a and b¶Goodbye.¶"
+}
+
 test "a join's else needs its values only when it's used" {
   text = each(
     `{{#join xs}}{{.}}{{else}}{{b}}{{/join}}`,
