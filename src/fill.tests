@@ -292,6 +292,36 @@ test "a join's else is put on one line, and prints nothing if it's blank" {
     == "Bring a and b.¶Come with a parent.¶a and b¶Goodbye.¶"
 }
 
+type Scrap = word | value | piece | line_break | page_break | unseen(unseen.Unseen)
+
+fn Scrap.text(self) -> Text {
+  match self {
+    :word => "w"
+    :value => `{{x}}`
+    :piece => `{{> p}}`
+    :line_break => "¶"
+    :page_break => "\u{c}"
+    :unseen(c) => c.text
+  }
+}
+
+test "a join never breaks its line, and its else reads as an item would" (scraps: List<Scrap>) {
+  inside = scraps.map(scrap => scrap.text()).join("")
+  joins = [
+    `{{#join one}}~{{else}}{{/join}}`,
+    `{{#join empty}}{{.}}{{else}}~{{/join}}`,
+    `{{#join}}{{else}}~{{/join}}`,
+  ]
+  letters = joins.map(join => {
+    text = "<{join.replace("~", inside)}>" + `{{#piece p}}a¶¶b{{/piece}}`
+    filled(text, `{"x": "c\nd", "one": [1], "empty": []}`)
+  })
+
+  expect letters[0].count("¶") == 1
+  expect letters[1] == letters[0]
+  expect letters[2] == letters[0]
+}
+
 test "a join's else needs its values only when it's used" {
   text = each(
     `{{#join xs}}{{.}}{{else}}{{b}}{{/join}}`,

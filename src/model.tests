@@ -267,7 +267,11 @@ fn Expected.add_joined(
   } else if not items.is_empty() {
     @add_text(" ", spoken(items, style))
   } else if parts.otherwise is not none {
-    @add_part(parts, false, spot)
+    var draft = Expected {}
+    draft.add_part(parts, false, spot)
+    @problems.extend(draft.problems)
+    line = draft.text_lines().join(" ")
+    @letter.add(if line == "" { "#" } else { "| {line}|" })
   } else {
     within = if name == "#join" { "" } else { spot.within }
     @report(name, "has nothing to list", Spot { ..spot, within })
