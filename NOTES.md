@@ -11,9 +11,6 @@
 - **Should a typed comma ever be removed?** It never is, so `{{#each xs}}{{.}}, {{/each}}.` gives
   "a, b, .", and the items "a," and "b" keep the first one's comma. Only list fields and `#join`
   place commas. Removing one would mean guessing which were meant.
-- **Should a `#join`'s `{{else}}` be put on one line, as its phrase is?** It keeps its lines, as any
-  section does, so one that's written on lines of its own breaks a sentence that it stands in.
-  Write `{{else}}nothing{{/join}}.` there. On one line, it couldn't hold paragraphs.
 - **Should the text "no" or "false" leave an `#if` out?** It doesn't. Only JSON's `false` does.
 - **Should an empty output folder keep its group and access list?** It's replaced, and keeps only
   its permissions less the umask. To share or protect the letters, set those on the folder above.

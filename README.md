@@ -49,6 +49,9 @@ Inside a `#join`, a value's own lines are joined by single spaces, even if it co
 a loop or a list field. So only the line breaks typed in the template or a piece part the items of
 `{{#join}}`. Elsewhere, values keep their lines.
 
+A `#join` never breaks the line that it stands in, so its `{{else}}` text is made into one line, as
+an item is. One that comes out blank prints nothing, and doesn't hold the letter back.
+
 A line that has marks on it and comes out blank is dropped. The blank lines around it don't add up,
 so an optional paragraph can be spaced like any other.
 

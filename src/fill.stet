@@ -11,8 +11,8 @@ import ./sheet { Stroke, is_invisible, laid_out }
 import ./template { Branches, Field, Node, Template }
 import ./values { Name, Value, look_up }
 import ./wording {
-  all_strokes, field_stroke, item_parts, letter_lines, one_line, repeated, shown, strokes,
-  visible_lines,
+  all_strokes, field_stroke, item_parts, join_strokes, letter_lines, one_line, repeated, shown,
+  strokes, visible_lines,
 }
 
 pub type Outcome = letter(Text) | held(List<Problem>)
@@ -346,11 +346,11 @@ fn Draft.add_phrase(
   context: Context,
 ) {
   proved require every part in parts { not is_invisible(part) }
+  claim writes(old self, self, join_strokes(parts, style, otherwise, context.scopes))
   claim if parts.size > 0 {
-    reports(old self, self, []) and writes(old self, self, [:value(phrased(parts, style))])
+    reports(old self, self, [])
   } else if otherwise.size > 0 {
     reports(old self, self, all_reasons(otherwise, context.view()))
-      and writes(old self, self, all_strokes(otherwise, context.scopes, context.value_lines))
   } else {
     reports(old self, self, as_reasons([if_empty]))
   }
@@ -358,7 +358,9 @@ fn Draft.add_phrase(
   if not parts.is_empty() { return @page.insert(phrase.join(parts, style)) }
   if otherwise.is_empty() { return @problems.push(if_empty) }
 
-  @add_nodes(otherwise, context)
+  line = as_one_line(@fill_apart(otherwise, context.in_join()))
+  @page.note_mark()
+  @page.insert(line)
 }
 
 // A piece is inserted as a value is, so it can stand in a sentence or be indented as a block.

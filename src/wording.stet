@@ -45,19 +45,11 @@ pub spec fn strokes(node: Node, scopes: [Value], value_lines: ValueLines) -> [St
     }
     :join_items(field, style, branches) => {
       parts = item_parts(branches, items_of(meaning(scopes, field.name)), scopes)
-      if parts.size > 0 {
-        [:value(phrased(parts, style))]
-      } else {
-        all_strokes(branches.otherwise, scopes, value_lines)
-      }
+      join_strokes(parts, style, branches.otherwise, scopes)
     }
     :join_lines(_, style, branches) => {
       parts = visible_lines(all_strokes(branches.body, scopes, :joined))
-      if parts.size > 0 {
-        [:value(phrased(parts, style))]
-      } else {
-        all_strokes(branches.otherwise, scopes, value_lines)
-      }
+      join_strokes(parts, style, branches.otherwise, scopes)
     }
     :piece(nodes) => [:mark, :value(laid_out(all_strokes(nodes, scopes, value_lines)).join("\n"))]
   }
@@ -65,6 +57,18 @@ pub spec fn strokes(node: Node, scopes: [Value], value_lines: ValueLines) -> [St
 
 pub spec fn field_stroke(text: [u8], value_lines: ValueLines) -> Stroke {
   :value(if value_lines is :joined and text.has('\n') { one_line([:value(text)]) } else { text })
+}
+
+// A #join prints its phrase, or with no parts, its {{else}} on one line.
+pub spec fn join_strokes(
+  parts: [[u8]],
+  style: Style,
+  otherwise: [Node],
+  scopes: [Value],
+) -> [Stroke] {
+  if parts.size > 0 { return [:value(phrased(parts, style))] }
+
+  [:mark, :value(one_line(all_strokes(otherwise, scopes, :joined)))]
 }
 
 pub spec fn repeated(
