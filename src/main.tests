@@ -203,6 +203,17 @@ test "elseif is a mistake in the template" with scenarios {
   })
 }
 
+test "a label's control characters don't reach the report" with scenarios {
+  with_tool(() => {
+    lines = [`To {{city}}{{#if zip}} {{zip}}{{/if}}`]
+    stdout = "0 letters written, 1 held back.\nNo record has zip (t.txt, line 1).\n"
+    expect run_on(lines, `[{"name": "An\u0000n \u001bLee"}]`)
+      == CommandResult { exit_code: 1, stdout }
+    expect read_file("out/report.txt")
+      == "{stdout}\nRecipient 1 (Ann Lee)\n  city is missing (t.txt, line 1)\n"
+  })
+}
+
 test "input that can't be used is refused, and nothing is written" with scenarios {
   with_tool(() => {
     write_file("broken", `{{name`)
