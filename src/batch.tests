@@ -1,4 +1,6 @@
+import json
 import ./template { Source }
+import ./unseen
 
 fn batch_of(source: Str, label_field: Str = "name") -> Batch {
   parsed = template.parse(Source { file: "t", text: `{{due}}` })
@@ -59,4 +61,25 @@ test "the report names each recipient that was held back, and the field" {
       due is missing (t, line 1)
 
     """
+}
+
+test "in the report, a label has single spaces and loses just its other control characters" {
+  for c in unseen.every_char() {
+    label = "{c} A{c}n {c} Lee {c}"
+    shown = if c.is_space() {
+      "A n Lee"
+    } else if label.has_controls() {
+      "An Lee"
+    } else {
+      "{c}A{c}n {c} Lee{c}"
+    }
+
+    report = batch_of("[\{\"name\": {json.encode(label)}}]").report()
+    expect report.lines()[2] == "Recipient 1 ({shown})"
+  }
+}
+
+test "in a file's name, a control character parts the label's words" {
+  expect batch_of(`[{"due": 1, "name": "An\u0000n \u001bLee"}]`).file_names()
+    == ["001-an-n-lee.txt"]
 }
