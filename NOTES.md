@@ -60,5 +60,7 @@
 - No letter can look up the `recipients` list.
 - A file's name has the label's letters and digits, in lower case, up to 80 bytes. The label comes
   from the recipient's own record, and without one the name is just the number.
+- In the report, a label's whitespace becomes single spaces, and its other control characters are
+  left out. Joiners and direction marks stay.
 - The folder above the output has to exist, and the output can't be `.` or a link.
 - Records may nest 1,000 deep, and so may sections and pieces, to keep within the stack.

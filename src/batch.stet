@@ -53,7 +53,7 @@ pub fn prepare(template: Template, records: Records, label_field: Str) -> Batch 
     recipient = Recipient { number: index + 1, label: label_of(record, label_field) }
     match fill.fill(template, [records.common, record]) {
       :letter(text) => letters.push(Letter { recipient, text })
-      :held(problems) => held.push(Held { recipient, problems })
+      :held(problems) => held.push(Held { recipient: recipient.as_reported(), problems })
     }
   }
 
@@ -62,8 +62,18 @@ pub fn prepare(template: Template, records: Records, label_field: Str) -> Batch 
 
 // This doesn't look outward, since a value that everyone shares tells nobody apart.
 fn label_of(record: Value, field: Str) -> Text? {
-  label = try record.follow(field.split('.').map(step => ink.as_seen(step))).printed()
-  unicode.words(label).join(" ")
+  record.follow(field.split('.').map(step => ink.as_seen(step))).printed()
+}
+
+// A file's name isn't made from this, since there a control character parts two words.
+fn Recipient.as_reported(self) -> Recipient {
+  Recipient { number: @number, label: @label.map(label => as_plain_line(label)) }
+}
+
+// Turns whitespace into single spaces, and leaves out the other control characters.
+fn as_plain_line(text: Str) -> Text {
+  kept = text.char_list().filter(c => c.is_space() or unicode.category(c) is not :control)
+  unicode.words(Text.from_chars(kept)).join(" ")
 }
 
 fn Batch.size(self) -> Int { @letters.size + @held.size }
