@@ -81,7 +81,7 @@ name of each letter, and the text of the report. They're about runs that finish.
   two letters get the same file name, since each name begins with its recipient's number.
 - **Names.** A name gets its value from the innermost record that has it.
 - **The text.** A letter is, byte for byte, what src/wording.stet and src/sheet.stet describe. The
-  next three rules are part of that, and have claims of their own as well.
+  next four rules are part of that, and have claims of their own as well.
 - **Zero.** A JSON number is kept as it was written. Every number, zero included, makes `#if` true
   and is printed. Filing a number under its key or in its list is only tested.
 - **Blank lines.** The line on which an `#if`, `#unless`, `#each` or `#with` opens or closes is
@@ -91,6 +91,8 @@ name of each letter, and the text of the report. They're about runs that finish.
 - **Lists.** A phrase of any length has each item that isn't blank, in order, with the right commas,
   semicolons and conjunction. No item with nothing visible in it gets a comma. The items of a
   `#join` lose the whitespace around them. For a list field's items, that's only tested.
+- **Line breaks.** A `#join` never ends the line that it stands in, whether it prints a phrase or
+  its `{{else}}`. Nor does a field inside one, so a value's own lines are never separate items.
 
 src/required.stet says which values a letter needs, and src/reasons.stet which problems it has.
 `stet prove --list-claims` lists the claims.
@@ -108,4 +110,5 @@ src/required.stet says which values a letter needs, and src/reasons.stet which p
 
 ## What's checked at run time
 That no text or number in the records is kept as a blank value, which the proof about commas relies
+on, and that a template's text has been split at every line break, which the proof about those relies
 on. So are indexes and arithmetic that aren't proved safe.

@@ -92,3 +92,17 @@ spec fn last_pause(items: [[u8]], style: Style) -> [u8] {
     :commas => ", ".bytes
   }
 }
+
+pub proof fn adds_no_line_break(items: [[u8]], style: Style) {
+  require every item in items { not item.has('\n') }
+  claim not phrased(items, style).has('\n')
+
+  if items.size > 1 {
+    separating_adds_no_line_break(items[..items.size - 1], pause(items, style))
+  }
+}
+
+proof fn separating_adds_no_line_break(items: [[u8]], between: [u8]) {
+  require not between.has('\n') and every item in items { not item.has('\n') }
+  claim not separated(items, between).has('\n')
+}

@@ -9,6 +9,12 @@ pub spec type Stroke =
   | mark             // A mark that prints nothing.
   | line_break
 
+pub spec fn has_unbroken_text(strokes: [Stroke]) -> Bool {
+  every stroke in strokes {
+    if stroke is :text(text) { not text.has('\n') }
+  }
+}
+
 pub spec type Row = text(List<u8>) | blank | emptied
 
 // `rows` are the lines that have ended, and the other fields describe the one that hasn't.

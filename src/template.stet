@@ -9,7 +9,7 @@ import ./values { Name }
 pub data Template { nodes: List<Node>, conditions: List<Field>, line_ending: Text }
 
 pub type Node =
-  | text(Text)
+  | text(Unbroken)
   | line_break
   | field(Field, Style)
   | silent  // A mark that prints nothing, such as a comment.
@@ -19,6 +19,8 @@ pub type Node =
   | join_items(Field, Style, Branches)
   | join_lines(Place, Style, Branches)
   | piece(List<Node>)
+
+pub type Unbroken = Text where not it.has('\n')
 
 pub data Field { name: Name, place: Place }
 

@@ -2,7 +2,7 @@
 // it's kept apart from the code that fills a letter so that one slip can't change both.
 import ./fill { ValueLines }
 import ./phrase { Style, phrased }
-import ./sheet { Stroke, drawn, is_invisible, laid_out, trimmed }
+import ./sheet { Stroke, drawn, has_unbroken_text, is_invisible, laid_out, trimmed }
 import ./template { Branches, Node, Template }
 import ./values { Value, meaning }
 
@@ -11,6 +11,7 @@ pub spec fn letter_lines(template: Template, scopes: [Value]) -> [[u8]] {
 }
 
 pub spec fn all_strokes(nodes: [Node], scopes: [Value], value_lines: ValueLines) -> [Stroke] {
+  claim has_unbroken_text(result)
   claim if nodes.first() is some(:silent) { result.first() is some(:mark) }
 
   last = nodes.last() else return []
@@ -18,6 +19,7 @@ pub spec fn all_strokes(nodes: [Node], scopes: [Value], value_lines: ValueLines)
 }
 
 pub spec fn strokes(node: Node, scopes: [Value], value_lines: ValueLines) -> [Stroke] {
+  claim has_unbroken_text(result)
   claim if node is :silent { result == [:mark] }
 
   match node {
@@ -66,6 +68,8 @@ pub spec fn join_strokes(
   otherwise: [Node],
   scopes: [Value],
 ) -> [Stroke] {
+  claim has_unbroken_text(result)
+
   if parts.size > 0 { return [:value(phrased(parts, style))] }
 
   [:mark, :value(one_line(all_strokes(otherwise, scopes, :joined)))]
@@ -77,6 +81,8 @@ pub spec fn repeated(
   scopes: [Value],
   value_lines: ValueLines,
 ) -> [Stroke] {
+  claim has_unbroken_text(result)
+
   last = items.last() else return []
   repeated(branches, items[..items.size - 1], scopes, value_lines)
     + all_strokes(branches.body, scopes + [last], value_lines)
