@@ -73,8 +73,6 @@ proof fn a_phrase_ends_no_line(
 proof fn ends_no_line(before: [Stroke], text: [u8]) {
   require not text.has('\n')
   claim drawn(before + [:value(text)]).rows == drawn(before).rows
-
-  prove lines_of(text).size <= 1 by { unfold lines_of(text) }
 }
 
 spec fn are_unbroken(lines: [[u8]]) -> Bool {
@@ -106,8 +104,6 @@ proof fn lines_are_unbroken(page: [Stroke]) {
 
   drawing_is_unbroken(page)
   spacing_is_unbroken(drawn(page).rows)
-  spacing_is_unbroken(drawn(page).with_break().rows)
-  prove are_unbroken(laid_out(page))
   prove every line in laid_out(page) { not trimmed(line).has('\n') } by {
     trimming_is_unbroken(line)
   }
@@ -124,8 +120,6 @@ proof fn drawing_is_unbroken(page: [Stroke]) {
     drawing_is_unbroken(earlier)
     if last is :value(value) {
       so_far = drawn(earlier)
-      splitting_is_unbroken(value)
-      prove are_unbroken(lines_of(value)) by { unfold lines_of(value) }
       adding_is_unbroken(
         so_far,
         lines_of(value),
@@ -133,13 +127,6 @@ proof fn drawing_is_unbroken(page: [Stroke]) {
       )
     }
   }
-}
-
-proof fn splitting_is_unbroken(text: [u8]) {
-  claim are_unbroken(text.line_list())
-
-  end = text.find_or_end('\n')
-  if end < text.size { splitting_is_unbroken(text[end + 1..]) }
 }
 
 proof fn adding_is_unbroken(so_far: Sheet, lines: [[u8]], indent: [u8]) {
