@@ -1,21 +1,7 @@
 # Notes
 
 ## Open questions
-- **Should a list have a comma before its last "and"?** The spec says only "punctuated correctly".
-  It has one: "a, b, and c".
-- **Should an inner record that lacks a name borrow it from further out?** The spec says so, and it
-  does, so a child with no `name` is given the parent's. To limit the harm, a name that's there but
-  null or blank ends the search, and `child.name` looks only in `child`. But if the shared values
-  have the office's `name`, a recipient who has none, even `{}`, gets "Dear Office". Such a letter
-  could be held back instead.
-- **Should a typed comma ever be removed?** It never is, so `{{#each xs}}{{.}}, {{/each}}.` gives
-  "a, b, .", and the items "a," and "b" keep the first one's comma. Only list fields and `#join`
-  place commas. Removing one would mean guessing which were meant.
-- **Should the text "no" or "false" leave an `#if` out?** It doesn't. Only JSON's `false` does.
-- **Should an empty output folder keep its group and access list?** It's replaced, and keeps only
-  its permissions less the umask. To share or protect the letters, set those on the folder above.
-- **Which values are required?** Every one that a recipient's letter would use. A value is made
-  optional by putting it inside `{{#if}}`.
+None.
 
 ## Rules that must always hold
 1. No letter goes out with a hole in it. If a required value is missing, the letter is held back and
@@ -28,6 +14,10 @@
 6. A list of any length reads as a natural phrase, with every item and no stray comma.
 7. The output folder holds one whole run, or nothing. Files that were already there are never
    replaced, or mixed with new letters.
+8. The user is told of every condition that no record has, and of no other. Being told changes no
+   letter and no exit code.
+9. A line break inside a value never adds an item to a phrase.
+10. A `#join` never breaks the line that it stands in.
 
 ## Other rules
 - A list that `#each` or `#join` names is required, even with an `{{else}}`. Missing isn't empty.
@@ -39,6 +29,8 @@
 - True and false print as "yes" and "no". Marks in a value aren't filled.
 - A value or an item loses the whitespace before the first character that can be seen, and after the
   last. Characters that take no room, such as joiners, stay.
+- A value's lines end with LF or CR LF. A lone CR, a form feed or a U+2028 between its words is
+  printed as it is, even in a `#join`.
 - Names are case-sensitive and may contain spaces, but none of `. { } | # / > !`.
 - Marks and keys are read as they look: the kind and number of spaces, characters that aren't drawn
   and the way that an accent is stored make no difference.
@@ -48,7 +40,7 @@
   letter, none does. Other blank lines stay, without their spaces.
 - A value, a line or an item is blank if it has only spaces of any kind, control characters and
   characters that aren't drawn, such as direction marks and soft hyphens. A line with a page break
-  (form feed) stays, but isn't an item, or a letter by itself.
+  (form feed) stays, but isn't an item, a `#join`'s `{{else}}` or a letter by itself.
 - A piece loses the blank lines at its ends. A piece or a value that stands first on an indented
   line has all of its lines indented.
 - A piece has one definition, and can't include itself. Its sections are checked only if the

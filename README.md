@@ -20,13 +20,23 @@ The output folder has to be new or empty. Files are named by the recipient's pos
 or another field with `--label FIELD`. The exit code is 0 if every letter was written, 1 if some
 were held back, 2 if the input can't be used, and 3 if the folder couldn't be saved.
 
+An empty output folder is replaced, and keeps only its permissions less the umask. To share or
+protect the letters, set the group and the access list on the folder above.
+
 ## Records
 The file is a list of recipients, or a record with that list as its `recipients` and, beside it,
 values that all of the letters share. A name is looked up in the innermost record first: a loop's
 item, then the recipient, then the shared values.
 
-Null, `{}` and text with nothing visible in it count as missing. Zero is a real value, and numbers are printed as they
-were written.
+So a record that lacks a name borrows it from further out. If the shared values have the office's
+`name`, a recipient who has none gets "Dear Office". To avoid that, keep the office's details in a
+record of their own, and write `{{office.name}}`. A name that's there but null or blank isn't
+borrowed, and `child.name` looks only in `child`.
+
+Every value that a letter uses is required. To make one optional, put it inside an `#if`. Null, `{}`
+and text with nothing visible in it count as missing. Zero is a real value, and numbers are printed
+as they were written. The text "no" or "false" makes an `#if` true, so write JSON's `false`, without
+quotes.
 
 ## Templates
 | Mark | What it does |
@@ -42,8 +52,9 @@ were written.
 | `{{! a comment }}` | Prints nothing. |
 | `{{{{`, `}}}}` | Prints `{{` or `}}`. |
 
-For "a, b, or c", write `{{list | or}}`, and for "a, b, c", write `{{list | commas}}`. Both work in
-`#join` too. Let those place your commas, since one that you type is always printed.
+Three or more items have a comma before the last "and". For "a, b, or c", write `{{list | or}}`, and
+for "a, b, c", write `{{list | commas}}`. Both work in `#join` too. Let those place your commas,
+since one that you type is never removed: `{{#each xs}}{{.}}, {{/each}}.` gives "a, b, .".
 
 Inside a `#join`, a value's own lines are joined by single spaces, even if it comes through a piece,
 a loop or a list field. So only the line breaks typed in the template or a piece part the items of
@@ -53,7 +64,8 @@ A `#join` never breaks the line that it stands in, so its `{{else}}` text is mad
 an item is. One that comes out blank prints nothing, and doesn't hold the letter back.
 
 A line that has marks on it and comes out blank is dropped. The blank lines around it don't add up,
-so an optional paragraph can be spaced like any other.
+so an optional paragraph can be spaced like any other. Unicode's line separator, U+2028, doesn't end
+a template's line.
 
 ## Misspelled conditions
 A condition is the name in an `#if`, an `#unless`, or a `#with` that has an `{{else}}`. Each one that
