@@ -32,3 +32,19 @@ echo "[$(repeat '{"a": ' 998){\"b\": 7}$(repeat '}' 998)]" > deep.json
 echo "$(repeat '{{#with a}}{{#join}}' 500){{$(repeat 'a.' 498)b}}$(repeat '{{/join}}{{/with}}' 500)" > deep.txt
 "$PROGRAM" deep.txt deep.json deep
 test "$(cat deep/letters/001.txt)" = 7
+
+# 20,000 conditions that none of the 5,000 recipients has, and one that only the deepest record has.
+{ echo '{{#unless name}}'; seq 20000 | sed 's/.*/{{#if c&}}{{\/if}}/'; echo '{{/unless}}'; } > asks.txt
+code=0
+"$PROGRAM" asks.txt many.json asks > summary || code=$?
+test "$code" = 1
+test "$(grep -c '^No record has' summary)" = 20000
+test "$(tail -n 1 summary)" = 'No record has c20000 (asks.txt, line 20001).'
+echo 'A{{#if a.b}}{{/if}}' > far.txt
+test "$("$PROGRAM" far.txt deep.json far)" = '1 letter written, 0 held back.'
+
+# A value of 200,000 lines, as an item and as an else.
+printf '[{"x": "%s1"}]' "$(repeat '0\\n' 199999)" > tall.json
+printf '{{#join}}{{x}}{{/join}}\n{{#join}}{{else}}{{x}}{{/join}}\n' > tall.txt
+"$PROGRAM" tall.txt tall.json tall
+for way in 1 2; do echo "$(repeat '0 ' 199999)1"; done | cmp - tall/letters/001.txt
