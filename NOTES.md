@@ -1,7 +1,10 @@
 # Notes
 
 ## Open questions
-None.
+- Should `date` take very early years? For now it takes 0001 to 9999, with today's leap years, and
+  prints the year without its leading zeros. The year 0000 isn't a date, as the calendar has none.
+- Should `{{amount | money}}` in a loop borrow an `amount` that its item lacks? For now it does, as
+  any name does (rule 3). A `total` of that list never borrows, and holds the letter back.
 
 ## Rules that must always hold
 1. No letter goes out with a hole in it. If a required value is missing, the letter is held back and
@@ -18,6 +21,9 @@ None.
    letter and no exit code.
 9. A line break inside a value never adds an item to a phrase.
 10. A `#join` never breaks the line that it stands in.
+11. A printed total is exactly the sum of its items' amounts as `money` prints them.
+12. No letter goes out with a figure, a date or a compared choice of wording that rests on a missing
+    or bad value. An `#if` with no steps still takes a missing value for false.
 
 ## Other rules
 - A list that `#each` or `#join` names is required, even with an `{{else}}`. Missing isn't empty.
@@ -36,6 +42,14 @@ None.
   and the way that an accent is stored make no difference.
 - A mark has to fit on one line, and a `}}` with no `{{` is a mistake in the template.
 - A mark that's `else`, `elseif`, `elsif` or `elif`, then a space and more, is a mistake too.
+- A space parts a step's word from what follows, so `money$` and `is1` are unknown steps.
+- A currency sign is read as the rest of its mark is. A brace in one is a mistake, since it means
+  that the mark wasn't closed. In a condition, a sign is allowed and makes no difference, and so is
+  a style after `count` or `total`.
+- Only a JSON number may have an exponent. The limit of 10^15 is on a record's number or text before
+  it's rounded, even in a comparison. A comparison's N has no limit.
+- A list isn't a number to a comparison, and nor is a list inside a list to `money` or `total`. An
+  item that isn't a record lacks the field that `total` names.
 - Of the runs of blank lines around a dropped line, the longest stays. At the start or the end of a
   letter, none does. Other blank lines stay, without their spaces.
 - A value, a line or an item is blank if it has only spaces of any kind, control characters and
