@@ -1,0 +1,63 @@
+// Reads numbers as exact decimals, rounds them to the cent, and prints them as money.
+
+// It's `sign` times 0.DIGITS times 10 to the power of `point`. The digits have no zero at either
+// end, and zero has no digits, so each number has one form, however long or small it is.
+pub type Number { sign: Int, point: i128, digits: Text }
+
+// Reads digits, with an optional minus and an optional point between digits.
+pub fn from_text(text: Str) -> Number? { times_ten_to(text, 0) }
+
+// Reads a number that the JSON parser has accepted, which may also have an exponent.
+pub fn from_json(written: Str) -> Number? {
+  at = written.find_in(exponent_marks) else return from_text(written)
+  exponent = written[at + 1..]
+
+  // No text has enough digits to tell an exponent that overflows from the last one that doesn't.
+  farthest = if exponent.starts_with("-") { Int.min_value() } else { Int.max_value() }
+  times_ten_to(written[..at], exponent.to_int() else farthest)
+}
+
+const exponent_marks = ascii_set("eE")
+
+fn times_ten_to(text: Str, exponent: Int) -> Number? {
+  (whole, fraction) = text.trim_prefix("-").cut('.')
+  if not is_digits(whole) or not is_digits(fraction else "0") { return none }
+
+  all = whole + (fraction else "")
+  leading_zeros = all.skip(0, "0")
+  if leading_zeros == all.size { return Number { sign: 0, point: 0, digits: "" } }
+
+  Number {
+    sign: if text.starts_with("-") { -1 } else { 1 },
+    point: i128(exponent) + whole.size - leading_zeros,
+    digits: all.trim_chars("0"),
+  }
+}
+
+fn is_digits(text: Str) -> Bool { text.size > 0 and text.bytes.all(byte => byte.is_digit()) }
+
+// A record's number has to be less than 10^15 away from zero, though it may round to that.
+const most_whole_digits = 15
+pub const most_cents = 100_000_000_000_000_000
+pub type Cents = Int where -most_cents <= it <= most_cents
+
+// Rounds halves away from zero. Returns none if the number is too large for a record to have.
+pub fn Number.cents(self) -> Cents? {
+  if @point > most_whole_digits { return none }
+  if @point < -2 { return 0 }
+
+  // Only the first digit after the cents decides which way they're rounded.
+  var thousandths = 0
+  for at in 0..Int(@point) + 3 {
+    thousandths = thousandths * 10 + if at < @digits.size { @digits[at] - '0' } else { 0 }
+  }
+
+  @sign * ((thousandths + 5) / 10)
+}
+
+// Gives "-$1,234.50". A total can be too large for an Int.
+pub fn money(cents: i128, sign: Str) -> Text {
+  minus = if cents < 0 { "-" } else { "" }
+  whole = (cents.abs() / 100).text().with_commas()
+  "{minus}{sign}{whole}.{Int(cents.abs() % 100).zero_pad(2)}"
+}
