@@ -3,6 +3,7 @@ import unicode
 import ./fill { ValueLines }
 import ./phrase { Style }
 import ./sheet { Row, Sheet, Stroke, drawn, laid_out, lines_of, trimmed, up_to_last_text }
+import ./steps { Form }
 import ./template { Branches, Field, Node }
 import ./values { Value, meaning }
 import ./wording { all_strokes, item_parts, items_of, one_line, repeated, strokes, visible_lines }
@@ -36,18 +37,14 @@ pub proof fn a_join_never_breaks_its_line(
 pub proof fn a_value_never_parts_items(
   before: [Stroke],
   field: Field,
+  form: Form,
   style: Style,
   scopes: [Value],
 ) {
-  claim drawn(before + strokes(:field(field, style), scopes, :joined)).rows == drawn(before).rows
+  claim drawn(before + strokes(:field(field, form, style), scopes, :joined)).rows
+    == drawn(before).rows
 
-  value = meaning(scopes, field.name)
-  text = if value is :list(items) {
-    phrase.phrased(items.map(item => wording.shown(item)), style)
-  } else {
-    wording.shown(value)
-  }
-
+  text = wording.field_text(meaning(scopes, field.name), form, style)
   lines_are_unbroken([:value(text)])
   ends_no_line(before, if text.has('\n') { one_line([:value(text)]) } else { text })
 }

@@ -1,6 +1,7 @@
 // Fills a template for one recipient.
 import ./ink
 import ./marks { Place }
+import ./numbers { Cents }
 import ./page { Page }
 import ./phrase { Style, phrased }
 import ./reasons {
@@ -8,6 +9,7 @@ import ./reasons {
 }
 import ./required { has_all_values }
 import ./sheet { Stroke, is_invisible, laid_out }
+import ./steps { Form }
 import ./template { Branches, Field, Node, Template }
 import ./values { Name, Value, look_up }
 import ./wording {
@@ -25,6 +27,8 @@ pub table Fault | message: Str {
   not_list      | "isn't a list"
   not_record    | "isn't a record"
   empty         | "has nothing to list"
+  not_number    | "isn't a number"
+  too_large     | "is too large"
 }
 
 Problem is Shown {
@@ -123,7 +127,7 @@ fn Draft.add_node(edit self, node: Node, context: Context) {
   match node {
     :text(text) => @page.add(text)
     :line_break => @page.end_line()
-    :field(field, style) => @add_field(field, style, context)
+    :field(field, form, style) => @add_field(field, form, style, context)
     :silent => @page.note_mark()
     :when(name, branches) => @add_condition(name, branches, context)
     :each(field, branches) => @add_loop(field, branches, context)
@@ -134,30 +138,38 @@ fn Draft.add_node(edit self, node: Node, context: Context) {
   }
 }
 
-fn Draft.add_field(edit self, field: Field, style: Style, context: Context) {
-  claim fills(old self, self, :field(field, style), context)
+fn Draft.add_field(edit self, field: Field, form: Form, style: Style, context: Context) {
+  claim fills(old self, self, :field(field, form, style), context)
 
   value = look_up(context.scopes, field.name)
-  if value is :list(items) { return @add_list(field, items, style, context) }
+  if value is :list(items) { return @add_list(field, items, form, style, context) }
 
-  text = value.printed()
-    else return @reject(value, :not_printable, context.describe(field.name), field.place)
+  text = printed(value, form) catch fault {
+    return @reject(value, fault, context.describe(field.name), field.place)
+  }
 
   @add_value(text, context)
 }
 
-fn Draft.add_list(edit self, field: Field, items: [Value], style: Style, context: Context) {
+fn Draft.add_list(
+  edit self,
+  field: Field,
+  items: [Value],
+  form: Form,
+  style: Style,
+  context: Context,
+) {
   claim reports(
     old self,
     self,
     if items.size == 0 {
       [:field(context.view().title(field.name), :empty, field.place)]
     } else {
-      holes(field, items, context.view())
+      holes(field, items, form, context.view())
     },
   )
   claim writes(old self, self, [
-    field_stroke(phrased(items.map(item => shown(item)), style), context.value_lines),
+    field_stroke(phrased(items.map(item => shown(item, form)), style), context.value_lines),
   ])
 
   if items.is_empty() {
@@ -167,19 +179,30 @@ fn Draft.add_list(edit self, field: Field, items: [Value], style: Style, context
   var parts = List<Text>()
   for index, item in items {
     invariant items.size == 0
-      or reports(old self, self, holes(field, items[..index], context.view()))
+      or reports(old self, self, holes(field, items[..index], form, context.view()))
     invariant if @problems.size == old @problems.size {
-      parts == items[..index].map(done => shown(done))
+      parts == items[..index].map(done => shown(done, form))
     }
 
-    if item.printed() is some(text) {
-      parts.push(text)
-    } else {
-      @reject(item, :not_printable, context.describe_item(field.name, index), field.place)
+    parts.push(printed(item, form)) catch fault {
+      @reject(item, fault, context.describe_item(field.name, index), field.place)
     }
   }
 
   @add_value(phrase.join(parts, style), context)
+}
+
+// Returns what a letter shows for a single value, or fails with a Fault.
+fn printed(value: Value, form: Form) -> Text {
+  match form {
+    :plain => value.printed() else fail Fault.not_printable
+    :money(sign) => numbers.money(cents_in(value), sign)
+  }
+}
+
+fn cents_in(value: Value) -> Cents {
+  number = value.as_number() else fail Fault.not_number
+  number.cents() else fail Fault.too_large
 }
 
 fn Draft.add_value(edit self, text: Str, context: Context) {
@@ -400,7 +423,7 @@ pub proof fn zero_reaches_the_letter(template: Template, common: Value, own: Val
     and template.nodes[0] is :when(name, branches)
     and name == due.name
     and branches.body.size == 3
-    and branches.body[1] is :field(field, _)
+    and branches.body[1] is :field(field, :plain, _)
     and field == due
   claim fill(template, [common, own]) is :letter(text) and text == "0" + template.line_ending
 

@@ -409,3 +409,33 @@ test "a piece is indented as a block, and leaves no line if it's empty" {
   expect filled(text, `{"xs": [1, 2]}`) == "A¶  1¶  2¶B¶"
   expect filled(text, `{"xs": []}`) == "A¶B¶"
 }
+
+test "money prints a number or a numeric text, with any sign" {
+  text = `{{a | money}} {{b|money $}} {{b | money  US $ | or}} {{c | money S/.}} {{a}}`
+  expect filled(text, `{"a": 1234.5, "b": " -19.50 ", "c": 0}`)
+    == "1,234.50 -$19.50 -US $19.50 S/.0.00 1234.5¶"
+}
+
+test "money prints each item of a list, and its commas don't call for semicolons" {
+  expect filled(`{{xs | money}}; {{xs | money £ | or}}`, `{"xs": [1200, "5", -0.5]}`)
+    == "1,200.00, 5.00, and -0.50; £1,200.00, £5.00, or -£0.50¶"
+}
+
+test "a bad amount holds the letter back" {
+  for (value, ending) in [
+    ("null", "is missing"),
+    (`"1,200"`, "isn't a number"),
+    (`"1e3"`, "isn't a number"),
+    ("true", "isn't a number"),
+    (`{"b": 1}`, "isn't a number"),
+    ("-1e15", "is too large"),
+    (`"1000000000000000"`, "is too large"),
+  ] {
+    expect filled(`{{a | money}}`, "\{\"a\": {value}}") == "held: a {ending} (t, line 1)"
+    expect filled(`{{a | money}}`, "\{\"a\": [1, {value}]}")
+      == "held: item 2 of a {ending} (t, line 1)"
+  }
+
+  expect filled(`{{a | money}}`, `{"a": []}`) == "held: a has nothing to list (t, line 1)"
+  expect filled(`{{a | money}}`, `{"a": [[1]]}`) == "held: item 1 of a isn't a number (t, line 1)"
+}

@@ -1,6 +1,7 @@
 // Splits a template into its text, its line breaks and its marks.
 import ./ink
 import ./phrase { Style }
+import ./steps { Form, parse_field }
 import ./values { Name }
 
 pub data Place { file: Text, line: Int }
@@ -18,7 +19,7 @@ pub type Token =
   | mark(Mark, Place)
 
 pub type Mark =
-  | field(Name, Style)
+  | field(Name, Form, Style)
   | comment
   | open(Section)
   | otherwise
@@ -105,8 +106,7 @@ fn parse_mark(inside: Str, place: Place) -> Mark {
     fail Mistake { place, message: `{{else}} has to stand alone` }
   }
 
-  (name, style) = split_style(inside, place)
-  :field(parse_name(name, place), style)
+  parse_field(inside, place)
 }
 
 fn parse_opening(opening: Str, place: Place) -> Mark {
@@ -137,14 +137,14 @@ fn split_style(written: Str, place: Place) -> (Str, Style) {
 
   (name, some(word)) = written.cut('|') else return (written, :every_one)
   style = Style.all.first_where(known => known.written == word.trim())
-    else fail Mistake { place, message: `only "and", "or" or "commas" can follow a |` }
+    else fail Mistake { place, message: `only "and", "or" or "commas" can follow a | in a #join` }
 
   (name.trim(), style)
 }
 
 const reserved = ascii_set(`{}|#/>!`)
 
-fn parse_name(written: Str, place: Place) -> Name {
+pub fn parse_name(written: Str, place: Place) -> Name {
   if written.is_empty() { fail Mistake { place, message: "a mark has no name in it" } }
   if written == "." { return Name { steps: [] } }
 

@@ -2,8 +2,9 @@
 // fills a letter so that one slip can't change both.
 import ./fill { Fault, Problem }
 import ./marks { Place }
-import ./required { has_all_values, has_values, is_single }
+import ./required { has_all_values, has_values, suits }
 import ./sheet { is_invisible }
+import ./steps { Form }
 import ./template { Branches, Field, Node, Template }
 import ./values { Name, Value, meaning }
 import ./wording { all_strokes, holds, item_parts, letter_lines, visible_lines }
@@ -56,15 +57,13 @@ pub spec fn reasons(node: Node, view: View) -> [Reason] {
 
   match node {
     :text(_) | :line_break | :silent => []
-    :field(field, _) => match meaning(view.scopes, field.name) {
-      :number(_) | :text(_) | :flag(_) => []
+    :field(field, form, _) => match meaning(view.scopes, field.name) {
       :list(items) => if items.size == 0 {
         [reason(field, :empty, view)]
       } else {
-        holes(field, items, view)
+        holes(field, items, form, view)
       }
-      :record(_) => [reason(field, :not_printable, view)]
-      :missing => [reason(field, :missing, view)]
+      else => flaws(meaning(view.scopes, field.name), form, view.title(field.name), field.place)
     }
     :when(name, branches) => if holds(meaning(view.scopes, name)) {
       all_reasons(branches.body, view)
@@ -121,17 +120,27 @@ pub spec fn fallback_reasons(branches: Branches, without_else: Reason, view: Vie
 }
 
 // The items of a list field that can't be printed.
-pub spec fn holes(list: Field, items: [Value], view: View) -> [Reason] {
-  claim (result.size == 0) == every item in items { is_single(item) }
+pub spec fn holes(list: Field, items: [Value], form: Form, view: View) -> [Reason] {
+  claim (result.size == 0) == every item in items { suits(item, form) }
 
   last = items.last() else return []
-  earlier = holes(list, items[..items.size - 1], view)
-  title = view.item_title(list.name, items.size - 1)
-  match last {
-    :number(_) | :text(_) | :flag(_) => earlier
-    :missing => earlier + [:field(title, :missing, list.place)]
-    :list(_) | :record(_) => earlier + [:field(title, :not_printable, list.place)]
+  holes(list, items[..items.size - 1], form, view)
+    + flaws(last, form, view.item_title(list.name, items.size - 1), list.place)
+}
+
+// What's wrong with a single value, if anything.
+pub spec fn flaws(value: Value, form: Form, title: [u8], place: Place) -> [Reason] {
+  claim (result.size == 0) == suits(value, form)
+
+  if value is :missing { return [:field(title, :missing, place)] }
+  if suits(value, form) { return [] }
+
+  fault: Fault = match form {
+    :plain => :not_printable
+    :money(_) => if value.as_number() is none { :not_number } else { :too_large }
   }
+
+  [:field(title, fault, place)]
 }
 
 pub spec fn item_reasons(branches: Branches, list: Field, items: [Value], view: View) -> [Reason] {

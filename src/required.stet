@@ -1,5 +1,6 @@
 // Says which values a letter needs. Only claims use this, and it's kept apart from the code that
 // fills a letter so that one slip can't change both.
+import ./steps { Form }
 import ./template { Branches, Node }
 import ./values { Value, meaning }
 import ./wording { all_strokes, holds, item_parts, visible_lines }
@@ -12,7 +13,7 @@ pub spec fn has_all_values(nodes: [Node], scopes: [Value]) -> Bool {
 pub spec fn has_values(node: Node, scopes: [Value]) -> Bool {
   match node {
     :text(_) | :line_break | :silent => true
-    :field(field, _) => can_be_shown(meaning(scopes, field.name))
+    :field(field, form, _) => can_be_shown(meaning(scopes, field.name), form)
     :when(name, branches) => if holds(meaning(scopes, name)) {
       has_all_values(branches.body, scopes)
     } else {
@@ -45,12 +46,22 @@ spec fn has_fallback(branches: Branches, scopes: [Value]) -> Bool {
   branches.otherwise.size > 0 and has_all_values(branches.otherwise, scopes)
 }
 
-pub spec fn can_be_shown(value: Value) -> Bool {
+pub spec fn can_be_shown(value: Value, form: Form) -> Bool {
   if value is :list(items) {
-    items.size > 0 and every item in items { is_single(item) }
+    items.size > 0 and every item in items { suits(item, form) }
   } else {
-    is_single(value)
+    suits(value, form)
   }
 }
 
-pub spec fn is_single(value: Value) -> Bool { value is :text(_) | :number(_) | :flag(_) }
+pub spec fn suits(value: Value, form: Form) -> Bool {
+  match form {
+    :plain => value is :text(_) | :number(_) | :flag(_)
+    :money(_) => is_amount(value)
+  }
+}
+
+// Whether it's a number that isn't too large.
+pub spec fn is_amount(value: Value) -> Bool {
+  value is :text(_) | :number(_) and value.as_number()?.cents() is not none
+}

@@ -2,6 +2,7 @@
 import ./marks { Mistake, Place, Section, Token }
 import ./phrase { Style }
 import ./pieces { Pieces }
+import ./steps { Form }
 import ./values { Name }
 
 // `conditions` are the names whose absence just changes the wording, in the order that they're
@@ -11,7 +12,7 @@ pub data Template { nodes: List<Node>, conditions: List<Field>, line_ending: Tex
 pub type Node =
   | text(Unbroken)
   | line_break
-  | field(Field, Style)
+  | field(Field, Form, Style)
   | silent  // A mark that prints nothing, such as a comment.
   | when(Name, Branches)
   | each(Field, Branches)
@@ -80,7 +81,9 @@ fn parse_nodes(
     match token {
       :text(text) => nodes.push(:text(text))
       :line_break => nodes.push(:line_break)
-      :mark(:field(name, style), place) => nodes.push(:field(Field { name, place }, style))
+      :mark(:field(name, form, style), place) => {
+        nodes.push(:field(Field { name, place }, form, style))
+      }
       :mark(:comment | :define(_), _) => nodes.push(:silent)
       :mark(:include(name), place) => nodes.push(parse_piece(name, nesting, edit conditions, place))
       :mark(:open(section), place) => {

@@ -11,7 +11,14 @@ test "a broken mark is refused, with its line" {
   expect mistake_in(`{{ }}`) == "t, line 1: a mark has no name in it"
   expect mistake_in(`{{a..b}}`) == `t, line 1: "a..b" isn't a name`
   expect mistake_in(`{{a} {{b}}`) == `t, line 1: "a} {{b" isn't a name`
-  expect mistake_in(`{{a | nor}}`) == `t, line 1: only "and", "or" or "commas" can follow a |`
+  expect mistake_in(`{{a | nor}}`) == `t, line 1: "nor" isn't a step`
+  expect mistake_in(`{{#join a | nor}}{{/join}}`)
+    == `t, line 1: only "and", "or" or "commas" can follow a | in a #join`
+}
+
+test "a step that's misspelled, or whose mark isn't closed, is refused" {
+  step = each(["", "Money", "money$", "moneys", "or else", `money $} and {{b`])
+  expect mistake_in(`{{a | ~}}`.replace("~", step)) == "t, line 1: \"{step}\" isn't a step"
 }
 
 test "a name can't have a character that marks use" {

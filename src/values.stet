@@ -1,5 +1,6 @@
 // The values that letters are filled from, and how a name finds one.
 import ./ink
+import ./numbers { Number }
 
 // Lists and records are shared, so that entering one doesn't copy it.
 pub type Value =
@@ -91,6 +92,14 @@ pub fn Value.printed(self) -> Text? {
     :number(written) | :text(written) => written
     :flag(is_set) => if is_set { "yes" } else { "no" }
     :missing | :list(_) | :record(_) => none
+  }
+}
+
+pub fn Value.as_number(self) -> Number? {
+  match self {
+    :number(written) => numbers.from_json(written)
+    :text(text) => numbers.from_text(text)
+    :missing | :flag(_) | :list(_) | :record(_) => none
   }
 }
 

@@ -3,6 +3,7 @@
 import ./fill { ValueLines }
 import ./phrase { Style, phrased }
 import ./sheet { Stroke, drawn, has_unbroken_text, is_invisible, laid_out, trimmed }
+import ./steps { Form }
 import ./template { Branches, Node, Template }
 import ./values { Value, meaning }
 
@@ -26,10 +27,9 @@ pub spec fn strokes(node: Node, scopes: [Value], value_lines: ValueLines) -> [St
     :text(text) => [:text(text)]
     :line_break => [:line_break]
     :silent => [:mark]
-    :field(field, style) => match meaning(scopes, field.name) {
-      :list(items) => [field_stroke(phrased(items.map(item => shown(item)), style), value_lines)]
-      else => [field_stroke(shown(meaning(scopes, field.name)), value_lines)]
-    }
+    :field(field, form, style) => [
+      field_stroke(field_text(meaning(scopes, field.name), form, style), value_lines),
+    ]
     :when(name, branches) => if holds(meaning(scopes, name)) {
       [:mark] + all_strokes(branches.body, scopes, value_lines)
     } else {
@@ -55,6 +55,11 @@ pub spec fn strokes(node: Node, scopes: [Value], value_lines: ValueLines) -> [St
     }
     :piece(nodes) => [:mark, :value(laid_out(all_strokes(nodes, scopes, value_lines)).join("\n"))]
   }
+}
+
+pub spec fn field_text(value: Value, form: Form, style: Style) -> [u8] {
+  :list(items) = value else return shown(value, form)
+  phrased(items.map(item => shown(item, form)), style)
 }
 
 pub spec fn field_stroke(text: [u8], value_lines: ValueLines) -> Stroke {
@@ -107,13 +112,30 @@ pub spec fn holds(value: Value) -> Bool {
   not (value is :missing | :flag(false) or (value is :list(items) and items.size == 0))
 }
 
-pub spec fn shown(value: Value) -> [u8] {
+pub spec fn shown(value: Value, form: Form) -> [u8] {
+  match form {
+    :plain => as_written(value)
+    :money(sign) => as_money(cents_of(value), sign)
+  }
+}
+
+spec fn as_written(value: Value) -> [u8] {
   match value {
     :number(written) | :text(written) => written
     :flag(true) => "yes"
     :flag(false) => "no"
     else => []
   }
+}
+
+pub spec fn cents_of(value: Value) -> Int { value.as_number()?.cents() else 0 }
+
+pub spec fn as_money(cents: Int, sign: [u8]) -> [u8] {
+  if cents < 0 { "-" + sign + as_figure(-cents) } else { sign + as_figure(cents) }
+}
+
+spec fn as_figure(cents: Int) -> [u8] {
+  decimal_with_commas(cents / 100) + "." + zero_padded(cents % 100, 2)
 }
 
 pub spec fn items_of(value: Value) -> [Value] {

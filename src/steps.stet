@@ -1,0 +1,43 @@
+// Reads the steps that may follow a name in a mark, each after a |.
+import ./marks { Mark, Mistake, Place, parse_name }
+import ./phrase { Style }
+
+// How a value, or each item of a list, is printed.
+pub type Form = plain | money(sign: Text)
+
+type Step = form(Form) | style(Style)
+
+// Reads a field, such as "fees | money $ | or".
+pub fn parse_field(written: Str, place: Place) -> Mark {
+  (subject, _) = written.cut('|')
+  name = parse_name(subject.trim(), place)
+  var steps = parse_steps(written, place), style = Style.every_one
+  if steps.last() is some(:style(chosen)) {
+    style = chosen
+    _ = steps.pop()
+  }
+
+  match steps {
+    [] => :field(name, :plain, style)
+    [:form(form)] => :field(name, form, style)
+    else => fail Mistake { place, message: "a field's steps go in the order money, style" }
+  }
+}
+
+fn parse_steps(written: Str, place: Place) -> List<Step> {
+  written.split('|').list()[1..].map(step => parse_step(step.trim(), place))
+}
+
+// A sign that has one of these has most likely swallowed the text after a mark that wasn't closed.
+const braces = ascii_set(`{}`)
+
+fn parse_step(written: Str, place: Place) -> Step {
+  if Style.all.first_where(style => style.written == written) is some(style) {
+    return :style(style)
+  }
+
+  match written.cut(' ') {
+    ("money", sign) if written.find_in(braces) is none => :form(:money(sign else ""))
+    else => fail Mistake { place, message: "\"{written}\" isn't a step" }
+  }
+}
