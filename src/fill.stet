@@ -1,4 +1,5 @@
 // Fills a template for one recipient.
+import time
 import ./ink
 import ./marks { Place }
 import ./numbers { Cents }
@@ -28,6 +29,7 @@ pub table Fault | message: Str {
   not_record    | "isn't a record"
   empty         | "has nothing to list"
   not_number    | "isn't a number"
+  not_date      | "isn't a date"
   too_large     | "is too large"
 }
 
@@ -197,6 +199,10 @@ fn printed(value: Value, form: Form) -> Text {
   match form {
     :plain => value.printed() else fail Fault.not_printable
     :money(sign) => numbers.money(cents_in(value), sign)
+    :date => {
+      date = value.as_date() else fail Fault.not_date
+      "{time.month_names[date.month - 1]} {date.day}, {date.year}"
+    }
   }
 }
 

@@ -439,3 +439,38 @@ test "a bad amount holds the letter back" {
   expect filled(`{{a | money}}`, `{"a": []}`) == "held: a has nothing to list (t, line 1)"
   expect filled(`{{a | money}}`, `{"a": [[1]]}`) == "held: item 1 of a isn't a number (t, line 1)"
 }
+
+test "date spells out a date, or each date of a list" {
+  record = `{"date": "2027-01-04", "xs": ["2000-02-29", "0987-03-01", "9999-12-31"]}`
+  expect filled(`{{date | date}} {{date}}`, record) == "January 4, 2027 2027-01-04¶"
+  expect filled(`{{xs | date | or}}`, record)
+    == "February 29, 2000; March 1, 987; or December 31, 9999¶"
+  expect filled(`{{xs | date | commas}}`, record)
+    == "February 29, 2000, March 1, 987, December 31, 9999¶"
+}
+
+test "date takes just the days that each month has" {
+  (year, february) = each((1900, 28), (2000, 29), (2027, 28), (2028, 29))
+  names = "January February March April May June July August September October November December"
+  for at, days in [31, february, 31, 30, 31, 30, 31, 31, 30, 31, 30, 31] {
+    for day in 0..=32 {
+      record = "\{\"a\": \"{year}-{(at + 1).zero_pad(2)}-{day.zero_pad(2)}\"}"
+      expect filled(`{{a | date}}`, record)
+        == if 1 <= day <= days {
+          "{names.words().list()[at]} {day}, {year}¶"
+        } else {
+          "held: a isn't a date (t, line 1)"
+        }
+    }
+  }
+}
+
+test "a date that's written any other way holds the letter back" {
+  texts =
+    "2027-1-4 2027/01/04 27-01-04 2027-01-04T09:00 +027-01-04 2027-13-01 2027-00-01 0000-01-01"
+  for value in texts.words().map(text => json.encode(text)) + ["20270104", "true", `{"b": 1}`] {
+    expect filled(`{{a | date}}`, "\{\"a\": {value}}") == "held: a isn't a date (t, line 1)"
+  }
+
+  expect filled(`{{a | date}}`, `{"a": " "}`) == "held: a is missing (t, line 1)"
+}

@@ -138,6 +138,7 @@ pub spec fn flaws(value: Value, form: Form, title: [u8], place: Place) -> [Reaso
   fault: Fault = match form {
     :plain => :not_printable
     :money(_) => if value.as_number() is none { :not_number } else { :too_large }
+    :date => :not_date
   }
 
   [:field(title, fault, place)]

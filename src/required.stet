@@ -1,5 +1,6 @@
 // Says which values a letter needs. Only claims use this, and it's kept apart from the code that
 // fills a letter so that one slip can't change both.
+import time
 import ./steps { Form }
 import ./template { Branches, Node }
 import ./values { Value, meaning }
@@ -58,6 +59,7 @@ pub spec fn suits(value: Value, form: Form) -> Bool {
   match form {
     :plain => value is :text(_) | :number(_) | :flag(_)
     :money(_) => is_amount(value)
+    :date => value is :text(text) and time.parsed_date(text) is some(date) and date.year >= 1
   }
 }
 

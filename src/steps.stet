@@ -3,7 +3,7 @@ import ./marks { Mark, Mistake, Place, parse_name }
 import ./phrase { Style }
 
 // How a value, or each item of a list, is printed.
-pub type Form = plain | money(sign: Text)
+pub type Form = plain | money(sign: Text) | date
 
 type Step = form(Form) | style(Style)
 
@@ -20,7 +20,7 @@ pub fn parse_field(written: Str, place: Place) -> Mark {
   match steps {
     [] => :field(name, :plain, style)
     [:form(form)] => :field(name, form, style)
-    else => fail Mistake { place, message: "a field's steps go in the order money, style" }
+    else => fail Mistake { place, message: "a field's steps go in the order money or date, style" }
   }
 }
 
@@ -38,6 +38,7 @@ fn parse_step(written: Str, place: Place) -> Step {
 
   match written.cut(' ') {
     ("money", sign) if written.find_in(braces) is none => :form(:money(sign else ""))
+    ("date", none) => :form(:date)
     else => fail Mistake { place, message: "\"{written}\" isn't a step" }
   }
 }

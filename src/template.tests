@@ -17,7 +17,7 @@ test "a broken mark is refused, with its line" {
 }
 
 test "a step that's misspelled, or whose mark isn't closed, is refused" {
-  step = each(["", "Money", "money$", "moneys", "or else", `money $} and {{b`])
+  step = each(["", "Money", "money$", "moneys", "date long", "or else", `money $} and {{b`])
   expect mistake_in(`{{a | ~}}`.replace("~", step)) == "t, line 1: \"{step}\" isn't a step"
 }
 

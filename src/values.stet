@@ -1,4 +1,5 @@
 // The values that letters are filled from, and how a name finds one.
+import time
 import ./ink
 import ./numbers { Number }
 
@@ -101,6 +102,13 @@ pub fn Value.as_number(self) -> Number? {
     :text(text) => numbers.from_text(text)
     :missing | :flag(_) | :list(_) | :record(_) => none
   }
+}
+
+// The library has a year 0, but the calendar doesn't.
+pub fn Value.as_date(self) -> time.Date? {
+  :text(text) = self else return none
+  date = try time.Date.parse(text)
+  if date.year > 0 { date } else { none }
 }
 
 // Whether {{#if}} includes its section. Every number counts, even zero.

@@ -1,5 +1,6 @@
 // Says what a letter's text is, if the records have all of its values. Only claims use this, and
 // it's kept apart from the code that fills a letter so that one slip can't change both.
+import time
 import ./fill { ValueLines }
 import ./phrase { Style, phrased }
 import ./sheet { Stroke, drawn, has_unbroken_text, is_invisible, laid_out, trimmed }
@@ -116,6 +117,7 @@ pub spec fn shown(value: Value, form: Form) -> [u8] {
   match form {
     :plain => as_written(value)
     :money(sign) => as_money(cents_of(value), sign)
+    :date => as_date(as_written(value))
   }
 }
 
@@ -126,6 +128,15 @@ spec fn as_written(value: Value) -> [u8] {
     :flag(false) => "no"
     else => []
   }
+}
+
+spec fn as_date(text: [u8]) -> [u8] {
+  date = time.parsed_date(text) else return []
+  time.month_names[date.month - 1]
+    + " "
+    + signed_decimal(date.day)
+    + ", "
+    + signed_decimal(date.year)
 }
 
 pub spec fn cents_of(value: Value) -> Int { value.as_number()?.cents() else 0 }
