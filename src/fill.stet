@@ -10,7 +10,7 @@ import ./reasons {
 }
 import ./required { has_all_values }
 import ./sheet { Stroke, is_invisible, laid_out }
-import ./steps { Form }
+import ./steps { Form, Tally }
 import ./template { Branches, Field, Node, Template }
 import ./values { Name, Value, look_up }
 import ./wording {
@@ -130,6 +130,7 @@ fn Draft.add_node(edit self, node: Node, context: Context) {
     :text(text) => @page.add(text)
     :line_break => @page.end_line()
     :field(field, form, style) => @add_field(field, form, style, context)
+    :tally(list, tally, sign) => @add_tally(list, tally, sign, context)
     :silent => @page.note_mark()
     :when(name, branches) => @add_condition(name, branches, context)
     :each(field, branches) => @add_loop(field, branches, context)
@@ -209,6 +210,57 @@ fn printed(value: Value, form: Form) -> Text {
 fn cents_in(value: Value) -> Cents {
   number = value.as_number() else fail Fault.not_number
   number.cents() else fail Fault.too_large
+}
+
+fn Draft.add_tally(edit self, list: Field, tally: Tally, sign: Text?, context: Context) {
+  claim fills(old self, self, :tally(list, tally, sign), context)
+
+  cents = @work_out(list, tally, context) else return
+  is_plain = tally is :count and sign is none
+  @add_value(
+    if is_plain { (cents / 100).text() } else { numbers.money(cents, sign else "") },
+    context,
+  )
+}
+
+// Returns a list's count or total in cents, or else reports each value that's missing or bad.
+fn Draft.work_out(edit self, list: Field, tally: Tally, context: Context) -> i128? {
+  value = look_up(context.scopes, list.name)
+  :list(items) = value else {
+    @reject(value, :not_list, context.describe(list.name), list.place)
+    return none
+  }
+
+  problems_before = @problems.size
+  var cents: i128 = 0
+  for index, item in items { cents += @share_of(list, index, item, tally, context) }
+
+  if @problems.size > problems_before { none } else { cents }
+}
+
+// Returns the cents that an item adds to a tally. They mean nothing if it reports a problem.
+fn Draft.share_of(
+  edit self,
+  list: Field,
+  index: Size,
+  item: Value,
+  tally: Tally,
+  context: Context,
+) -> Cents {
+  if item is :missing {
+    @problems.push(:field(context.describe_item(list.name, index), :missing, list.place))
+    return 0
+  }
+
+  :total(name) = tally else return 100
+
+  // Unlike look_up, this never borrows an amount from a record further out.
+  amount = item.follow(name.steps)
+  cents_in(amount) catch fault {
+    inner = context.enter(item, context.describe_item(list.name, index))
+    @reject(amount, fault, inner.describe(name), list.place)
+    0
+  }
 }
 
 fn Draft.add_value(edit self, text: Str, context: Context) {

@@ -1,4 +1,5 @@
 import json
+import ./decimals
 import ./records
 import ./template { Source }
 import ./unseen
@@ -473,4 +474,56 @@ test "a date that's written any other way holds the letter back" {
   }
 
   expect filled(`{{a | date}}`, `{"a": " "}`) == "held: a is missing (t, line 1)"
+}
+
+test "count gives plain digits, and total prints as money does" {
+  text = `{{xs | count}} {{xs | count | money $}} {{xs | total}} {{xs | total | money $ | or}}`
+  expect filled(text, "\{\"xs\": [{"-1.5, ".repeat(1000)}0]}")
+    == "1001 $1,001.00 -1,500.00 -$1,500.00¶"
+  expect filled(text, `{"xs": []}`) == "0 $0.00 0.00 $0.00¶"
+  expect filled(`{{xs | count}}`, `{"xs": [false, "a", [], 1e99]}`) == "4¶"
+}
+
+test "total rounds each amount of a field before it adds them" {
+  item = `{"unit price": {"net": 0.335}}`
+  expect filled(`{{xs | total unit price.net}}`, "\{\"xs\": [{item}, {item}, {item}]}") == "1.02¶"
+}
+
+test "a total may be larger than any amount, and than an Int" {
+  expect filled(`{{xs | total}}`, "\{\"xs\": [{"999999999999999.99, ".repeat(1000)}10.01]}")
+    == "1,000,000,000,000,000,000.01¶"
+}
+
+test "total never borrows an amount, and names each item that's missing or bad" {
+  record = `{"n": 9, "o": {"xs": [{"n": 1}, {"m": 1}, 5, null, {"n": [1]}, {"n": 1e15}]}}`
+  expect filled(`{{#with o}}{{xs | total n}}{{/with}}`, record)
+    == "held: "
+      + [
+        "n in item 2 of xs in o is missing (t, line 1)",
+        "n in item 3 of xs in o is missing (t, line 1)",
+        "item 4 of xs in o is missing (t, line 1)",
+        "n in item 5 of xs in o isn't a number (t, line 1)",
+        "n in item 6 of xs in o is too large (t, line 1)",
+      ].join("; ")
+  expect filled(`{{xs | total}}`, `{"xs": [1, "a"]}`)
+    == "held: item 2 of xs isn't a number (t, line 1)"
+}
+
+test "count and total need a list, with all of its items" {
+  text = each(`{{xs | count}}`, `{{xs | total}}`)
+  expect filled(text, `{}`) == "held: xs is missing (t, line 1)"
+  expect filled(text, `{"xs": 3}`) == "held: xs isn't a list (t, line 1)"
+  expect filled(text, `{"xs": [1, ""]}`) == "held: item 2 of xs is missing (t, line 1)"
+}
+
+// Reads back what a letter printed.
+fn cents_printed(figure: Str) -> i128 { i128.parse(figure.replace(",", "").replace(".", "")) }
+
+test "a printed total is the sum of the printed amounts" (drawn: List<decimals.Drawn>) {
+  amounts = drawn.filter(amount => not amount.exact().is_too_large())
+  record = "\{\"xs\": [{amounts.map(amount => "\{\"n\": {amount.json()}}").join(",")}]}"
+  letter = filled(`{{xs | total n}}{{#each xs}} {{n | money}}{{/each}}`, record)
+  figures = letter.trim_suffix("¶").words().map(figure => cents_printed(figure))
+  expect figures.size == amounts.size + 1
+  expect figures[0] == figures[1..].sum()
 }

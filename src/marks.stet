@@ -1,7 +1,7 @@
 // Splits a template into its text, its line breaks and its marks.
 import ./ink
 import ./phrase { Style }
-import ./steps { Form, parse_field }
+import ./steps { Form, Tally, parse_field }
 import ./values { Name }
 
 pub data Place { file: Text, line: Int }
@@ -20,6 +20,7 @@ pub type Token =
 
 pub type Mark =
   | field(Name, Form, Style)
+  | tally(Name, Tally, sign: Text?)
   | comment
   | open(Section)
   | otherwise

@@ -2,9 +2,9 @@
 // fills a letter so that one slip can't change both.
 import ./fill { Fault, Problem }
 import ./marks { Place }
-import ./required { has_all_values, has_values, suits }
+import ./required { can_be_tallied, has_all_values, has_share, has_values, suits }
 import ./sheet { is_invisible }
-import ./steps { Form }
+import ./steps { Form, Tally }
 import ./template { Branches, Field, Node, Template }
 import ./values { Name, Value, meaning }
 import ./wording { all_strokes, holds, item_parts, letter_lines, visible_lines }
@@ -65,6 +65,7 @@ pub spec fn reasons(node: Node, view: View) -> [Reason] {
       }
       else => flaws(meaning(view.scopes, field.name), form, view.title(field.name), field.place)
     }
+    :tally(list, tally, _) => tally_reasons(list, tally, view)
     :when(name, branches) => if holds(meaning(view.scopes, name)) {
       all_reasons(branches.body, view)
     } else {
@@ -142,6 +143,30 @@ pub spec fn flaws(value: Value, form: Form, title: [u8], place: Place) -> [Reaso
   }
 
   [:field(title, fault, place)]
+}
+
+pub spec fn tally_reasons(list: Field, tally: Tally, view: View) -> [Reason] {
+  claim (result.size == 0) == can_be_tallied(meaning(view.scopes, list.name), tally)
+
+  match meaning(view.scopes, list.name) {
+    :list(items) => share_reasons(list, items, tally, view)
+    :missing => [reason(list, :missing, view)]
+    else => [reason(list, :not_list, view)]
+  }
+}
+
+// The items that can't be counted or added up.
+pub spec fn share_reasons(list: Field, items: [Value], tally: Tally, view: View) -> [Reason] {
+  claim (result.size == 0) == every item in items { has_share(item, tally) }
+
+  last = items.last() else return []
+  earlier = share_reasons(list, items[..items.size - 1], tally, view)
+  title = view.item_title(list.name, items.size - 1)
+  if last is :missing { return earlier + [:field(title, :missing, list.place)] }
+  :total(name) = tally else return earlier
+
+  earlier
+    + flaws(last.follow(name.steps), :money(""), view.inside(last, title).title(name), list.place)
 }
 
 pub spec fn item_reasons(branches: Branches, list: Field, items: [Value], view: View) -> [Reason] {

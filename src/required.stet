@@ -1,7 +1,7 @@
 // Says which values a letter needs. Only claims use this, and it's kept apart from the code that
 // fills a letter so that one slip can't change both.
 import time
-import ./steps { Form }
+import ./steps { Form, Tally }
 import ./template { Branches, Node }
 import ./values { Value, meaning }
 import ./wording { all_strokes, holds, item_parts, visible_lines }
@@ -15,6 +15,7 @@ pub spec fn has_values(node: Node, scopes: [Value]) -> Bool {
   match node {
     :text(_) | :line_break | :silent => true
     :field(field, form, _) => can_be_shown(meaning(scopes, field.name), form)
+    :tally(list, tally, _) => can_be_tallied(meaning(scopes, list.name), tally)
     :when(name, branches) => if holds(meaning(scopes, name)) {
       has_all_values(branches.body, scopes)
     } else {
@@ -53,6 +54,14 @@ pub spec fn can_be_shown(value: Value, form: Form) -> Bool {
   } else {
     suits(value, form)
   }
+}
+
+pub spec fn can_be_tallied(value: Value, tally: Tally) -> Bool {
+  value is :list(items) and every item in items { has_share(item, tally) }
+}
+
+pub spec fn has_share(item: Value, tally: Tally) -> Bool {
+  item is not :missing and if tally is :total(name) { is_amount(item.follow(name.steps)) }
 }
 
 pub spec fn suits(value: Value, form: Form) -> Bool {

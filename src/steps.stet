@@ -1,11 +1,15 @@
 // Reads the steps that may follow a name in a mark, each after a |.
 import ./marks { Mark, Mistake, Place, parse_name }
 import ./phrase { Style }
+import ./values { Name }
 
 // How a value, or each item of a list, is printed.
 pub type Form = plain | money(sign: Text) | date
 
-type Step = form(Form) | style(Style)
+// What's worked out from a list. A total has the name of the field that it adds up in each item.
+pub type Tally = count | total(Name)
+
+type Step = tally(Tally) | form(Form) | style(Style)
 
 // Reads a field, such as "fees | money $ | or".
 pub fn parse_field(written: Str, place: Place) -> Mark {
@@ -20,9 +24,14 @@ pub fn parse_field(written: Str, place: Place) -> Mark {
   match steps {
     [] => :field(name, :plain, style)
     [:form(form)] => :field(name, form, style)
-    else => fail Mistake { place, message: "a field's steps go in the order money or date, style" }
+    [:tally(tally)] => :tally(name, tally, none)
+    [:tally(tally), :form(:money(sign))] => :tally(name, tally, sign)
+    else => fail Mistake { place, message: field_order }
   }
 }
+
+const field_order =
+  "a field may have count or total, then money, then a style; or date, then a style"
 
 fn parse_steps(written: Str, place: Place) -> List<Step> {
   written.split('|').list()[1..].map(step => parse_step(step.trim(), place))
@@ -37,6 +46,8 @@ fn parse_step(written: Str, place: Place) -> Step {
   }
 
   match written.cut(' ') {
+    ("count", none) => :tally(:count)
+    ("total", field) => :tally(:total(parse_name(field else ".", place)))
     ("money", sign) if written.find_in(braces) is none => :form(:money(sign else ""))
     ("date", none) => :form(:date)
     else => fail Mistake { place, message: "\"{written}\" isn't a step" }

@@ -2,7 +2,7 @@
 import ./marks { Mistake, Place, Section, Token }
 import ./phrase { Style }
 import ./pieces { Pieces }
-import ./steps { Form }
+import ./steps { Form, Tally }
 import ./values { Name }
 
 // `conditions` are the names whose absence just changes the wording, in the order that they're
@@ -13,7 +13,8 @@ pub type Node =
   | text(Unbroken)
   | line_break
   | field(Field, Form, Style)
-  | silent  // A mark that prints nothing, such as a comment.
+  | tally(Field, Tally, sign: Text?)  // It has a sign, which may be empty, if `money` follows.
+  | silent                            // A mark that prints nothing, such as a comment.
   | when(Name, Branches)
   | each(Field, Branches)
   | enter(Field, Branches)
@@ -83,6 +84,9 @@ fn parse_nodes(
       :line_break => nodes.push(:line_break)
       :mark(:field(name, form, style), place) => {
         nodes.push(:field(Field { name, place }, form, style))
+      }
+      :mark(:tally(name, tally, sign), place) => {
+        nodes.push(:tally(Field { name, place }, tally, sign))
       }
       :mark(:comment | :define(_), _) => nodes.push(:silent)
       :mark(:include(name), place) => nodes.push(parse_piece(name, nesting, edit conditions, place))

@@ -10,6 +10,7 @@ test "a broken mark is refused, with its line" {
   expect mistake_in(`Dear {name}},`) == `t, line 1: }} has no {{ before it`
   expect mistake_in(`{{ }}`) == "t, line 1: a mark has no name in it"
   expect mistake_in(`{{a..b}}`) == `t, line 1: "a..b" isn't a name`
+  expect mistake_in(`{{a | total b.}}`) == `t, line 1: "b." isn't a name`
   expect mistake_in(`{{a} {{b}}`) == `t, line 1: "a} {{b" isn't a name`
   expect mistake_in(`{{a | nor}}`) == `t, line 1: "nor" isn't a step`
   expect mistake_in(`{{#join a | nor}}{{/join}}`)
@@ -17,7 +18,8 @@ test "a broken mark is refused, with its line" {
 }
 
 test "a step that's misspelled, or whose mark isn't closed, is refused" {
-  step = each(["", "Money", "money$", "moneys", "date long", "or else", `money $} and {{b`])
+  step =
+    each(["", "Money", "money$", "moneys", "date long", "count a", "or else", `money $} and {{b`])
   expect mistake_in(`{{a | ~}}`.replace("~", step)) == "t, line 1: \"{step}\" isn't a step"
 }
 

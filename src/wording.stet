@@ -4,7 +4,7 @@ import time
 import ./fill { ValueLines }
 import ./phrase { Style, phrased }
 import ./sheet { Stroke, drawn, has_unbroken_text, is_invisible, laid_out, trimmed }
-import ./steps { Form }
+import ./steps { Form, Tally }
 import ./template { Branches, Node, Template }
 import ./values { Value, meaning }
 
@@ -30,6 +30,9 @@ pub spec fn strokes(node: Node, scopes: [Value], value_lines: ValueLines) -> [St
     :silent => [:mark]
     :field(field, form, style) => [
       field_stroke(field_text(meaning(scopes, field.name), form, style), value_lines),
+    ]
+    :tally(list, tally, sign) => [
+      field_stroke(tally_text(items_of(meaning(scopes, list.name)), tally, sign), value_lines),
     ]
     :when(name, branches) => if holds(meaning(scopes, name)) {
       [:mark] + all_strokes(branches.body, scopes, value_lines)
@@ -61,6 +64,19 @@ pub spec fn strokes(node: Node, scopes: [Value], value_lines: ValueLines) -> [St
 pub spec fn field_text(value: Value, form: Form, style: Style) -> [u8] {
   :list(items) = value else return shown(value, form)
   phrased(items.map(item => shown(item, form)), style)
+}
+
+pub spec fn tally_text(items: [Value], tally: Tally, sign: Text?) -> [u8] {
+  if sign is some(text) { return as_money(tallied(items, tally), text) }
+  if tally is :count { signed_decimal(items.size) } else { as_money(tallied(items, tally), "") }
+}
+
+// A count or a total, in cents.
+pub spec fn tallied(items: [Value], tally: Tally) -> Int {
+  match tally {
+    :count => 100 * items.size
+    :total(name) => items.sum(item => cents_of(item.follow(name.steps)))
+  }
 }
 
 pub spec fn field_stroke(text: [u8], value_lines: ValueLines) -> Stroke {
