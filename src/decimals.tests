@@ -48,6 +48,10 @@ pub fn Drawn.exact(self) -> Exact {
 
 pub fn Exact.is_too_large(self) -> Bool { @units.abs().compare(ten_to(65)) >= 0 }
 
+pub fn Exact.compare(self, other: Exact) -> Int { @units.compare(other.units).sign() }
+
+pub fn of_cents(cents: Integer) -> Exact { Exact { units: cents.mul(ten_to(48)) } }
+
 pub fn Exact.cents(self) -> Integer {
   halves = @units.abs().add(ten_to(47).mul_int(5))
   division = halves.div_rem_floor(ten_to(48)) else panic("that isn't zero")

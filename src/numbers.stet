@@ -1,4 +1,4 @@
-// Reads numbers as exact decimals, rounds them to the cent, and prints them as money.
+// Reads, compares and rounds exact decimal numbers, and prints them as money.
 
 // It's `sign` times 0.DIGITS times 10 to the power of `point`. The digits have no zero at either
 // end, and zero has no digits, so each number has one form, however long or small it is.
@@ -23,18 +23,43 @@ fn times_ten_to(text: Str, exponent: Int) -> Number? {
   (whole, fraction) = text.trim_prefix("-").cut('.')
   if not is_digits(whole) or not is_digits(fraction else "0") { return none }
 
-  all = whole + (fraction else "")
-  leading_zeros = all.skip(0, "0")
-  if leading_zeros == all.size { return Number { sign: 0, point: 0, digits: "" } }
+  from_digits(text.starts_with("-"), whole + (fraction else ""), i128(exponent) + whole.size)
+}
+
+pub fn from_cents(cents: i128) -> Number {
+  digits = cents.abs().text()
+  from_digits(cents < 0, digits, digits.size - 2)
+}
+
+// The point comes after that many of the digits.
+fn from_digits(is_negative: Bool, digits: Str, point: i128) -> Number {
+  leading_zeros = digits.skip(0, "0")
+  if leading_zeros == digits.size { return Number { sign: 0, point: 0, digits: "" } }
 
   Number {
-    sign: if text.starts_with("-") { -1 } else { 1 },
-    point: i128(exponent) + whole.size - leading_zeros,
-    digits: all.trim_chars("0"),
+    sign: if is_negative { -1 } else { 1 },
+    point: point - leading_zeros,
+    digits: digits.trim_chars("0"),
   }
 }
 
 fn is_digits(text: Str) -> Bool { text.size > 0 and text.bytes.all(byte => byte.is_digit()) }
+
+pub table Relation | written: Str {
+  above            | "above"
+  below            | "below"
+  equal            | "is"
+}
+
+pub fn Number.relation_to(self, other: Number) -> Relation {
+  if self == other { return :equal }
+  if @sign != other.sign {
+    return if @sign > other.sign { :above } else { :below }
+  }
+
+  is_farther = if @point == other.point { @digits > other.digits } else { @point > other.point }
+  if is_farther == (@sign > 0) { :above } else { :below }
+}
 
 // A record's number has to be less than 10^15 away from zero, though it may round to that.
 const most_whole_digits = 15

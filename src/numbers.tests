@@ -1,3 +1,4 @@
+import big
 import ./decimals { Drawn }
 
 fn printed(read: Number?) -> Text {
@@ -76,4 +77,55 @@ fn expected_money(drawn: Drawn) -> Text {
 test "rounding matches big integers" (drawn: Drawn) {
   expect printed(from_json(drawn.json())) == expected_money(drawn)
   expect printed(from_text(drawn.text())) == expected_money(drawn.without_exponent())
+}
+
+fn order(a: Number?, b: Number?) -> Int? {
+  match (try a).relation_to(try b) {
+    :above => 1
+    :equal => 0
+    :below => -1
+  }
+}
+
+test "numbers are compared by their exact values" {
+  // Each row is above the one before it, and its numbers are equal.
+  rising: List<Text> = [
+    "-1e400",
+    "-10 -1e1",
+    "-9.99",
+    "-1e-99999999999999999999",
+    "0 -0 0.00 -0e7",
+    "1e-99999999999999999999",
+    "0.004",
+    "0.1",
+    "0.10000000000000000000000001",
+    "2.5 2.50 25e-1",
+    "25",
+  ]
+  for row, numbers in rising {
+    for other_row, others in rising {
+      for a in numbers.words() {
+        for b in others.words() {
+          expect order(from_json(a), from_json(b)) == (row - other_row).sign()
+        }
+      }
+    }
+  }
+}
+
+test "comparing matches big integers" (a: Drawn, other: Drawn, cents: Int) {
+  // Numbers that differ in only one part are the hardest to tell apart.
+  for drawn in [
+    other,
+    a,
+    Drawn { ..a, fraction: other.fraction },
+    Drawn { ..a, whole: other.whole },
+  ] {
+    b = drawn.without_exponent()
+    expect order(from_json(a.json()), from_text(b.text())) == a.exact().compare(b.exact())
+    expect order(from_cents(cents), from_text(b.text()))
+      == decimals.of_cents(big.Integer.from_int(cents)).compare(b.exact())
+  }
+
+  expect from_cents(cents) == from_text(money(cents, "").replace(",", ""))
 }
