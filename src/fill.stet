@@ -2,7 +2,7 @@
 import time
 import ./ink
 import ./marks { Place }
-import ./numbers { Cents }
+import ./numbers { Cents, Number }
 import ./page { Page }
 import ./phrase { Style, phrased }
 import ./reasons {
@@ -10,7 +10,7 @@ import ./reasons {
 }
 import ./required { has_all_values }
 import ./sheet { Stroke, is_invisible, laid_out }
-import ./steps { Form, Tally }
+import ./steps { Comparison, Form, Measure, Tally }
 import ./template { Branches, Field, Node, Template }
 import ./values { Name, Value, look_up }
 import ./wording {
@@ -133,6 +133,7 @@ fn Draft.add_node(edit self, node: Node, context: Context) {
     :tally(list, tally, sign) => @add_tally(list, tally, sign, context)
     :silent => @page.note_mark()
     :when(name, branches) => @add_condition(name, branches, context)
+    :compare(field, comparison, branches) => @add_comparison(field, comparison, branches, context)
     :each(field, branches) => @add_loop(field, branches, context)
     :enter(field, branches) => @add_record(field, branches, context)
     :join_items(field, style, branches) => @add_joined_items(field, style, branches, context)
@@ -283,6 +284,41 @@ fn Draft.add_condition(edit self, name: Name, branches: Branches, context: Conte
   } else {
     @add_nodes(branches.otherwise, context)
   }
+}
+
+// Without its value, neither part is used: a missing balance mustn't tell someone that they owe
+// nothing.
+fn Draft.add_comparison(
+  edit self,
+  field: Field,
+  comparison: Comparison,
+  branches: Branches,
+  context: Context,
+) {
+  claim fills(old self, self, :compare(field, comparison, branches), context)
+
+  @page.note_mark()
+  number = @measure(field, comparison.measure, context) else return
+  if number.relation_to(comparison.limit) == comparison.relation {
+    @add_nodes(branches.body, context)
+  } else {
+    @add_nodes(branches.otherwise, context)
+  }
+}
+
+// Returns the number to compare, or else reports why there's none.
+fn Draft.measure(edit self, field: Field, measure: Measure, context: Context) -> Number? {
+  if measure is :tally(tally) {
+    return numbers.from_cents(try @work_out(field, tally, context))
+  }
+
+  value = look_up(context.scopes, field.name)
+  cents = cents_in(value) catch fault {
+    @reject(value, fault, context.describe(field.name), field.place)
+    return none
+  }
+
+  if measure is :rounded { numbers.from_cents(cents) } else { value.as_number() }
 }
 
 // A list that's missing isn't taken for an empty one, or a misspelled name could tell everyone that

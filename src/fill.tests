@@ -527,3 +527,41 @@ test "a printed total is the sum of the printed amounts" (drawn: List<decimals.D
   expect figures.size == amounts.size + 1
   expect figures[0] == figures[1..].sum()
 }
+
+test "a comparison uses the exact value, or after money, the rounded one" {
+  for (steps, value, expected) in [
+    ("is 2.5", "2.50", "yes"),
+    ("above 2.5", `"2.50"`, "no"),
+    ("below 2.5", "25e-1", "no"),
+    ("above 0", "0.004", "yes"),
+    ("money | above 0", "0.004", "no"),
+    ("money $ | is -0", "-0.004", "yes"),
+    ("money | is 1.005", "1.005", "no"),
+    ("below -9.99", "-10", "yes"),
+    ("below 1{"0".repeat(50)}", "999999999999999", "yes"),
+    ("count | is 0", "[]", "yes"),
+    ("count | money | above 1.999", "[0, false]", "yes"),
+    ("total | above 0", "[0.004, 0.004]", "no"),
+    ("total n | is 1999999999999998", `[{"n": 999999999999999}, {"n": 999999999999999}]`, "yes"),
+  ] {
+    text = `{{#if a | ~}}yes{{else}}no{{/if}} {{#unless a | ~}}no{{else}}yes{{/unless}}`
+    expect filled(text.replace("~", steps), "\{\"a\": {value}}") == "{expected} {expected}¶"
+  }
+}
+
+test "a comparison without a good value holds the letter back, and neither part is examined" {
+  text = each(`{{#if a | ~}}{{b}}{{else}}{{c}}{{/if}}`, `A{{#unless a | ~}}{{b}}{{/unless}}`)
+  for (steps, value, problem) in [
+    ("above 0", "null", "a is missing"),
+    ("is 0", "false", "a isn't a number"),
+    ("is 1", "[1]", "a isn't a number"),
+    ("money | is 0", "[]", "a isn't a number"),
+    ("above 0", "1e15", "a is too large"),
+    ("count | is 0", "null", "a is missing"),
+    ("count | is 1", "1", "a isn't a list"),
+    ("count | above 0", "[1, null]", "item 2 of a is missing"),
+    ("total n | above 0", `[{"n": 1}, {"n": "$5"}]`, "n in item 2 of a isn't a number"),
+  ] {
+    expect filled(text.replace("~", steps), "\{\"a\": {value}}") == "held: {problem} (t, line 1)"
+  }
+}

@@ -1,7 +1,7 @@
 // Splits a template into its text, its line breaks and its marks.
 import ./ink
 import ./phrase { Style }
-import ./steps { Form, Tally, parse_field }
+import ./steps { Comparison, Form, Tally, parse_condition, parse_field }
 import ./values { Name }
 
 pub data Place { file: Text, line: Int }
@@ -29,8 +29,8 @@ pub type Mark =
   | include(Text)
 
 pub type Section =
-  | when(Name)
-  | unless(Name)
+  | when(Name, Comparison?)
+  | unless(Name, Comparison?)
   | each(Name)
   | enter(Name)
   | join_items(Name, Style)
@@ -39,8 +39,8 @@ pub type Section =
 // The word after the # that opens the section, and after the / that closes it.
 pub fn Section.word(self) -> Str {
   match self {
-    :when(_) => "if"
-    :unless(_) => "unless"
+    :when(_, _) => "if"
+    :unless(_, _) => "unless"
     :each(_) => "each"
     :enter(_) => "with"
     :join_items(_, _) | :join_lines(_) => "join"
@@ -120,8 +120,10 @@ fn parse_opening(opening: Str, place: Place) -> Mark {
 
 fn parse_section(word: Str, subject: Str, place: Place) -> Section {
   match word {
-    "if" => :when(parse_name(subject, place))
-    "unless" => :unless(parse_name(subject, place))
+    "if" | "unless" => {
+      (name, comparison) = parse_condition(subject, place)
+      if word == "if" { :when(name, comparison) } else { :unless(name, comparison) }
+    }
     "each" => :each(parse_name(subject, place))
     "with" => :enter(parse_name(subject, place))
     "join" => {

@@ -2,12 +2,12 @@
 // fills a letter so that one slip can't change both.
 import ./fill { Fault, Problem }
 import ./marks { Place }
-import ./required { can_be_tallied, has_all_values, has_share, has_values, suits }
+import ./required { can_be_measured, can_be_tallied, has_all_values, has_share, has_values, suits }
 import ./sheet { is_invisible }
-import ./steps { Form, Tally }
+import ./steps { Form, Measure, Tally }
 import ./template { Branches, Field, Node, Template }
 import ./values { Name, Value, meaning }
-import ./wording { all_strokes, holds, item_parts, letter_lines, visible_lines }
+import ./wording { all_strokes, holds, item_parts, letter_lines, passes, visible_lines }
 
 // A Problem, whose name has no limit on its size.
 pub spec type Reason = field(name: List<u8>, fault: Fault, place: Place) | empty_letter
@@ -70,6 +70,17 @@ pub spec fn reasons(node: Node, view: View) -> [Reason] {
       all_reasons(branches.body, view)
     } else {
       all_reasons(branches.otherwise, view)
+    }
+    // Without the value to compare, neither part is examined.
+    :compare(field, comparison, branches) => {
+      found = measure_reasons(field, comparison.measure, view)
+      if found.size > 0 {
+        found
+      } else if passes(meaning(view.scopes, field.name), comparison) {
+        all_reasons(branches.body, view)
+      } else {
+        all_reasons(branches.otherwise, view)
+      }
     }
     :each(field, branches) => match meaning(view.scopes, field.name) {
       :list(items) => if items.size == 0 {
@@ -143,6 +154,13 @@ pub spec fn flaws(value: Value, form: Form, title: [u8], place: Place) -> [Reaso
   }
 
   [:field(title, fault, place)]
+}
+
+pub spec fn measure_reasons(field: Field, measure: Measure, view: View) -> [Reason] {
+  claim (result.size == 0) == can_be_measured(meaning(view.scopes, field.name), measure)
+
+  if measure is :tally(tally) { return tally_reasons(field, tally, view) }
+  flaws(meaning(view.scopes, field.name), :money(""), view.title(field.name), field.place)
 }
 
 pub spec fn tally_reasons(list: Field, tally: Tally, view: View) -> [Reason] {

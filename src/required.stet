@@ -1,10 +1,10 @@
 // Says which values a letter needs. Only claims use this, and it's kept apart from the code that
 // fills a letter so that one slip can't change both.
 import time
-import ./steps { Form, Tally }
+import ./steps { Form, Measure, Tally }
 import ./template { Branches, Node }
 import ./values { Value, meaning }
-import ./wording { all_strokes, holds, item_parts, visible_lines }
+import ./wording { all_strokes, holds, item_parts, passes, visible_lines }
 
 // Whether the records have every value that these nodes would use.
 pub spec fn has_all_values(nodes: [Node], scopes: [Value]) -> Bool {
@@ -20,6 +20,15 @@ pub spec fn has_values(node: Node, scopes: [Value]) -> Bool {
       has_all_values(branches.body, scopes)
     } else {
       has_all_values(branches.otherwise, scopes)
+    }
+    :compare(field, comparison, branches) => {
+      value = meaning(scopes, field.name)
+      can_be_measured(value, comparison.measure)
+        and if passes(value, comparison) {
+          has_all_values(branches.body, scopes)
+        } else {
+          has_all_values(branches.otherwise, scopes)
+        }
     }
     :each(field, branches) => meaning(scopes, field.name) is :list(items)
       and (items.size > 0 or has_all_values(branches.otherwise, scopes))
@@ -54,6 +63,10 @@ pub spec fn can_be_shown(value: Value, form: Form) -> Bool {
   } else {
     suits(value, form)
   }
+}
+
+pub spec fn can_be_measured(value: Value, measure: Measure) -> Bool {
+  if measure is :tally(tally) { can_be_tallied(value, tally) } else { is_amount(value) }
 }
 
 pub spec fn can_be_tallied(value: Value, tally: Tally) -> Bool {

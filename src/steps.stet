@@ -1,5 +1,6 @@
 // Reads the steps that may follow a name in a mark, each after a |.
 import ./marks { Mark, Mistake, Place, parse_name }
+import ./numbers { Number, Relation }
 import ./phrase { Style }
 import ./values { Name }
 
@@ -9,13 +10,17 @@ pub type Form = plain | money(sign: Text) | date
 // What's worked out from a list. A total has the name of the field that it adds up in each item.
 pub type Tally = count | total(Name)
 
-type Step = tally(Tally) | form(Form) | style(Style)
+// A condition holds if its measure has this relation to the limit.
+pub data Comparison { measure: Measure, relation: Relation, limit: Number }
+
+pub type Measure = exact | rounded | tally(Tally)
+
+type Step = tally(Tally) | form(Form) | style(Style) | compare(Relation, Number)
 
 // Reads a field, such as "fees | money $ | or".
 pub fn parse_field(written: Str, place: Place) -> Mark {
-  (subject, _) = written.cut('|')
-  name = parse_name(subject.trim(), place)
-  var steps = parse_steps(written, place), style = Style.every_one
+  (name, all_steps) = split_steps(written, place)
+  var steps = all_steps, style = Style.every_one
   if steps.last() is some(:style(chosen)) {
     style = chosen
     _ = steps.pop()
@@ -33,8 +38,27 @@ pub fn parse_field(written: Str, place: Place) -> Mark {
 const field_order =
   "a field may have count or total, then money, then a style; or date, then a style"
 
-fn parse_steps(written: Str, place: Place) -> List<Step> {
-  written.split('|').list()[1..].map(step => parse_step(step.trim(), place))
+// Reads what follows #if or #unless, such as "invoices | count | is 1".
+pub fn parse_condition(written: Str, place: Place) -> (Name, Comparison?) {
+  (name, steps) = split_steps(written, place)
+  last = steps.last() else return (name, none)
+  :compare(relation, limit) = last else fail Mistake { place, message: condition_order }
+  measure: Measure = match steps[..steps.size - 1] {
+    [] => :exact
+    [:form(:money(_))] => :rounded
+    [:tally(tally)] | [:tally(tally), :form(:money(_))] => :tally(tally)
+    else => fail Mistake { place, message: condition_order }
+  }
+
+  (name, Comparison { measure, relation, limit })
+}
+
+const condition_order =
+  "a condition's steps may be count or total, then money, and must end with one comparison"
+
+fn split_steps(written: Str, place: Place) -> (Name, List<Step>) {
+  parts = written.split('|').list()
+  (parse_name(parts[0].trim(), place), parts[1..].map(step => parse_step(step.trim(), place)))
 }
 
 // A sign that has one of these has most likely swallowed the text after a mark that wasn't closed.
@@ -45,7 +69,15 @@ fn parse_step(written: Str, place: Place) -> Step {
     return :style(style)
   }
 
-  match written.cut(' ') {
+  (word, rest) = written.cut(' ')
+  if Relation.all.first_where(relation => relation.written == word) is some(relation) {
+    limit = numbers.from_text(rest else "")
+      else fail Mistake { place, message: "\"{word}\" needs a number, such as -9.99" }
+
+    return :compare(relation, limit)
+  }
+
+  match (word, rest) {
     ("count", none) => :tally(:count)
     ("total", field) => :tally(:total(parse_name(field else ".", place)))
     ("money", sign) if written.find_in(braces) is none => :form(:money(sign else ""))

@@ -2,11 +2,11 @@
 import ./marks { Mistake, Place, Section, Token }
 import ./phrase { Style }
 import ./pieces { Pieces }
-import ./steps { Form, Tally }
+import ./steps { Comparison, Form, Tally }
 import ./values { Name }
 
-// `conditions` are the names whose absence just changes the wording, in the order that they're
-// read, with each piece where it's used.
+// `conditions` are the names that choose the wording, in the order that they're read, with each
+// piece where it's used.
 pub data Template { nodes: List<Node>, conditions: List<Field>, line_ending: Text }
 
 pub type Node =
@@ -16,6 +16,7 @@ pub type Node =
   | tally(Field, Tally, sign: Text?)  // It has a sign, which may be empty, if `money` follows.
   | silent                            // A mark that prints nothing, such as a comment.
   | when(Name, Branches)
+  | compare(Field, Comparison, Branches)
   | each(Field, Branches)
   | enter(Field, Branches)
   | join_items(Field, Style, Branches)
@@ -170,7 +171,7 @@ fn check_closed(ending: Ending, word: Str, opened: Place) {
 // Any other section holds a letter back if its name is missing.
 fn condition_of(section: Section, branches: Branches) -> Name? {
   match section {
-    :when(name) | :unless(name) => name
+    :when(name, _) | :unless(name, _) => name
     :enter(name) if not branches.otherwise.is_empty() => name
     :enter(_) | :each(_) | :join_items(_, _) | :join_lines(_) => none
   }
@@ -178,11 +179,21 @@ fn condition_of(section: Section, branches: Branches) -> Name? {
 
 fn section_node(section: Section, take branches: Branches, place: Place) -> Node {
   match section {
-    :when(name) => :when(name, branches)
-    :unless(name) => :when(name, Branches { body: branches.otherwise, otherwise: branches.body })
+    :when(name, comparison) => condition_node(Field { name, place }, comparison, branches)
+    :unless(name, comparison) => {
+      swapped = Branches { body: branches.otherwise, otherwise: branches.body }
+      condition_node(Field { name, place }, comparison, swapped)
+    }
     :each(name) => :each(Field { name, place }, branches)
     :enter(name) => :enter(Field { name, place }, branches)
     :join_items(name, style) => :join_items(Field { name, place }, style, branches)
     :join_lines(style) => :join_lines(place, style, branches)
+  }
+}
+
+fn condition_node(field: Field, comparison: Comparison?, take branches: Branches) -> Node {
+  match comparison {
+    none => :when(field.name, branches)
+    some(asked) => :compare(field, asked, branches)
   }
 }

@@ -23,6 +23,45 @@ test "a step that's misspelled, or whose mark isn't closed, is refused" {
   expect mistake_in(`{{a | ~}}`.replace("~", step)) == "t, line 1: \"{step}\" isn't a step"
 }
 
+test "a comparison needs a number, written as text would have it" {
+  (word, limit) = (each("above", "below", "is"), each("", "b", "$5", "1,200", "1e3", ".5", "1 2"))
+  expect mistake_in(`{{#if a | ~}}{{/if}}`.replace("~", "{word} {limit}"))
+    == "t, line 1: \"{word}\" needs a number, such as -9.99"
+}
+
+// Each step has a letter for its kind.
+const every_step: List<(Text, Text)> = [
+  ("t", "count"),
+  ("t", "total b.c"),
+  ("m", "money $"),
+  ("d", "date"),
+  ("s", "or"),
+  ("c", "is 1"),
+]
+
+test "each kind of mark takes just its own orders of up to four steps" {
+  var orders: List<(Text, Text)> = [("", "")]
+  for _ in 0..4 {
+    longer =
+      orders.flat_map(order => every_step.map(step => (order.0 + step.0, "{order.1}|{step.1}")))
+    orders = [("", "")] + longer
+  }
+
+  (mark, allowed) = each(
+    (`{{a~}}`, "t m s tm ts ms tms d ds"),
+    (`{{#if a~}}{{/if}}`, "c tc mc tmc"),
+    (`{{#unless a~}}{{/unless}}`, "c tc mc tmc"),
+    (`{{#join a~}}{{/join}}`, "s"),
+    (`{{#join ~}}{{/join}}`, "s"),
+    (`{{#each a~}}{{/each}}`, ""),
+    (`{{#with a~}}{{/with}}`, ""),
+  )
+  for (kinds, written) in orders {
+    expect (mistake_in(mark.replace("~", written)) == "none")
+      == (kinds == "" or allowed.words().has(kinds))
+  }
+}
+
 test "a name can't have a character that marks use" {
   name = "a{each("#", "/", ">", "!", "\{")}b"
   expect mistake_in(`{{` + name + `}}`) == "t, line 1: \"{name}\" isn't a name"

@@ -2,9 +2,10 @@
 // it's kept apart from the code that fills a letter so that one slip can't change both.
 import time
 import ./fill { ValueLines }
+import ./numbers { Number }
 import ./phrase { Style, phrased }
 import ./sheet { Stroke, drawn, has_unbroken_text, is_invisible, laid_out, trimmed }
-import ./steps { Form, Tally }
+import ./steps { Comparison, Form, Tally }
 import ./template { Branches, Node, Template }
 import ./values { Value, meaning }
 
@@ -35,6 +36,11 @@ pub spec fn strokes(node: Node, scopes: [Value], value_lines: ValueLines) -> [St
       field_stroke(tally_text(items_of(meaning(scopes, list.name)), tally, sign), value_lines),
     ]
     :when(name, branches) => if holds(meaning(scopes, name)) {
+      [:mark] + all_strokes(branches.body, scopes, value_lines)
+    } else {
+      [:mark] + all_strokes(branches.otherwise, scopes, value_lines)
+    }
+    :compare(field, comparison, branches) => if passes(meaning(scopes, field.name), comparison) {
       [:mark] + all_strokes(branches.body, scopes, value_lines)
     } else {
       [:mark] + all_strokes(branches.otherwise, scopes, value_lines)
@@ -129,6 +135,16 @@ pub spec fn holds(value: Value) -> Bool {
   not (value is :missing | :flag(false) or (value is :list(items) and items.size == 0))
 }
 
+pub spec fn passes(value: Value, comparison: Comparison) -> Bool {
+  number: Number? = match comparison.measure {
+    :exact => value.as_number()
+    :rounded => numbers.from_cents(cents_of(value))
+    :tally(tally) => numbers.from_cents(tallied(items_of(value), tally))
+  }
+
+  number?.relation_to(comparison.limit) == comparison.relation
+}
+
 pub spec fn shown(value: Value, form: Form) -> [u8] {
   match form {
     :plain => as_written(value)
@@ -178,7 +194,7 @@ pub proof fn a_section_leaves_no_blank_line(
   scopes: [Value],
   value_lines: ValueLines,
 ) {
-  require section is :when(_, _) | :each(_, _) | :enter(_, _) | :silent
+  require section is :when(_, _) | :compare(_, _, _) | :each(_, _) | :enter(_, _) | :silent
 
   spec through = before + strokes(section, scopes, value_lines)
   claim drawn(through + after).has_no_blank_at(drawn(before).rows.size)
@@ -195,7 +211,7 @@ pub proof fn a_section_leaves_no_blank_line(
 }
 
 proof fn a_section_is_between_marks(section: Node, scopes: [Value], value_lines: ValueLines) {
-  require section is :when(_, _) | :each(_, _) | :enter(_, _) | :silent
+  require section is :when(_, _) | :compare(_, _, _) | :each(_, _) | :enter(_, _) | :silent
   claim strokes(section, scopes, value_lines).first() is some(:mark)
     and strokes(section, scopes, value_lines).last() is some(:mark)
 
