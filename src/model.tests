@@ -1,18 +1,35 @@
 // Compares whole letters and their problems with a slow model, which works on lines and shares no
 // code with the program.
+import big
+import ./decimals
 import ./fill
 import ./records
 import ./template { Source }
 
-table Entry | json: Str   | shown: Str {
-  absent    | ""          | ""
-  zero      | "0"         | "0"
-  word      | `"w"`       | "w"
-  refused   | "false"     | "no"
-  null      | "null"      | ""
-  lines     | `"p\n\nq "` | "p\n\nq"
-  comma     | `"x, y"`    | "x, y"
+table Entry | json: Str      | shown: Str {
+  absent    | ""             | ""
+  zero      | "0"            | "0"
+  word      | `"w"`          | "w"
+  refused   | "false"        | "no"
+  null      | "null"         | ""
+  lines     | `"p\n\nq "`    | "p\n\nq"
+  comma     | `"x, y"`       | "x, y"
+  half      | "0.335"        | "0.335"
+  credit    | `"-1200"`      | "-1200"
+  tiny      | "4e-3"         | "4e-3"
+  huge      | "1e15"         | "1e15"
+  day       | `"2027-01-04"` | "2027-01-04"
 }
+
+// The entries that `money` takes.
+table cents(entry: Entry) -> Int? {
+  :zero or :tiny => 0
+  :half          => 34
+  :credit        => -120_000
+  else           => none
+}
+
+fn dollars(amount: Int) -> Text { decimals.as_money(big.Integer.from_int(amount), "$") }
 
 // A record with no `tags`, `items` or `home` of its own finds those of a record further out.
 data Record {
@@ -39,6 +56,24 @@ table Style | written: Str | word: Str {
   commas    | "|commas"    | ""
 }
 
+table Form | written: Str {
+  money    | "money $"
+  date     | "date"
+}
+
+// A number that's compared with 0, or printed as money.
+type Measure = exact(Key) | rounded(Key) | count | total(Key) | total_tags
+
+fn Measure.written(self) -> Text {
+  match self {
+    :exact(key) => key.written
+    :rounded(key) => "{key.written} | money"
+    :count => "tags | count"
+    :total(key) => "items | total {key.written}"
+    :total_tags => "tags|total"
+  }
+}
+
 // Each of these is written on lines of its own.
 type Block =
   | words
@@ -57,6 +92,12 @@ type Block =
   | join_items(Style, Parts)
   | join_lines(Style, Parts)
   | piece(in_sentence: Bool)
+  | formed(Key, Form)
+  | formed_list(Form, Style)
+  | count
+  | total(Key)
+  | above_zero(Measure, Parts)
+  | unless_zero(Measure, Parts)
 
 // The blocks before and after a section's {{else}}, if it has one.
 data Parts { body: Few<Block>, otherwise: Few<Block>? }
@@ -100,6 +141,12 @@ fn Block.written(self) -> Text {
     :join_items(style, parts) => parts.written("join", "items{style.written}")
     :join_lines(style, parts) => parts.written("join", style.written)
     :piece(in_sentence) => if in_sentence { "- [> piece]\n" } else { "  [> piece]\n" }
+    :formed(key, form) => "- [{key.written} | {form.written}]\n"
+    :formed_list(form, style) => "- [tags | {form.written}{style.written}]\n"
+    :count => "- [tags | count]\n"
+    :total(key) => "- [items | total {key.written} | money $]\n"
+    :above_zero(measure, parts) => parts.written("if", "{measure.written()} | above 0")
+    :unless_zero(measure, parts) => parts.written("unless", "{measure.written()} | is 0")
   }
 }
 
@@ -208,7 +255,68 @@ fn Expected.add_block(edit self, block: Block, spot: Spot) {
       @add_joined("#join", draft.problems, draft.text_lines(), style, parts, spot)
     }
     :piece(in_sentence) => @add_piece(in_sentence, spot)
+    :formed(key, form) => @add_text("- ", @formed(key.written, spot.entry(key), form, spot))
+    :formed_list(form, style) => {
+      tags = spot.tags() else return @report("tags", "is missing", spot)
+      if tags.is_empty() { @report("tags", "has nothing to list", spot) }
+      var texts = List<Text>()
+      for at, tag in tags {
+        texts.push(@formed("item {at + 1} of tags", tag, form, spot))
+      }
+
+      @add_text("- ", spoken(texts, style))
+    }
+    :count => @add_text("- ", "{@shown_tags(spot).size}")
+    :total(key) => @add_text("- ", dollars(@measured(:total(key), spot) else return))
+    :above_zero(measure, parts) =>
+      @add_part(parts, (@measured(measure, spot) else return) > 0, spot)
+    :unless_zero(measure, parts) => {
+      @add_part(parts, (@measured(measure, spot) else return) != 0, spot)
+    }
   }
+}
+
+fn Expected.formed(edit self, name: Str, entry: Entry, form: Form, spot: Spot) -> Text {
+  if form is :money { return dollars(@amount(name, entry, spot)) }
+  if entry is not :day {
+    @report(name, if entry.shown == "" { "is missing" } else { "isn't a date" }, spot)
+  }
+
+  "January 4, 2027"
+}
+
+fn Expected.amount(edit self, name: Str, entry: Entry, spot: Spot) -> Int {
+  if cents(entry) is some(amount) { return amount }
+
+  fault = if entry is :huge { "is too large" } else { "isn't a number" }
+  @report(name, if entry.shown == "" { "is missing" } else { fault }, spot)
+  0
+}
+
+// Gives a total's cents, or for another measure, a number on the same side of 0.
+fn Expected.measured(edit self, measure: Measure, spot: Spot) -> Int? {
+  problems_before = @problems.size
+  var number = 0
+  match measure {
+    :exact(key) | :rounded(key) => {
+      number = @amount(key.written, spot.entry(key), spot)
+      if measure is :exact(_) and spot.entry(key) is :tiny { number = 1 }
+    }
+    :count => number = @shown_tags(spot).size
+    :total(key) => {
+      if spot.items() is none { @report("items", "is missing", spot) }
+      for at, item in spot.items() else [] {
+        alone = Spot { ..spot, scopes: [item] }
+        number += @amount("{key.written} in item {at + 1} of items", alone.entry(key), spot)
+      }
+    }
+    :total_tags => {
+      if spot.tags() is none { @report("tags", "is missing", spot) }
+      for at, tag in spot.tags() else [] { number += @amount("item {at + 1} of tags", tag, spot) }
+    }
+  }
+
+  if @problems.size > problems_before { none } else { number }
 }
 
 fn Expected.add_loop(edit self, parts: Parts, spot: Spot) {
@@ -403,6 +511,21 @@ test "letters match the model" (
   case.check(blocks.filter(block => case.expected([block]).problems.is_empty()))
 }
 
+type Amount = Entry where cents(it) is not none
+
+// Few of the records above have a whole list of good amounts.
+test "letters whose values are all amounts match the model" (
+  blocks: List<Block>,
+  amounts: Few<Amount>,
+  a: Amount,
+) {
+  tags: List<Entry> = amounts.map(amount => amount)
+  items = tags.map(tag => Record { a: tag, b: a, home: [Record { a: tag, b: :day }] })
+  own = Record { a, b: :day, tags: some(tags), items: some(items) }
+  case = Case { common: own, own, piece: [], ending: :lf, piece_ending: :lf }
+  case.check(blocks.filter(block => case.expected([block]).problems.is_empty()))
+}
+
 table Fragment | text: Str {
   opening      | `{{`
   closing      | `}}`
@@ -411,6 +534,8 @@ table Fragment | text: Str {
   field        | `{{a}}`
   item         | `{{.}}`
   condition    | `{{#if a}}`
+  comparison   | `{{#if a | count | is 2}}`
+  total        | `{{a | total}}`
   end_if       | `{{/if}}`
   repeat       | `{{#each a}}`
   end_each     | `{{/each}}`

@@ -58,12 +58,14 @@ fn File.knows(self, name: Str) -> Bool {
   name == "." or ways.any(way => way.ends_with(".{name}"))
 }
 
-table Kind | word: Str {
-  when     | "if"
-  unless   | "unless"
-  enter    | "with"
-  repeat   | "each"
-  join     | "join"
+table Kind | word: Str | steps: Str {
+  when     | "if"      | ""
+  unless   | "unless"  | ""
+  compare  | "if"      | " | above 0"
+  tally    | "unless"  | "|total b.a | is 0"
+  enter    | "with"    | ""
+  repeat   | "each"    | ""
+  join     | "join"    | ""
 }
 
 type Block = field(Few<Key>) | section(Kind, Few<Key>, Parts) | join_lines(Parts) | piece
@@ -84,9 +86,10 @@ fn Block.lines(self) -> List<Line> {
     :piece => [Line { mark: "> p" }]
     :join_lines(parts) => parts.lines(Line { mark: "#join" }, "join")
     :section(kind, steps, parts) => {
-      is_condition = kind is :when | :unless or (kind is :enter and parts.otherwise is not none)
+      is_condition =
+        kind.word is "if" | "unless" or (kind is :enter and parts.otherwise is not none)
       condition: Text? = if is_condition { written(steps) } else { none }
-      parts.lines(Line { mark: "#{kind.word} {written(steps)}", condition }, kind.word)
+      parts.lines(Line { mark: "#{kind.word} {written(steps)}{kind.steps}", condition }, kind.word)
     }
   }
 }
