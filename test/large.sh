@@ -48,3 +48,28 @@ printf '[{"x": "%s1"}]' "$(repeat '0\\n' 199999)" > tall.json
 printf '{{#join}}{{x}}{{/join}}\n{{#join}}{{else}}{{x}}{{/join}}\n' > tall.txt
 "$PROGRAM" tall.txt tall.json tall
 for way in 1 2; do echo "$(repeat '0 ' 199999)1"; done | cmp - tall/letters/001.txt
+
+# 200,000 of the largest amounts, with a date each.
+echo "[{\"xs\": [$(repeat '{"n": 999999999999999.99, "d": "2028-02-29"},' 200000){\"n\": \"0.005\", \"d\": \"2027-01-04\"}]}]" > owed.json
+cat > owed.txt <<'END'
+{{#each xs}}
+{{n | money $}} {{d | date}}
+{{/each}}
+{{xs | count}} {{xs | total n}} {{#if xs | total n | is 199999999999999998000.01}}exactly{{/if}}
+END
+"$PROGRAM" owed.txt owed.json owed
+test "$(grep -cxF '$999,999,999,999,999.99 February 29, 2028' owed/letters/001.txt)" = 200000
+test "$(tail -n 1 owed/letters/001.txt)" = '200001 199,999,999,999,999,998,000.01 exactly'
+
+# A number and a limit of a million digits, and exponents of as many.
+zeros=$(repeat 0 1000000)
+echo "[{\"a\": 0.${zeros}2, \"b\": 0.${zeros}25e1000001, \"c\": 1e-1$zeros}]" > fine.json
+echo "{{#if a | above 0.${zeros}1}}{{b | money}}{{/if}} {{#if c | above 0}}{{c | money}}{{/if}}" > fine.txt
+"$PROGRAM" fine.txt fine.json fine
+test "$(cat fine/letters/001.txt)" = '2.50 0.00'
+
+# Comparisons that are as deep as sections may be.
+echo "$(repeat '{{#if xs | count | above 0}}' 1000){{xs | total}}$(repeat '{{/if}}' 1000)" > nested.txt
+echo '[{"xs": [1, 2]}]' > nested.json
+"$PROGRAM" nested.txt nested.json nested
+test "$(cat nested/letters/001.txt)" = 3.00
