@@ -6,16 +6,17 @@ import ./numbers { Cents, Number }
 import ./page { Page }
 import ./phrase { Style, phrased }
 import ./reasons {
-  Reason, View, all_reasons, as_reasons, has_text, holes, item_reasons, reasons, reasons_to_hold,
+  Reason, View, all_reasons, as_reasons, fault_in, measure_reasons, share_flaws, share_reasons,
+  tally_reasons, has_text, holes, item_reasons, reasons, reasons_to_hold,
 }
-import ./required { has_all_values }
+import ./required { has_all_values, is_amount, suits }
 import ./sheet { Stroke, is_invisible, laid_out }
 import ./steps { Comparison, Form, Measure, Tally }
 import ./template { Branches, Field, Node, Template }
-import ./values { Name, Value, look_up }
+import ./values { Name, Value, look_up, meaning }
 import ./wording {
-  all_strokes, field_stroke, item_parts, join_strokes, letter_lines, one_line, repeated, shown,
-  strokes, visible_lines,
+  all_strokes, cents_of, field_stroke, items_of, measured, tallied, item_parts, join_strokes,
+  letter_lines, one_line, repeated, shown, strokes, visible_lines,
 }
 
 pub type Outcome = letter(Text) | held(List<Problem>)
@@ -198,6 +199,10 @@ fn Draft.add_list(
 
 // Returns what a letter shows for a single value, or fails with a Fault.
 fn printed(value: Value, form: Form) -> Text {
+  claim succeeds == suits(value, form)
+  claim if succeeds { result == shown(value, form) and not is_invisible(result) }
+  claim if fails fault { fault == fault_in(value, form) }
+
   match form {
     :plain => value.printed() else fail Fault.not_printable
     :money(sign) => numbers.money(cents_in(value), sign)
@@ -209,6 +214,10 @@ fn printed(value: Value, form: Form) -> Text {
 }
 
 fn cents_in(value: Value) -> Cents {
+  claim succeeds == is_amount(value)
+  claim if succeeds { result == cents_of(value) }
+  claim if fails fault { fault == fault_in(value, :money("")) }
+
   number = value.as_number() else fail Fault.not_number
   number.cents() else fail Fault.too_large
 }
@@ -226,6 +235,13 @@ fn Draft.add_tally(edit self, list: Field, tally: Tally, sign: Text?, context: C
 
 // Returns a list's count or total in cents, or else reports each value that's missing or bad.
 fn Draft.work_out(edit self, list: Field, tally: Tally, context: Context) -> i128? {
+  spec found = tally_reasons(list, tally, context.view())
+  claim reports(old self, self, found) and @page.strokes == old @page.strokes
+  claim (result is none) == (found.size > 0)
+  claim if result is some(cents) {
+    cents == tallied(items_of(meaning(context.scopes, list.name)), tally)
+  }
+
   value = look_up(context.scopes, list.name)
   :list(items) = value else {
     @reject(value, :not_list, context.describe(list.name), list.place)
@@ -234,7 +250,13 @@ fn Draft.work_out(edit self, list: Field, tally: Tally, context: Context) -> i12
 
   problems_before = @problems.size
   var cents: i128 = 0
-  for index, item in items { cents += @share_of(list, index, item, tally, context) }
+  for index, item in items {
+    invariant reports(old self, self, share_reasons(list, items[..index], tally, context.view()))
+    invariant @page.strokes == old @page.strokes
+    invariant if @problems.size == problems_before { cents == tallied(items[..index], tally) }
+
+    cents += @share_of(list, index, item, tally, context)
+  }
 
   if @problems.size > problems_before { none } else { cents }
 }
@@ -248,6 +270,12 @@ fn Draft.share_of(
   tally: Tally,
   context: Context,
 ) -> Cents {
+  claim reports(old self, self, share_flaws(list, index, item, tally, context.view()))
+  claim @page.strokes == old @page.strokes
+  claim if @problems.size == old @problems.size {
+    result == if tally is :total(name) { cents_of(item.follow(name.steps)) } else { 100 }
+  }
+
   if item is :missing {
     @problems.push(:field(context.describe_item(list.name, index), :missing, list.place))
     return 0
@@ -308,6 +336,11 @@ fn Draft.add_comparison(
 
 // Returns the number to compare, or else reports why there's none.
 fn Draft.measure(edit self, field: Field, measure: Measure, context: Context) -> Number? {
+  spec found = measure_reasons(field, measure, context.view())
+  claim reports(old self, self, found) and @page.strokes == old @page.strokes
+  claim (result is none) == (found.size > 0)
+  claim found.size > 0 or result == measured(meaning(context.scopes, field.name), measure)
+
   if measure is :tally(tally) {
     return numbers.from_cents(try @work_out(field, tally, context))
   }

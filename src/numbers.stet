@@ -1,8 +1,10 @@
 // Reads, compares and rounds exact decimal numbers, and prints them as money.
+import ./wording { as_money }
 
 // It's `sign` times 0.DIGITS times 10 to the power of `point`. The digits have no zero at either
 // end, and zero has no digits, so each number has one form, however long or small it is.
 pub type Number { sign: Int, point: i128, digits: Text }
+  claim -1 <= @sign <= 1 and every byte in @digits.bytes { byte.is_digit() }
 
 // Reads digits, with an optional minus and an optional point between digits.
 pub fn from_text(text: Str) -> Number? { times_ten_to(text, 0) }
@@ -27,12 +29,15 @@ fn times_ten_to(text: Str, exponent: Int) -> Number? {
 }
 
 pub fn from_cents(cents: i128) -> Number {
-  digits = cents.abs().text()
+  written = cents.text()
+  digits = written.trim_prefix("-")
   from_digits(cents < 0, digits, digits.size - 2)
 }
 
 // The point comes after that many of the digits.
 fn from_digits(is_negative: Bool, digits: Str, point: i128) -> Number {
+  proved require every byte in digits.bytes { byte.is_digit() }
+
   leading_zeros = digits.skip(0, "0")
   if leading_zeros == digits.size { return Number { sign: 0, point: 0, digits: "" } }
 
@@ -68,12 +73,17 @@ pub type Cents = Int where -most_cents <= it <= most_cents
 
 // Rounds halves away from zero. Returns none if the number is too large for a record to have.
 pub fn Number.cents(self) -> Cents? {
+  claim never panics
+
   if @point > most_whole_digits { return none }
   if @point < -2 { return 0 }
 
   // Only the first digit after the cents decides which way they're rounded.
   var thousandths = 0
   for at in 0..Int(@point) + 3 {
+    invariant 0 <= thousandths < 10.power(at)
+
+    prove 10.power(at) <= most_cents by { cases at }
     thousandths = thousandths * 10 + if at < @digits.size { @digits[at] - '0' } else { 0 }
   }
 
@@ -82,7 +92,9 @@ pub fn Number.cents(self) -> Cents? {
 
 // Gives "-$1,234.50". A total can be too large for an Int.
 pub fn money(cents: i128, sign: Str) -> Text {
+  claim result == as_money(cents, sign)
+
   minus = if cents < 0 { "-" } else { "" }
-  whole = (cents.abs() / 100).text().with_commas()
-  "{minus}{sign}{whole}.{Int(cents.abs() % 100).zero_pad(2)}"
+  whole = (cents / 100).abs().text().with_commas()
+  "{minus}{sign}{whole}.{Int(cents % 100).abs().zero_pad(2)}"
 }

@@ -145,15 +145,16 @@ pub spec fn flaws(value: Value, form: Form, title: [u8], place: Place) -> [Reaso
   claim (result.size == 0) == suits(value, form)
 
   if value is :missing { return [:field(title, :missing, place)] }
-  if suits(value, form) { return [] }
+  if suits(value, form) { [] } else { [:field(title, fault_in(value, form), place)] }
+}
 
-  fault: Fault = match form {
+// Why a value doesn't suit a form, if it's there at all.
+pub spec fn fault_in(value: Value, form: Form) -> Fault {
+  match form {
     :plain => :not_printable
     :money(_) => if value.as_number() is none { :not_number } else { :too_large }
     :date => :not_date
   }
-
-  [:field(title, fault, place)]
 }
 
 pub spec fn measure_reasons(field: Field, measure: Measure, view: View) -> [Reason] {
@@ -178,13 +179,24 @@ pub spec fn share_reasons(list: Field, items: [Value], tally: Tally, view: View)
   claim (result.size == 0) == every item in items { has_share(item, tally) }
 
   last = items.last() else return []
-  earlier = share_reasons(list, items[..items.size - 1], tally, view)
-  title = view.item_title(list.name, items.size - 1)
-  if last is :missing { return earlier + [:field(title, :missing, list.place)] }
-  :total(name) = tally else return earlier
+  share_reasons(list, items[..items.size - 1], tally, view)
+    + share_flaws(list, items.size - 1, last, tally, view)
+}
 
-  earlier
-    + flaws(last.follow(name.steps), :money(""), view.inside(last, title).title(name), list.place)
+pub spec fn share_flaws(
+  list: Field,
+  index: Int,
+  item: Value,
+  tally: Tally,
+  view: View,
+) -> [Reason] {
+  claim (result.size == 0) == has_share(item, tally)
+
+  title = view.item_title(list.name, index)
+  if item is :missing { return [:field(title, :missing, list.place)] }
+  :total(name) = tally else return []
+
+  flaws(item.follow(name.steps), :money(""), view.inside(item, title).title(name), list.place)
 }
 
 pub spec fn item_reasons(branches: Branches, list: Field, items: [Value], view: View) -> [Reason] {

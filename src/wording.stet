@@ -2,12 +2,12 @@
 // it's kept apart from the code that fills a letter so that one slip can't change both.
 import time
 import ./fill { ValueLines }
-import ./numbers { Number }
+import ./numbers { Number, most_cents }
 import ./phrase { Style, phrased }
 import ./sheet { Stroke, drawn, has_unbroken_text, is_invisible, laid_out, trimmed }
-import ./steps { Comparison, Form, Tally }
+import ./steps { Comparison, Form, Measure, Tally }
 import ./template { Branches, Node, Template }
-import ./values { Value, meaning }
+import ./values { Name, Value, meaning }
 
 pub spec fn letter_lines(template: Template, scopes: [Value]) -> [[u8]] {
   laid_out(all_strokes(template.nodes, scopes, :kept))
@@ -79,10 +79,21 @@ pub spec fn tally_text(items: [Value], tally: Tally, sign: Text?) -> [u8] {
 
 // A count or a total, in cents.
 pub spec fn tallied(items: [Value], tally: Tally) -> Int {
+  claim -most_cents * items.size <= result <= most_cents * items.size by {
+    if tally is :total(name) { a_total_is_bounded(items, name) }
+  }
+
   match tally {
     :count => 100 * items.size
     :total(name) => items.sum(item => cents_of(item.follow(name.steps)))
   }
+}
+
+proof fn a_total_is_bounded(items: [Value], name: Name) {
+  spec total = items.sum(item => cents_of(item.follow(name.steps)))
+  claim -most_cents * items.size <= total <= most_cents * items.size
+
+  if items.size > 0 { a_total_is_bounded(items[..items.size - 1], name) }
 }
 
 pub spec fn field_stroke(text: [u8], value_lines: ValueLines) -> Stroke {
@@ -136,13 +147,16 @@ pub spec fn holds(value: Value) -> Bool {
 }
 
 pub spec fn passes(value: Value, comparison: Comparison) -> Bool {
-  number: Number? = match comparison.measure {
+  measured(value, comparison.measure)?.relation_to(comparison.limit) == comparison.relation
+}
+
+pub spec fn measured(value: Value, measure: Measure) -> Number? {
+  opaque
+  match measure {
     :exact => value.as_number()
     :rounded => numbers.from_cents(cents_of(value))
     :tally(tally) => numbers.from_cents(tallied(items_of(value), tally))
   }
-
-  number?.relation_to(comparison.limit) == comparison.relation
 }
 
 pub spec fn shown(value: Value, form: Form) -> [u8] {
@@ -171,7 +185,11 @@ spec fn as_date(text: [u8]) -> [u8] {
     + signed_decimal(date.year)
 }
 
-pub spec fn cents_of(value: Value) -> Int { value.as_number()?.cents() else 0 }
+pub spec fn cents_of(value: Value) -> Int {
+  claim -most_cents <= result <= most_cents
+
+  value.as_number()?.cents() else 0
+}
 
 pub spec fn as_money(cents: Int, sign: [u8]) -> [u8] {
   if cents < 0 { "-" + sign + as_figure(-cents) } else { sign + as_figure(cents) }
