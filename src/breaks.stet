@@ -3,8 +3,7 @@ import unicode
 import ./fill { ValueLines }
 import ./phrase { Style }
 import ./sheet { Row, Sheet, Stroke, drawn, laid_out, lines_of, trimmed, up_to_last_text }
-import ./steps { Form }
-import ./template { Branches, Field, Node }
+import ./template { Branches, Node }
 import ./values { Value, meaning }
 import ./wording { all_strokes, item_parts, items_of, one_line, repeated, strokes, visible_lines }
 
@@ -34,17 +33,17 @@ pub proof fn a_join_never_breaks_its_line(
 }
 
 // Nor does a field that's inside a #join, so it can't begin another item.
-pub proof fn a_value_never_parts_items(
-  before: [Stroke],
-  field: Field,
-  form: Form,
-  style: Style,
-  scopes: [Value],
-) {
-  claim drawn(before + strokes(:field(field, form, style), scopes, :joined)).rows
-    == drawn(before).rows
+pub proof fn a_value_never_parts_items(before: [Stroke], node: Node, scopes: [Value]) {
+  require node is :field(_, _, _) | :tally(_, _, _)
+  claim drawn(before + strokes(node, scopes, :joined)).rows == drawn(before).rows
 
-  text = wording.field_text(meaning(scopes, field.name), form, style)
+  text: [u8] = match node {
+    :field(field, form, style) => wording.field_text(meaning(scopes, field.name), form, style)
+    :tally(list, tally, sign) =>
+      wording.tally_text(items_of(meaning(scopes, list.name)), tally, sign)
+    else => []
+  }
+
   lines_are_unbroken([:value(text)])
   ends_no_line(before, if text.has('\n') { one_line([:value(text)]) } else { text })
 }

@@ -1,0 +1,60 @@
+// Shows that a reader can trust a letter's figures, and the wording that they choose.
+import ./reasons { View }
+import ./required { has_values }
+import ./steps { Comparison }
+import ./template { Branches, Field }
+import ./values { Name, Value, meaning }
+import ./wording { as_money, cents_of, shown, tally_text }
+
+// The cents that a reader sees in a figure such as "-1,234.50".
+spec fn as_read(figure: [u8]) -> Int {
+  unsigned = figure[Int(figure.starts_with("-"))..]
+  if unsigned.size < 4 or unsigned[unsigned.size - 3] != '.' { return 0 }
+
+  whole = unsigned[..unsigned.size - 3].filter(byte => byte != ',')
+  cents = 100 * value_of_digits(whole, 10) + value_of_digits(unsigned[unsigned.size - 2..], 10)
+  if figure.starts_with("-") { -cents } else { cents }
+}
+
+// Someone who adds up the amounts as they're printed gets the total as it's printed.
+pub proof fn a_total_is_the_sum_of_its_printed_amounts(items: [Value], name: Name) {
+  claim as_read(tally_text(items, :total(name), none))
+    == items.sum(item => as_read(shown(item.follow(name.steps), :money(""))))
+
+  money_reads_back(wording.tallied(items, :total(name)))
+  prove every item in items {
+    as_read(shown(item.follow(name.steps), :money(""))) == cents_of(item.follow(name.steps))
+  } by {
+    money_reads_back(cents_of(item.follow(name.steps)))
+  }
+}
+
+proof fn money_reads_back(cents: Int) {
+  claim as_read(as_money(cents, "")) == cents
+
+  size = if cents < 0 { -cents } else { cents }
+  decimal_without_commas(size / 100)
+  decimal_back(size / 100)
+  int_reads_back(size % 100, 2)
+  prove zero_padded(size % 100, 2).size == 2
+  prove value_of_digits(zero_padded(size % 100, 2), 10) == size % 100
+  whole = decimal_with_commas(size / 100)
+  unsigned = whole + "." + zero_padded(size % 100, 2)
+  prove unsigned[..unsigned.size - 3] == whole
+  prove unsigned[unsigned.size - 2..] == zero_padded(size % 100, 2)
+  prove not unsigned.starts_with("-")
+}
+
+// A missing balance never tells anyone that they owe nothing, whichever way the question is put.
+// It's the only problem that's given, so neither part was examined.
+pub proof fn a_missing_value_chooses_no_wording(
+  field: Field,
+  comparison: Comparison,
+  branches: Branches,
+  view: View,
+) {
+  require meaning(view.scopes, field.name) is :missing
+  claim not has_values(:compare(field, comparison, branches), view.scopes)
+  claim reasons.reasons(:compare(field, comparison, branches), view)
+    == [:field(view.title(field.name), :missing, field.place)]
+}
