@@ -1,7 +1,7 @@
 # Form Letter Filler
 
 `letters` fills a template from a JSON file of nested records. It writes one letter for each
-recipient, and a report of those that it held back because a value was missing.
+recipient, and a report of those that it held back because a value was missing or bad.
 
     stet build -o tmp/letters
     tmp/letters example/reminder.txt example/members.json tmp/january --pieces example/pieces.txt
@@ -35,8 +35,8 @@ borrowed, and `child.name` looks only in `child`.
 
 Every value that a letter uses is required. To make one optional, put it inside an `#if`. Null, `{}`
 and text with nothing visible in it count as missing. Zero is a real value, and numbers are printed
-as they were written. The text "no" or "false" makes an `#if` true, so write JSON's `false`, without
-quotes.
+as they were written unless a step follows. The text "no" or "false" makes an `#if` true, so write
+JSON's `false`, without quotes.
 
 ## Templates
 | Mark | What it does |
@@ -67,11 +67,70 @@ A line that has marks on it and comes out blank is dropped. The blank lines arou
 so an optional paragraph can be spaced like any other. Unicode's line separator, U+2028, doesn't end
 a template's line.
 
+## Money, totals, dates and comparisons
+A name may be followed by steps, each after a `|`. This is example/payment.txt:
+
+    {{today | date}}
+
+    Dear {{name}},
+
+    {{#if invoices | total amount | above 0}}
+    You have {{invoices | count}} {{#if invoices | count | is 1}}invoice{{else}}invoices{{/if}} open:
+    {{#each invoices}}
+      - {{amount | money $}}, due {{due | date}}
+    {{/each}}
+
+    Please pay {{invoices | total amount | money $}}.
+    {{else}}
+    You have nothing to pay.
+    {{/if}}
+
+`tmp/letters example/payment.txt example/customers.json tmp/payments` gives Ann:
+
+    January 7, 2027
+
+    Dear Ann Lee,
+
+    You have 2 invoices open:
+      - $1,234.50, due December 9, 2026
+      - $734.70, due January 4, 2027
+
+    Please pay $1,969.20.
+
+Bob has no invoices, and is told that he has nothing to pay. Cy's amount is "1,200", so his letter is
+held back:
+
+    amount in item 1 of invoices isn't a number (example/payment.txt, line 5)
+
+| Step | What it does |
+|-|-|
+| `money`, `money $` | Rounds to the cent, halves away from zero, and prints "-1,234.50" or "-$1,234.50". What rounds to zero has no minus. |
+| `date` | Turns "2027-01-04" into "January 4, 2027". It takes only a real date, written just so. |
+| `count` | Gives a list's number of items, in plain digits. |
+| `total FIELD`, `total` | Adds up a field of a list's items, or the items themselves, and prints as `money` does. Each amount is rounded first. |
+| `above N`, `below N`, `is N` | Compares, in an `#if` or `#unless`. It uses the exact value, or after `money`, the rounded one. |
+
+A number is any JSON number, or text such as "-19.50": digits, with an optional minus and an optional
+point between digits. N is written as that text is. On a list, `money` and `date` print each item, in
+a phrase. An empty list counts 0 and totals 0.00.
+
+A field has `count` or `total`, then `money`, then a style (`and`, `or` or `commas`), each optional;
+or `date`, then an optional style. A condition with steps may have `count` or `total`, then `money`,
+and must end with one comparison. Anything else is a mistake in the template.
+
+A letter is held back if a step's value, or an item of its list, is missing, isn't a number, a date
+or a list as the step needs, or is 10^15 or more away from zero. A total may be larger. Unlike a plain
+`#if`, a comparison needs its value, and without a good one neither of its parts is examined.
+
+`total` looks for its field only in each item. `{{amount | money}}` in a loop is looked up as any
+name is, so an item that has no `amount` borrows one from further out.
+
 ## Misspelled conditions
 A condition is the name in an `#if`, an `#unless`, or a `#with` that has an `{{else}}`. Each one that
 no record has gets a line after the summary, on standard output and in the report, with the first
 place where it's used. That only warns, since a condition may apply to nobody this month, as
-`is_child` does above. It changes no letter and no exit code.
+`is_child` does above. It changes no letter and no exit code. In a comparison, only the name before
+the first `|` is checked.
 
 The whole template is checked, with the pieces that it uses, even where no letter reaches. A name is
 known if any record in the file has that key, at any depth and with any value, even null. The file's
@@ -84,18 +143,24 @@ name of each letter, and the text of the report. They're about runs that finish.
 
 - **Missing values.** A letter is produced if, and only if, the records have every value that it
   uses and it has some text. That includes the `{{else}}` part of a `#join`.
+- **Bad values.** Nor is one produced if a figure, a date or a comparison in it rests on a value
+  that's missing or bad. A date has to be a real one. Telling which values are numbers, and which of
+  those are too large, is only tested.
 - **The report.** Every problem that's given is a real one, with the field's name, the item that
   it's in and the place of its mark. None is left out, and each gets a line in the report. What's
-  inside a section whose own list or record is missing isn't examined, and nor is the `{{else}}` of
-  a `#join` whose body has a problem.
+  inside a section whose own list, record or compared value is missing or bad isn't examined, and nor
+  is the `{{else}}` of a `#join` whose body has a problem.
 - **Recipients.** Each ends up exactly once among the letters or those held back, with a result that
   depends on no other recipient's record. The shared values don't include the `recipients` list. No
   two letters get the same file name, since each name begins with its recipient's number.
 - **Names.** A name gets its value from the innermost record that has it.
-- **The text.** A letter is, byte for byte, what src/wording.stet and src/sheet.stet describe. The
-  next four rules are part of that, and have claims of their own as well.
-- **Zero.** A JSON number is kept as it was written. Every number, zero included, makes `#if` true
-  and is printed. Filing a number under its key or in its list is only tested.
+- **The text.** A letter is, byte for byte, what src/wording.stet and src/sheet.stet describe. They
+  take a number's value, its rounding and its comparison from the program, so those are only tested.
+  The next five rules are part of that text, and have claims of their own as well.
+- **Totals.** A total is the sum of its items' own amounts, each rounded as `money` rounds it. Read
+  back from their digits, without a currency sign, the printed amounts add up to the printed total.
+- **Zero.** A JSON number is kept as it was written. With no steps, every number, zero included,
+  makes `#if` true and is printed. Filing a number under its key or in its list is only tested.
 - **Blank lines.** The line on which an `#if`, `#unless`, `#each` or `#with` opens or closes is
   never left blank, and a line with only spaces and marks that print nothing is dropped. Tidying
   keeps every line of text in order, keeps the spacing between paragraphs, and makes no double space
@@ -110,10 +175,12 @@ src/required.stet says which values a letter needs, and src/reasons.stet which p
 `stet prove --list-claims` lists the claims.
 
 ## What's only tested
-- Reading a template: its marks, pieces, line endings, line numbers and mistakes. Generated
+- Reading a template: its marks, steps, pieces, line endings, line numbers and mistakes. Generated
   templates with every kind of section, field and piece are compared with a model, from their text
   to the letter or its problems.
 - Reading the records, apart from the two points above. That includes what counts as missing.
+- Reading a number, rounding it to the cent, its limit, and comparing it with N. Generated numbers
+  are compared with arithmetic on big integers.
 - That a mark finds a key which looks the same, whatever spaces or accents they were typed with.
 - The warnings about conditions. Generated templates and files are compared with a model.
 - The label in a file's name and in the report, and the report's first line.

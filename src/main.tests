@@ -105,6 +105,38 @@ test "the example" with scenarios {
   })
 }
 
+const payment_template: [u8] = embed "../example/payment.txt"
+const payment_records: [u8] = embed "../example/customers.json"
+
+test "the example of a payment reminder" with scenarios {
+  with_tool(() => {
+    write_file("payment.txt", payment_template)
+    write_file("customers.json", payment_records)
+    expect run_command("payment.txt customers.json out").exit_code == 1
+    expect read_file("out/letters/001-ann-lee.txt") == """
+      January 7, 2027
+
+      Dear Ann Lee,
+
+      You have 2 invoices open:
+        - $1,234.50, due December 9, 2026
+        - $734.70, due January 4, 2027
+
+      Please pay $1,969.20.
+
+      """
+    expect read_file("out/letters/002-bob-ray.txt")
+      == "January 7, 2027\n\nDear Bob Ray,\n\nYou have nothing to pay.\n"
+    expect read_file("out/report.txt") == """
+      2 letters written, 1 held back.
+
+      Recipient 3 (Cy Park)
+        amount in item 1 of invoices isn't a number (payment.txt, line 5)
+
+      """
+  })
+}
+
 test "--label chooses the field that names the files" with scenarios {
   with_tool(() => {
     expect run_command("t all out --label due").exit_code == 0
