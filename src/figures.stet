@@ -25,6 +25,7 @@ pub proof fn a_total_is_the_sum_of_its_printed_amounts(items: [Value], name: Nam
   prove every item in items {
     as_read(shown(item.follow(name.steps), :money(""))) == cents_of(item.follow(name.steps))
   } by {
+    // Each amount reads back as its own cents, just as the total does.
     money_reads_back(cents_of(item.follow(name.steps)))
   }
 }
@@ -34,15 +35,7 @@ proof fn money_reads_back(cents: Int) {
 
   size = if cents < 0 { -cents } else { cents }
   decimal_without_commas(size / 100)
-  decimal_back(size / 100)
   int_reads_back(size % 100, 2)
-  prove zero_padded(size % 100, 2).size == 2
-  prove value_of_digits(zero_padded(size % 100, 2), 10) == size % 100
-  whole = decimal_with_commas(size / 100)
-  unsigned = whole + "." + zero_padded(size % 100, 2)
-  prove unsigned[..unsigned.size - 3] == whole
-  prove unsigned[unsigned.size - 2..] == zero_padded(size % 100, 2)
-  prove not unsigned.starts_with("-")
 }
 
 // A missing balance never tells anyone that they owe nothing, whichever way the question is put.

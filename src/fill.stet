@@ -252,7 +252,6 @@ fn Draft.work_out(edit self, list: Field, tally: Tally, context: Context) -> i12
   var cents: i128 = 0
   for index, item in items {
     invariant reports(old self, self, share_reasons(list, items[..index], tally, context.view()))
-    invariant @page.strokes == old @page.strokes
     invariant if @problems.size == problems_before { cents == tallied(items[..index], tally) }
 
     cents += @share_of(list, index, item, tally, context)

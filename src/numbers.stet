@@ -83,7 +83,6 @@ pub fn Number.cents(self) -> Cents? {
   for at in 0..Int(@point) + 3 {
     invariant 0 <= thousandths < 10.power(at)
 
-    prove 10.power(at) <= most_cents by { cases at }
     thousandths = thousandths * 10 + if at < @digits.size { @digits[at] - '0' } else { 0 }
   }
 
