@@ -1,10 +1,11 @@
 # Notes
 
 ## Open questions
-- Should `date` take very early years? For now it takes 0001 to 9999, with today's leap years, and
-  prints the year without its leading zeros. The year 0000 isn't a date, as the calendar has none.
-- Should `{{amount | money}}` in a loop borrow an `amount` that its item lacks? For now it does, as
-  any name does (rule 3). A `total` of that list never borrows, and holds the letter back.
+- With `--no-numbers`, who gets the file when several letters would have the same name? The ticket
+  doesn't say, and rule 2 forbids sharing one. It happens with one account listed twice, and also
+  with "B/7" and "b 7", or labels that differ only after 80 bytes. For now all of those letters are
+  held back: the archive would take a name with a number added for another account, and nothing says
+  that the first is the account's owner. Someone who's held back anyway takes no name.
 
 ## Rules that must always hold
 1. No letter goes out with a hole in it. If a required value is missing, the letter is held back and
@@ -24,6 +25,9 @@
 11. A printed total is exactly the sum of its items' amounts as `money` prints them.
 12. No letter goes out with a figure, a date or a compared choice of wording that rests on a missing
     or bad value. An `#if` with no steps still takes a missing value for false.
+13. A letter's text is the same with `--no-numbers` as without it.
+14. Without `--no-numbers`, every file's name begins with its recipient's position, and nobody is
+    held back for their label.
 
 ## Other rules
 - A list that `#each` or `#join` names is required, even with an `{{else}}`. Missing isn't empty.
@@ -48,6 +52,7 @@
   a style after `count` or `total`.
 - Only a JSON number may have an exponent. The limit of 10^15 is on a record's number or text before
   it's rounded, even in a comparison. A comparison's N has no limit.
+- `date` takes the years 1000 to 9999, with today's leap years.
 - A list isn't a number to a comparison, and nor is a list inside a list to `money` or `total`. An
   item that isn't a record lacks the field that `total` names.
 - Of the runs of blank lines around a dropped line, the longest stays. At the start or the end of a
@@ -66,6 +71,10 @@
 - No letter can look up the `recipients` list.
 - A file's name has the label's letters and digits, in lower case, up to 80 bytes. The label comes
   from the recipient's own record, and without one the name is just the number.
+- With `--no-numbers`, a label that's missing, a list or a record, or that has no letter or digit,
+  holds the letter back. An accent or an emoji's variation selector isn't a letter by itself.
+- Names are compared as they're written, so weiß.txt and weiss.txt are two files. A disk that takes
+  them for one can't hold that run.
 - In the report, a label's whitespace becomes single spaces, and its other control characters are
   left out. Joiners and direction marks stay.
 - The folder above the output has to exist, and the output can't be `.` or a link.
