@@ -105,7 +105,7 @@ held back:
 | Step | What it does |
 |-|-|
 | `money`, `money $` | Rounds to the cent, halves away from zero, and prints "-1,234.50" or "-$1,234.50". What rounds to zero has no minus. |
-| `date` | Turns "2027-01-04" into "January 4, 2027". It takes only a real date, written just so. |
+| `date` | Turns "2027-01-04" into "January 4, 2027". It takes only a real date, written just so, from the year 1000 on. |
 | `count` | Gives a list's number of items, in plain digits. |
 | `total FIELD`, `total` | Adds up a field of a list's items, or the items themselves, and prints as `money` does. Each amount is rounded first. |
 | `above N`, `below N`, `is N` | Compares, in an `#if` or `#unless`. It uses the exact value, or after `money`, the rounded one. |
@@ -144,8 +144,8 @@ name of each letter, and the text of the report. They're about runs that finish.
 - **Missing values.** A letter is produced if, and only if, the records have every value that it
   uses and it has some text. That includes the `{{else}}` part of a `#join`.
 - **Bad values.** Nor is one produced if a figure, a date or a comparison in it rests on a value
-  that's missing or bad. A date has to be a real one. Telling which values are numbers, and which of
-  those are too large, is only tested.
+  that's missing or bad. A date has to be a real one, from the year 1000 on. Telling which values
+  are numbers, and which of those are too large, is only tested.
 - **The report.** Every problem that's given is a real one, with the field's name, the item that
   it's in and the place of its mark. None is left out, and each gets a line in the report. What's
   inside a section whose own list, record or compared value is missing or bad isn't examined, and nor

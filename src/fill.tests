@@ -442,12 +442,12 @@ test "a bad amount holds the letter back" {
 }
 
 test "date spells out a date, or each date of a list" {
-  record = `{"date": "2027-01-04", "xs": ["2000-02-29", "0987-03-01", "9999-12-31"]}`
+  record = `{"date": "2027-01-04", "xs": ["2000-02-29", "1987-03-01", "9999-12-31"]}`
   expect filled(`{{date | date}} {{date}}`, record) == "January 4, 2027 2027-01-04¶"
   expect filled(`{{xs | date | or}}`, record)
-    == "February 29, 2000; March 1, 987; or December 31, 9999¶"
+    == "February 29, 2000; March 1, 1987; or December 31, 9999¶"
   expect filled(`{{xs | date | commas}}`, record)
-    == "February 29, 2000, March 1, 987, December 31, 9999¶"
+    == "February 29, 2000, March 1, 1987, December 31, 9999¶"
 }
 
 test "date takes just the days that each month has" {
@@ -464,6 +464,13 @@ test "date takes just the days that each month has" {
         }
     }
   }
+}
+
+test "date refuses the years before 1000, alone or in a list" {
+  early = json.encode(each("0001-01-01", "0987-03-01", "0999-12-31"))
+  expect filled(`{{a | date}}`, "\{\"a\": {early}}") == "held: a isn't a date (t, line 1)"
+  expect filled(`{{a | date}}`, "\{\"a\": [\"1000-01-01\", {early}]}")
+    == "held: item 2 of a isn't a date (t, line 1)"
 }
 
 test "a date that's written any other way holds the letter back" {

@@ -1,6 +1,7 @@
 // These tests run the real main on a simulated machine.
 import server/scenarios {
-  CommandResult, check_all_or_nothing, check_concurrent, read_file, run_command, write_file,
+  CommandResult, check_all_or_nothing, check_concurrent, main_host, read_file, run_command,
+  write_file,
 }
 
 fn with_tool(scene: fn()) {
@@ -160,6 +161,18 @@ fn run_on(lines: [Str], json: Str) -> CommandResult {
   write_file("t.txt", lines.join("\n") + "\n")
   write_file("r.json", json)
   run_command("t.txt r.json out")
+}
+
+// Every file in out/letters, with its text, in the order of their names.
+fn saved_letters() -> List<(Text, Text)> {
+  paths = main_host().edit_disk(disk => disk.files.keys()).map(path => path.utf8_lossy())
+  var saved = List<(Text, Text)>()
+  for path in paths.sorted() {
+    name = path.cut_text("out/letters/").1 else continue
+    saved.push((name, read_file(path) else panic("it was just listed")))
+  }
+
+  saved
 }
 
 test "a misspelled condition is named, and the letter is still written" with scenarios {
@@ -395,6 +408,20 @@ test "a missing balance doesn't tell anyone that they owe nothing" with scenario
         + "\nRecipient 2 (Bob)\n  balance is missing (t.txt, line 1)\n"
         + "\nRecipient 3 (Cy)\n  balance isn't a number (t.txt, line 1)\n"
         + "\nRecipient 4 (Di)\n  lmit is missing (t.txt, line 2)\n"
+  })
+}
+
+test "a database's stand-in for no date doesn't go out" with scenarios {
+  with_tool(() => {
+    json = `[{"name": "Ann", "due": "0001-01-01"}, {"name": "Bob", "due": "0999-12-31"}, `
+      + `{"name": "Cy", "due": "1000-01-01"}]`
+    stdout = "1 letter written, 2 held back.\n"
+    expect run_on([`Due {{due | date}}.`], json) == CommandResult { exit_code: 1, stdout }
+    expect saved_letters() == [("003-cy.txt", "Due January 1, 1000.\n")]
+    expect read_file("out/report.txt")
+      == stdout
+        + "\nRecipient 1 (Ann)\n  due isn't a date (t.txt, line 1)\n"
+        + "\nRecipient 2 (Bob)\n  due isn't a date (t.txt, line 1)\n"
   })
 }
 

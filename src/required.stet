@@ -81,7 +81,7 @@ pub spec fn suits(value: Value, form: Form) -> Bool {
   match form {
     :plain => value is :text(_) | :number(_) | :flag(_)
     :money(_) => is_amount(value)
-    :date => value is :text(text) and time.parsed_date(text) is some(date) and date.year >= 1
+    :date => value is :text(text) and time.parsed_date(text) is some(date) and date.year > 999
   }
 }
 

@@ -104,11 +104,11 @@ pub fn Value.as_number(self) -> Number? {
   }
 }
 
-// The library has a year 0, but the calendar doesn't.
+// Early years are refused, since databases export 0001-01-01 where they have no date.
 pub fn Value.as_date(self) -> time.Date? {
   :text(text) = self else return none
   date = try time.Date.parse(text)
-  if date.year > 0 { date } else { none }
+  if date.year >= 1000 { date } else { none }
 }
 
 // Whether {{#if}} includes its section. Every number counts, even zero.
