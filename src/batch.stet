@@ -11,10 +11,35 @@ import ./values { Value }
 pub data Recipient { number: Int, label: Text? }
 
 pub data Letter { recipient: Recipient, text: Text }
-pub data Held { recipient: Recipient, problems: List<Problem> }
-pub data Batch { letters: List<Letter>, held: List<Held>, unknown_conditions: List<Field> = [] }
+pub data Held { recipient: Recipient, problems: List<Problem>, name_fault: NameFault? = none }
 
-pub fn prepare(template: Template, records: Records, label_field: Str) -> Batch {
+// Whether a file's name begins with its recipient's number.
+pub type Naming = numbered | label_alone
+
+// Why a label can't name a file by itself. `field` is the label's field, as the user gave it.
+pub type NameFault = unusable(field: Text)
+
+NameFault is Shown {
+  fn text(self) -> Text {
+    match self {
+      :unusable(field) => "{field} can't name a file"
+    }
+  }
+}
+
+pub data Batch {
+  letters: List<Letter>,
+  held: List<Held>,
+  unknown_conditions: List<Field> = [],
+  naming: Naming = :numbered,
+}
+
+pub fn prepare(
+  template: Template,
+  records: Records,
+  label_field: Str,
+  naming: Naming = :numbered,
+) -> Batch {
   // Each recipient is accounted for exactly once.
   claim result.letters.size + result.held.size == records.recipients.size
   claim every number in 1..=records.recipients.size {
@@ -51,18 +76,32 @@ pub fn prepare(template: Template, records: Records, label_field: Str) -> Batch 
     }
 
     recipient = Recipient { number: index + 1, label: label_of(record, label_field) }
+    name_fault: NameFault? = if naming is :label_alone and not can_name_a_file(recipient.label) {
+      :unusable(label_field)
+    } else {
+      none
+    }
+
     match fill.fill(template, [records.common, record]) {
-      :letter(text) => letters.push(Letter { recipient, text })
-      :held(problems) => held.push(Held { recipient: recipient.as_reported(), problems })
+      :letter(text) if name_fault is none => letters.push(Letter { recipient, text })
+      :letter(_) => held.push(Held { recipient: recipient.as_reported(), problems: [], name_fault })
+      :held(problems) =>
+        held.push(Held { recipient: recipient.as_reported(), problems, name_fault })
     }
   }
 
-  Batch { letters, held, unknown_conditions: conditions.unknown(template.conditions, records) }
+  unknown_conditions = conditions.unknown(template.conditions, records)
+  Batch { letters, held, unknown_conditions, naming }
 }
 
 // This doesn't look outward, since a value that everyone shares tells nobody apart.
 fn label_of(record: Value, field: Str) -> Text? {
   record.follow(field.split('.').map(step => ink.as_seen(step))).printed()
+}
+
+// A file's name keeps combining marks too, but they aren't enough: "❤️" ends with one.
+fn can_name_a_file(label: Text?) -> Bool {
+  label is some(text) and text.chars.any(c => unicode.is_letter(c) or unicode.is_digit(c))
 }
 
 // A file's name isn't made from this, since there a control character parts two words.
@@ -81,18 +120,27 @@ fn Batch.size(self) -> Int { @letters.size + @held.size }
 // File systems allow some 255 bytes in a name.
 const longest_label_bytes = 80
 
-// The number keeps names apart and in order. Only the letters and digits of the label are used, so
-// that a record can't choose a path.
+// The number keeps names apart and in order.
 pub fn Batch.file_name(self, recipient: Recipient) -> Text {
-  // Names differ in their digits, so they stay apart on a disk that ignores case or accents.
-  claim if recipient.number > 0 { leading_number(result) == recipient.number }
+  // Numbered names differ in their digits, so they stay apart on a disk that ignores case or
+  // accents.
+  claim if @naming is :numbered and recipient.number > 0 {
+    leading_number(result) == recipient.number
+  }
+
+  stem = stem_of(recipient.label)
+  if @naming is :label_alone { return "{stem}.txt" }
 
   number = recipient.number.zero_pad(max(3, "{@size()}".size))
-  label = unicode.nfc(unicode.lower(recipient.label else ""))
-  words = unicode.split_where(label, c => not is_in_word(c)).filter(word => not word.is_empty())
-  if words.is_empty() { return "{number}.txt" }
+  if stem.is_empty() { "{number}.txt" } else { "{number}-{stem}.txt" }
+}
 
-  "{number}-{words.join("-").first_bytes(longest_label_bytes).trim_suffix("-")}.txt"
+// The label's part of a file's name. Only its letters and digits are used, so that a record can't
+// choose a path.
+fn stem_of(label: Text?) -> Text {
+  lowered = unicode.nfc(unicode.lower(label else ""))
+  words = unicode.split_where(lowered, c => not is_in_word(c)).filter(word => not word.is_empty())
+  words.join("-").first_bytes(longest_label_bytes).trim_suffix("-")
 }
 
 spec fn leading_number(name: [u8]) -> Int? {
@@ -125,6 +173,7 @@ pub fn Batch.report(self) -> Text {
     if held.recipient.label is some(label) { report.add(" ({label})") }
     report.add("\n")
     for problem in held.problems { report.add("  {problem}\n") }
+    if held.name_fault is some(fault) { report.add("  {fault}\n") }
   }
 
   report
@@ -136,6 +185,14 @@ spec fn entry(held: Held) -> [u8] {
     + label
     + "\n"
     + held.problems.flat_map(problem => problem_line(problem))
+    + name_line(held.name_fault)
+}
+
+spec fn name_line(fault: NameFault?) -> [u8] {
+  match fault {
+    none => ""
+    some(:unusable(field)) => "  {field} can't name a file\n"
+  }
 }
 
 spec fn problem_line(problem: Problem) -> [u8] {

@@ -2,9 +2,9 @@ import json
 import ./template { Source }
 import ./unseen
 
-fn batch_of(source: Str, label_field: Str = "name") -> Batch {
+fn batch_of(source: Str, label_field: Str = "name", naming: Naming = :numbered) -> Batch {
   parsed = template.parse(Source { file: "t", text: `{{due}}` })
-  prepare(parsed, records.parse(source), label_field)
+  prepare(parsed, records.parse(source), label_field, naming)
 }
 
 fn Batch.file_names(self) -> List<Text> { @letters.map(letter => @file_name(letter.recipient)) }
@@ -82,4 +82,30 @@ test "in the report, a label has single spaces and loses just its other control 
 test "in a file's name, a control character parts the label's words" {
   expect batch_of(`[{"due": 1, "name": "An\u0000n \u001bLee"}]`).file_names()
     == ["001-an-n-lee.txt"]
+}
+
+test "without numbers, a name loses just its number and the hyphen" (label: Text, repeats: u8) {
+  source = "[\{\"due\": 1, \"name\": {json.encode(label.repeat(repeats) + "7")}}]"
+  expect batch_of(source, naming: :label_alone).file_names().map(name => "001-{name}")
+    == batch_of(source).file_names()
+}
+
+test "a letter or a digit of any script can name a file" {
+  (label, expected) = each((`"अनिल"`, "अनिल.txt"), (`"#٣"`, "٣.txt"), ("0", "0.txt"))
+  expect batch_of("[\{\"due\": 1, \"name\": {label}}]", naming: :label_alone).file_names()
+    == ["{expected}"]
+}
+
+test "a label with no letter or digit holds the letter back, but only without numbers" {
+  label = each(["null", `" "`, `"../"`, `"\u0301"`, `"\u2764\ufe0f"`, `["a"]`, `{"a": 1}`])
+  source = "[\{\"due\": 1, \"name\": {label}}]"
+  batch = batch_of(source, naming: :label_alone)
+  expect batch.letters.is_empty()
+  expect batch.report().lines()[3..] == ["  name can't name a file"]
+  expect batch_of(source).held.is_empty()
+}
+
+test "a label that can't name a file is the entry's last line, with the field as it was given" {
+  expect batch_of("[\{}]", "who . id", :label_alone).report().lines()[2..]
+    == ["Recipient 1", "  due is missing (t, line 1)", "  who . id can't name a file"]
 }
