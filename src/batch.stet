@@ -1,9 +1,10 @@
 // Fills a letter for every recipient, names its file, and writes the report.
 import unicode
 import ./conditions
-import ./fill { Problem }
+import ./fill { Outcome, Problem }
 import ./ink
 import ./records { Records }
+import ./repeats
 import ./template { Field, Template }
 import ./values { Value }
 
@@ -16,13 +17,15 @@ pub data Held { recipient: Recipient, problems: List<Problem>, name_fault: NameF
 // Whether a file's name begins with its recipient's number.
 pub type Naming = numbered | label_alone
 
-// Why a label can't name a file by itself. `field` is the label's field, as the user gave it.
-pub type NameFault = unusable(field: Text)
+// Why a label can't name a file by itself. `field` is the label's field, as the user gave it,
+// and `other` is the number of a recipient whose letter would have the same name.
+pub type NameFault = unusable(field: Text) | shared(field: Text, other: Int)
 
 NameFault is Shown {
   fn text(self) -> Text {
     match self {
       :unusable(field) => "{field} can't name a file"
+      :shared(field, other) => "{field} gives the same file name as Recipient {other}"
     }
   }
 }
@@ -67,22 +70,21 @@ pub fn prepare(
     }
   }
 
+  outcomes = records.recipients.map(record => fill.fill(template, [records.common, record]))
+  labels = records.recipients.map(record => label_of(record, label_field))
+  faults = name_faults(outcomes, labels, label_field, naming)
+
   var letters = List<Letter>(), held = List<Held>()
-  for index, record in records.recipients {
+  for index, outcome in take outcomes {
     invariant every later in 0..letters.size {
       every earlier in 0..later {
         letters[earlier].recipient.number < letters[later].recipient.number
       }
     }
 
-    recipient = Recipient { number: index + 1, label: label_of(record, label_field) }
-    name_fault: NameFault? = if naming is :label_alone and not can_name_a_file(recipient.label) {
-      :unusable(label_field)
-    } else {
-      none
-    }
-
-    match fill.fill(template, [records.common, record]) {
+    recipient = Recipient { number: index + 1, label: labels[index] }
+    name_fault = faults[index]
+    match take outcome {
       :letter(text) if name_fault is none => letters.push(Letter { recipient, text })
       :letter(_) => held.push(Held { recipient: recipient.as_reported(), problems: [], name_fault })
       :held(problems) =>
@@ -97,6 +99,30 @@ pub fn prepare(
 // This doesn't look outward, since a value that everyone shares tells nobody apart.
 fn label_of(record: Value, field: Str) -> Text? {
   record.follow(field.split('.').map(step => ink.as_seen(step))).printed()
+}
+
+// Letters that would share a name are all held back, since nothing says whose it is. Someone who
+// gets no letter anyway doesn't stand in another's way.
+fn name_faults(
+  outcomes: [Outcome],
+  labels: [Text?],
+  field: Str,
+  naming: Naming,
+) -> List<NameFault?> {
+  if naming is :numbered { return List<NameFault?>.filled(labels.size, none) }
+
+  twins =
+    repeats.find_twins(List.filled_by(labels.size, at => wanted_stem(outcomes[at], labels[at])))
+  List.filled_by(labels.size, at => name_fault_of(labels[at], twins[at], field))
+}
+
+fn wanted_stem(outcome: Outcome, label: Text?) -> Text? {
+  if outcome is :letter(_) and can_name_a_file(label) { stem_of(label) } else { none }
+}
+
+fn name_fault_of(label: Text?, twin: Size?, field: Str) -> NameFault? {
+  if not can_name_a_file(label) { return :unusable(field) }
+  :shared(field, try twin + 1)
 }
 
 // A file's name keeps combining marks too, but they aren't enough: "❤️" ends with one.
@@ -192,6 +218,7 @@ spec fn name_line(fault: NameFault?) -> [u8] {
   match fault {
     none => ""
     some(:unusable(field)) => "  {field} can't name a file\n"
+    some(:shared(field, other)) => "  {field} gives the same file name as Recipient {other}\n"
   }
 }
 

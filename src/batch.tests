@@ -109,3 +109,46 @@ test "a label that can't name a file is the entry's last line, with the field as
   expect batch_of("[\{}]", "who . id", :label_alone).report().lines()[2..]
     == ["Recipient 1", "  due is missing (t, line 1)", "  who . id can't name a file"]
 }
+
+fn unnumbered(labels: [Text]) -> Batch {
+  entries = labels.map(label => "\{\"due\": 1, \"name\": {json.encode(label)}}")
+  batch_of("[{entries.join(",")}]", naming: :label_alone)
+}
+
+test "letters that would share a name are all held back, however their labels are written" {
+  long = "a".repeat(80)
+  pairs: List<List<Text>> = [
+    ["A-1", "A-1"],
+    ["A-1", "a/1"],
+    ["5", "-5"],
+    ["Zo\u{eb}", "Zoe\u{308}"],
+    ["{long}1", "{long}2"],
+  ]
+  for pair in pairs {
+    batch = unnumbered([pair[0], "other", pair[1]])
+    expect batch.file_names() == ["other.txt"]
+    expect batch.held.map(held => held.name_fault) == [:shared("name", 3), :shared("name", 1)]
+  }
+}
+
+test "the report points each letter that shares a name to the first of the others" {
+  expect unnumbered(["B/7", "b 7", "b7", "B-7"]).report() == """
+    1 letter written, 3 held back.
+
+    Recipient 1 (B/7)
+      name gives the same file name as Recipient 2
+
+    Recipient 2 (b 7)
+      name gives the same file name as Recipient 1
+
+    Recipient 4 (B-7)
+      name gives the same file name as Recipient 1
+
+    """
+}
+
+test "someone who's held back anyway takes no name" {
+  batch = batch_of(`[{"name": "A"}, {"name": "A", "due": 1}]`, naming: :label_alone)
+  expect batch.file_names() == ["a.txt"]
+  expect batch.report().lines()[2..] == ["Recipient 1 (A)", "  due is missing (t, line 1)"]
+}
