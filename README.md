@@ -23,6 +23,23 @@ were held back, 2 if the input can't be used, and 3 if the folder couldn't be sa
 An empty output folder is replaced, and keeps only its permissions less the umask. To share or
 protect the letters, set the group and the access list on the folder above.
 
+## Files without numbers
+`--no-numbers` leaves the position and its hyphen off each file's name. So with
+`--label account --no-numbers`, the letter for account "A-1042" is a-1042.txt, not 007-a-1042.txt.
+The letters' text doesn't change.
+
+A recipient is then held back if they have no label, or one with no letter or digit. So are all of
+those whose letters would share a name, as they would for "B/7" and "b 7":
+
+    Recipient 3
+      account can't name a file
+
+    Recipient 4 (B/7)
+      account gives the same file name as Recipient 9
+
+    Recipient 9 (b 7)
+      account gives the same file name as Recipient 4
+
 ## Records
 The file is a list of recipients, or a record with that list as its `recipients` and, beside it,
 values that all of the letters share. A name is looked up in the innermost record first: a loop's

@@ -5,7 +5,7 @@ import cli
 import file_trees
 import io
 import system
-import ./batch { Batch }
+import ./batch { Batch, Naming }
 import ./records
 import ./template { Source }
 
@@ -17,6 +17,7 @@ data Options {
   out: cli.File,           // a new or empty folder
   pieces: List<cli.File>,  // a file of pieces that the template uses
   label: Text = "name",    // the field that names a recipient's file and entry in the report
+  no_numbers: Bool,        // name each file by its label alone, without the recipient's position
 }
 
 Options is cli.Cli {
@@ -25,6 +26,7 @@ Options is cli.Cli {
   out as "OUT"
   pieces as "--pieces FILE"
   label as "--label FIELD"
+  no_numbers as "--no-numbers"
 }
 
 const some_held_back: u8 = 1
@@ -50,7 +52,8 @@ fn read_batch(options: Options) -> Batch {
     fail BadInput { message: "{json.file}: {records.explain(e)}" }
   }
 
-  batch.prepare(parsed, all_records, options.label)
+  naming: Naming = if options.no_numbers { :label_alone } else { :numbered }
+  batch.prepare(parsed, all_records, options.label, naming)
 }
 
 // The folder appears whole or not at all. One that has files in it is refused, or an old letter

@@ -157,10 +157,10 @@ test "--pieces reads pieces from other files, which the report names" with scena
 }
 
 // Runs the tool on a template that has these lines.
-fn run_on(lines: [Str], json: Str) -> CommandResult {
+fn run_on(lines: [Str], json: Str, options: [Str] = []) -> CommandResult {
   write_file("t.txt", lines.join("\n") + "\n")
   write_file("r.json", json)
-  run_command("t.txt r.json out")
+  run_command((["t.txt r.json out"] + options).join(" "))
 }
 
 // Every file in out/letters, with its text, in the order of their names.
@@ -422,6 +422,127 @@ test "a database's stand-in for no date doesn't go out" with scenarios {
       == stdout
         + "\nRecipient 1 (Ann)\n  due isn't a date (t.txt, line 1)\n"
         + "\nRecipient 2 (Bob)\n  due isn't a date (t.txt, line 1)\n"
+  })
+}
+
+const accounts = `[{"name": "Ann", "account": "A-1042"}, {"name": "Bob", "account": 77}, `
+  + `{"name": "Cy", "account": "00417"}, {"name": "Di", "account": "../B/7 x"}]`
+
+test "--no-numbers names each file by its account alone" with scenarios {
+  with_tool(() => {
+    expect run_on([`Dear {{name}}`], accounts, ["--label account", "--no-numbers"])
+      == CommandResult { stdout: "4 letters written, 0 held back.\n" }
+    expect saved_letters() == [
+      ("00417.txt", "Dear Cy\n"),
+      ("77.txt", "Dear Bob\n"),
+      ("a-1042.txt", "Dear Ann\n"),
+      ("b-7-x.txt", "Dear Di\n"),
+    ]
+    expect read_file("out/report.txt") == "4 letters written, 0 held back.\n"
+  })
+}
+
+test "without --no-numbers, the account follows the position" with scenarios {
+  with_tool(() => {
+    expect run_on([`Dear {{name}}`], accounts, ["--label account"])
+      == CommandResult { stdout: "4 letters written, 0 held back.\n" }
+    expect saved_letters() == [
+      ("001-a-1042.txt", "Dear Ann\n"),
+      ("002-77.txt", "Dear Bob\n"),
+      ("003-00417.txt", "Dear Cy\n"),
+      ("004-b-7-x.txt", "Dear Di\n"),
+    ]
+    expect read_file("out/report.txt") == "4 letters written, 0 held back.\n"
+  })
+}
+
+test "with --no-numbers, the label is still the name unless --label is given" with scenarios {
+  with_tool(() => {
+    json = `[{"name": "Ann Lee"}, {"name": "Zoë O'Brien"}]`
+    expect run_on([`Dear {{name}}`], json, ["--no-numbers"])
+      == CommandResult { stdout: "2 letters written, 0 held back.\n" }
+    expect saved_letters()
+      == [("ann-lee.txt", "Dear Ann Lee\n"), ("zoë-o-brien.txt", "Dear Zoë O'Brien\n")]
+    expect read_file("out/report.txt") == "2 letters written, 0 held back.\n"
+  })
+}
+
+test "zero names a file, but a shared account or punctuation doesn't" with scenarios {
+  with_tool(() => {
+    json = `{"account": "OFFICE", "recipients": [{"name": "Ann", "account": 0}, {"name": "Bob"}, `
+      + `{"name": "Cy", "account": "***"}]}`
+    stdout = "1 letter written, 2 held back.\n"
+    expect run_on([`Dear {{name}}`], json, ["--no-numbers", "--label account"])
+      == CommandResult { exit_code: 1, stdout }
+    expect saved_letters() == [("0.txt", "Dear Ann\n")]
+    expect read_file("out/report.txt")
+      == stdout
+        + "\nRecipient 2\n  account can't name a file\n"
+        + "\nRecipient 3 (***)\n  account can't name a file\n"
+  })
+}
+
+test "a label that can't name a file is reported after the other problems" with scenarios {
+  with_tool(() => {
+    json = `[{"bank": {"ref": "K8"}}, {"bank": {"ref": "K9"}, "fee": 5}, `
+      + `{"bank": {"ref": null}, "fee": "five"}]`
+    stdout = "1 letter written, 2 held back.\n"
+    expect run_on([`Pay {{fee | money $}}.`], json, ["--label bank.ref", "--no-numbers"])
+      == CommandResult { exit_code: 1, stdout }
+    expect saved_letters() == [("k9.txt", "Pay $5.00.\n")]
+    expect read_file("out/report.txt")
+      == stdout
+        + "\nRecipient 1 (K8)\n  fee is missing (t.txt, line 1)\n"
+        + "\nRecipient 3\n  fee isn't a number (t.txt, line 1)\n  bank.ref can't name a file\n"
+  })
+}
+
+table Account | json: Str | shown: Str | file: Str {
+  absent      | "null"    | ""         | ""
+  stars       | `"***"`   | " (***)"   | ""
+  slashed     | `"B/7"`   | " (B/7)"   | "b-7.txt"
+  spaced      | `"b 7"`   | " (b 7)"   | "b-7.txt"
+  joined      | `"b7"`    | " (b7)"    | "b7.txt"
+  zero        | "0"       | " (0)"     | "0.txt"
+}
+
+data Customer { account: Account, has_due: Bool }
+type Customers = List<Customer> where it.size <= 8
+
+test "with --no-numbers, each recipient gets their own file or an entry" (customers: Customers)
+    with scenarios {
+  with_tool(() => {
+    var entries = List<Text>(), letters = List<(Text, Text)>(), held = ""
+    for at, customer in customers {
+      due = if customer.has_due { "{at}" } else { "null" }
+      entries.push("\{\"id\": {customer.account.json}, \"due\": {due}}")
+
+      rival = List
+        .filled_by(customers.size, other => {
+          other != at
+            and customers[other].has_due
+            and customers[other].account.file == customer.account.file
+        })
+        .find(true)
+      var lines = ""
+      if not customer.has_due { lines.add("  due is missing (t.txt, line 1)\n") }
+      if customer.account.file == "" {
+        lines.add("  id can't name a file\n")
+      } else if customer.has_due and rival is some(other) {
+        lines.add("  id gives the same file name as Recipient {other + 1}\n")
+      }
+
+      if lines.is_empty() {
+        letters.push((customer.account.file, "{at}\n"))
+      } else {
+        held.add("\nRecipient {at + 1}{customer.account.shown}\n{lines}")
+      }
+    }
+
+    expect run_on([`{{due}}`], "[{entries.join(",")}]", ["--label id", "--no-numbers"]).exit_code
+      == if held.is_empty() { 0 } else { 1 }
+    expect saved_letters() == letters.sorted()
+    expect (try read_file("out/report.txt")).cut('\n').1 == held
   })
 }
 

@@ -21,6 +21,17 @@ test "$(ls many/letters | wc -l)" -eq 4500
 test "$(grep -c 'due is missing' many/report.txt)" = 500
 test "$(cat many/letters/4999-p4999.txt)" = 'P4999 owes 4999 for a and b.'
 
+# Without numbers: 1,000 accounts of their own, and 100,000 recipients who all have one account.
+echo 'Dear {{id}}' > filed.txt
+echo "[$(repeat '{"id": "A/1"},' 100000)$(seq 1000 | sed 's/.*/{"id": &}/' | paste -sd, -)]" > filed.json
+code=0
+"$PROGRAM" filed.txt filed.json filed --label id --no-numbers > summary || code=$?
+test "$code" = 1
+test "$(cat summary)" = '1,000 letters written, 100,000 held back.'
+test "$(ls filed/letters | wc -l)" -eq 1000
+test "$(cat filed/letters/77.txt)" = 'Dear 77'
+test "$(grep -cx '  id gives the same file name as Recipient 1' filed/report.txt)" = 99999
+
 # One list of 200,000 items, in each of the ways that a list can be joined.
 echo "[{\"xs\": [$(repeat '0,' 199999)1]}]" > long.json
 printf '{{xs}}\n{{#join xs}}{{.}}{{/join}}\n{{#join}}{{#each xs}}{{.}}\n{{/each}}{{/join}}\n' > long.txt

@@ -36,3 +36,4 @@ test "$(cat greetings/letters/002-bob.txt)" = 'Hello, Bob.'
 expect_exit 2 letter.txt people.json
 expect_exit 0 --help
 grep -q usage stdout
+grep -q -e --no-numbers stdout
