@@ -159,7 +159,8 @@ The proofs begin once the template and the records have been read, and end with 
 name of each letter, and the text of the report. They're about runs that finish.
 
 - **Missing values.** A letter is produced if, and only if, the records have every value that it
-  uses and it has some text. That includes the `{{else}}` part of a `#join`.
+  uses, it has some text, and it has a file name (see below). That includes the `{{else}}` part of a
+  `#join`.
 - **Bad values.** Nor is one produced if a figure, a date or a comparison in it rests on a value
   that's missing or bad. A date has to be a real one, from the year 1000 on. Telling which values
   are numbers, and which of those are too large, is only tested.
@@ -167,9 +168,13 @@ name of each letter, and the text of the report. They're about runs that finish.
   it's in and the place of its mark. None is left out, and each gets a line in the report. What's
   inside a section whose own list, record or compared value is missing or bad isn't examined, and nor
   is the `{{else}}` of a `#join` whose body has a problem.
-- **Recipients.** Each ends up exactly once among the letters or those held back, with a result that
-  depends on no other recipient's record. The shared values don't include the `recipients` list. No
-  two letters get the same file name, since each name begins with its recipient's number.
+- **Recipients.** Each ends up exactly once among the letters or those held back. Their letter's
+  text, or the problems with its values, depend neither on another recipient's record nor on
+  `--no-numbers`. The shared values don't include the `recipients` list.
+- **File names.** No two letters get the same one. Without `--no-numbers`, each begins with its
+  recipient's number, and nobody is held back for their label. With it, a complete letter is held
+  back only if its label can't name a file, or another complete letter would have the same name, and
+  its entry ends by saying which. Telling which labels can name a file is only tested.
 - **Names.** A name gets its value from the innermost record that has it.
 - **The text.** A letter is, byte for byte, what src/wording.stet and src/sheet.stet describe. They
   take a number's value, its rounding and its comparison from the program, so those are only tested.
@@ -201,6 +206,8 @@ src/required.stet says which values a letter needs, and src/reasons.stet which p
 - That a mark finds a key which looks the same, whatever spaces or accents they were typed with.
 - The warnings about conditions. Generated templates and files are compared with a model.
 - The label in a file's name and in the report, and the report's first line.
+- That `--no-numbers` holds back all of the letters that would share a name, and not just all but
+  one. Generated recipients are compared with a model, by their saved files and the report.
 - The exit codes, and that each letter is saved under its name. Saving is tested under simulated
   crashes, disk faults and two runs at once.
 

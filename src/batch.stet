@@ -21,15 +21,6 @@ pub type Naming = numbered | label_alone
 // and `other` is the number of a recipient whose letter would have the same name.
 pub type NameFault = unusable(field: Text) | shared(field: Text, other: Int)
 
-NameFault is Shown {
-  fn text(self) -> Text {
-    match self {
-      :unusable(field) => "{field} can't name a file"
-      :shared(field, other) => "{field} gives the same file name as Recipient {other}"
-    }
-  }
-}
-
 pub data Batch {
   letters: List<Letter>,
   held: List<Held>,
@@ -51,7 +42,8 @@ pub fn prepare(
       == 1
   }
 
-  // What they get depends on their own record and the common one, and on nobody else's.
+  // Their text and their problems depend on their own record and the common one, and not on anyone
+  // else's or on the naming.
   claim every letter in result.letters {
     records.recipients.get(letter.recipient.number - 1) is some(record)
       and fill.fill(template, [records.common, record]) == :letter(letter.text)
@@ -59,7 +51,39 @@ pub fn prepare(
 
   claim every held in result.held {
     records.recipients.get(held.recipient.number - 1) is some(record)
-      and fill.fill(template, [records.common, record]) == :held(held.problems)
+      and match fill.fill(template, [records.common, record]) {
+        :held(problems) => held.problems == problems
+        :letter(_) => held.problems.is_empty() and held.name_fault is not none
+      }
+  }
+
+  // Only without numbers does a label hold anyone back, and then one that can't name a file does.
+  claim result.naming == naming
+  claim every letter in result.letters {
+    records.recipients.get(letter.recipient.number - 1) is some(record)
+      and letter.recipient.label == label_of(record, label_field)
+      and (naming is :numbered or can_name_a_file(letter.recipient.label))
+  }
+
+  claim every held in result.held {
+    records.recipients.get(held.recipient.number - 1) is some(record)
+      and if naming is :numbered {
+        held.name_fault is none
+      } else {
+        (held.name_fault is some(:unusable(_))) != can_name_a_file(label_of(record, label_field))
+      }
+  }
+
+  // Someone who's told that they share a name does, with another whose letter is complete too.
+  claim every held in result.held {
+    if held.name_fault is some(:shared(_, other)) {
+      other != held.recipient.number
+        and records.recipients.get(held.recipient.number - 1) is some(own)
+        and records.recipients.get(other - 1) is some(theirs)
+        and fill.fill(template, [records.common, own]) is :letter(_)
+        and fill.fill(template, [records.common, theirs]) is :letter(_)
+        and stem_of(label_of(own, label_field)) == stem_of(label_of(theirs, label_field))
+    }
   }
 
   // No two letters get the same file name.
@@ -73,14 +97,53 @@ pub fn prepare(
   outcomes = records.recipients.map(record => fill.fill(template, [records.common, record]))
   labels = records.recipients.map(record => label_of(record, label_field))
   faults = name_faults(outcomes, labels, label_field, naming)
+  (letters, held) = sort_out(outcomes, labels, faults)
+
+  unknown_conditions = conditions.unknown(template.conditions, records)
+  Batch { letters, held, unknown_conditions, naming }
+}
+
+// The three lists have an item for each recipient.
+fn sort_out(
+  take outcomes: List<Outcome>,
+  labels: [Text?],
+  faults: [NameFault?],
+) -> (List<Letter>, List<Held>) {
+  proved require labels.size == outcomes.size and faults.size == outcomes.size
+  spec given = old outcomes
+  claim result.0.size + result.1.size == given.size
+  claim every number in 1..=given.size {
+    result.0.count(letter => letter.recipient.number == number)
+        + result.1.count(held => held.recipient.number == number)
+      == 1
+  }
+
+  claim every letter in result.0 {
+    at = letter.recipient.number - 1
+    0 <= at < given.size
+      and given[at] == :letter(letter.text)
+      and letter.recipient.label == labels[at]
+      and faults[at] is none
+  }
+
+  claim every held in result.1 {
+    at = held.recipient.number - 1
+    0 <= at < given.size and held.name_fault == faults[at] and match given[at] {
+      :held(problems) => held.problems == problems
+      :letter(_) => held.problems.is_empty() and held.name_fault is not none
+    }
+  }
+
+  claim every later in 0..result.0.size {
+    every earlier in 0..later {
+      result.0[earlier].recipient.number < result.0[later].recipient.number
+    }
+  }
 
   var letters = List<Letter>(), held = List<Held>()
   for index, outcome in take outcomes {
-    invariant every later in 0..letters.size {
-      every earlier in 0..later {
-        letters[earlier].recipient.number < letters[later].recipient.number
-      }
-    }
+    invariant every letter in letters { letter.recipient.number <= index }
+    invariant every kept in held { kept.recipient.number <= index }
 
     recipient = Recipient { number: index + 1, label: labels[index] }
     name_fault = faults[index]
@@ -92,8 +155,7 @@ pub fn prepare(
     }
   }
 
-  unknown_conditions = conditions.unknown(template.conditions, records)
-  Batch { letters, held, unknown_conditions, naming }
+  (letters, held)
 }
 
 // This doesn't look outward, since a value that everyone shares tells nobody apart.
@@ -109,6 +171,41 @@ fn name_faults(
   field: Str,
   naming: Naming,
 ) -> List<NameFault?> {
+  proved require outcomes.size == labels.size
+  claim result.size == labels.size
+  claim if naming is :numbered {
+    every at in 0..labels.size { result[at] is none }
+  }
+
+  claim if naming is :label_alone {
+    every at in 0..labels.size {
+      (result[at] is some(:unusable(_))) != can_name_a_file(labels[at])
+    }
+  }
+
+  claim every at in 0..labels.size {
+    if result[at] is some(:shared(_, other)) {
+      1 <= other <= labels.size
+        and other != at + 1
+        and outcomes[at] is :letter(_)
+        and outcomes[other - 1] is :letter(_)
+        and stem_of(labels[at]) == stem_of(labels[other - 1])
+    }
+  }
+
+  claim if naming is :label_alone {
+    every later in 0..labels.size {
+      every earlier in 0..later {
+        if outcomes[earlier] is :letter(_)
+            and outcomes[later] is :letter(_)
+            and result[earlier] is none
+            and result[later] is none {
+          stem_of(labels[earlier]) != stem_of(labels[later])
+        }
+      }
+    }
+  }
+
   if naming is :numbered { return List<NameFault?>.filled(labels.size, none) }
 
   twins =
@@ -154,6 +251,8 @@ pub fn Batch.file_name(self, recipient: Recipient) -> Text {
     leading_number(result) == recipient.number
   }
 
+  claim if @naming is :label_alone { result == stem_of(recipient.label) + ".txt" }
+
   stem = stem_of(recipient.label)
   if @naming is :label_alone { return "{stem}.txt" }
 
@@ -194,15 +293,31 @@ pub fn Batch.report(self) -> Text {
   claim result == @summary() + "\n" + @held.flat_map(held => entry(held))
 
   var report = "{@summary()}\n"
-  for held in @held {
-    report.add("\nRecipient {held.recipient.number}")
-    if held.recipient.label is some(label) { report.add(" ({label})") }
-    report.add("\n")
-    for problem in held.problems { report.add("  {problem}\n") }
-    if held.name_fault is some(fault) { report.add("  {fault}\n") }
-  }
+  for held in @held { report.add(held.as_entry()) }
 
   report
+}
+
+fn Held.as_entry(self) -> Text {
+  claim result == entry(self)
+
+  var lines = "\nRecipient {@recipient.number}"
+  if @recipient.label is some(label) { lines.add(" ({label})") }
+  lines.add("\n")
+  for problem in @problems { lines.add("  {problem}\n") }
+  prove lines + name_line(@name_fault) == entry(self)
+  if @name_fault is some(fault) { lines.add(fault.as_line()) }
+
+  lines
+}
+
+fn NameFault.as_line(self) -> Text {
+  claim result == name_line(self)
+
+  match self {
+    :unusable(field) => "  {field} can't name a file\n"
+    :shared(field, other) => "  {field} gives the same file name as Recipient {other}\n"
+  }
 }
 
 spec fn entry(held: Held) -> [u8] {
