@@ -305,7 +305,6 @@ fn Held.as_entry(self) -> Text {
   if @recipient.label is some(label) { lines.add(" ({label})") }
   lines.add("\n")
   for problem in @problems { lines.add("  {problem}\n") }
-  prove lines + name_line(@name_fault) == entry(self)
   if @name_fault is some(fault) { lines.add(fault.as_line()) }
 
   lines

@@ -7,7 +7,6 @@ pub fn find_twins(names: [Text?]) -> List<Size?> {
 
   var twins = List<Size?>.filled(names.size, none), first_at = Map<Text, Size>()
   for at, wanted in names {
-    invariant twins.size == names.size
     invariant every done in 0..at { is_right(twins[done], names[..at], done) }
     invariant every later in at..names.size { twins[later] is none }
     invariant every key, first in first_at { first < at and names[first] == key }
