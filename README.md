@@ -155,43 +155,47 @@ own `recipients` key doesn't count. `a.b` is known only if some record's `a` is 
 A known name that's used in the wrong place, such as a loan's `late` outside its loop, gets no warning.
 
 ## What's proved
-The proofs begin once the template and the records have been read, and end with the text and the
-name of each letter, and the text of the report. They're about runs that finish.
+The proofs begin once the options, the template and the records have been read. They end with each
+letter's text and file name, and the report's entries, before those are saved. They're about runs
+that finish.
 
+Two jobs that several of these rules rest on are only tested:
+- Reading a number: telling whether a value is one or is too large, rounding it and comparing it.
+- Reading a label: finding it, telling whether it can name a file, and turning it into a name.
+
+These are proved:
 - **Missing values.** A letter is produced if, and only if, the records have every value that it
-  uses, it has some text, and it has a file name (see below). That includes the `{{else}}` part of a
-  `#join`.
-- **Bad values.** Nor is one produced if a figure, a date or a comparison in it rests on a value
-  that's missing or bad. A date has to be a real one, from the year 1000 on. Telling which values
-  are numbers, and which of those are too large, is only tested.
-- **The report.** Every problem that's given is a real one, with the field's name, the item that
-  it's in and the place of its mark. None is left out, and each gets a line in the report. What's
-  inside a section whose own list, record or compared value is missing or bad isn't examined, and nor
-  is the `{{else}}` of a `#join` whose body has a problem.
+  uses, it has some text, and it has a file name (see below).
+- **Bad values.** A letter is held back if a figure, a date or a comparison in it rests on a value
+  that's missing or bad. A date has to be a real one, from the year 1000 on.
+- **The report.** Each missing or bad value that a letter uses gets a line, with the field's name,
+  the item that it's in and the place of its mark. No good value gets one. One problem can hide
+  others, though. A section isn't examined for a list, item, record or compared value that's missing
+  or bad, and nor is the `{{else}}` of a `#join` whose body has a problem.
 - **Recipients.** Each ends up exactly once among the letters or those held back. Their letter's
   text, or the problems with its values, depend neither on another recipient's record nor on
   `--no-numbers`. The shared values don't include the `recipients` list.
 - **File names.** No two letters get the same one. Without `--no-numbers`, each begins with its
   recipient's number, and nobody is held back for their label. With it, a complete letter is held
   back only if its label can't name a file, or another complete letter would have the same name, and
-  its entry ends by saying which. Telling which labels can name a file is only tested.
-- **Names.** A name gets its value from the innermost record that has it.
-- **The text.** A letter is, byte for byte, what src/wording.stet and src/sheet.stet describe. They
-  take a number's value, its rounding and its comparison from the program, so those are only tested.
-  The next five rules are part of that text, and have claims of their own as well.
-- **Totals.** A total is the sum of its items' own amounts, each rounded as `money` rounds it. Read
-  back from their digits, without a currency sign, the printed amounts add up to the printed total.
+  its entry ends by saying which. A letter that's held back anyway isn't checked for a shared name.
+- **Looking up names.** A name gets its value from the innermost record that has it.
+- **The text.** A letter is, byte for byte, what src/wording.stet and src/sheet.stet describe. That
+  includes the next five rules.
+- **Totals.** A total is the sum of its items' own amounts, each rounded as `money` rounds it. So
+  the amounts as they're printed, leaving aside the currency sign, add up to the printed total.
 - **Zero.** A JSON number is kept as it was written. With no steps, every number, zero included,
-  makes `#if` true and is printed. Filing a number under its key or in its list is only tested.
+  makes `#if` true and is printed.
 - **Blank lines.** The line on which an `#if`, `#unless`, `#each` or `#with` opens or closes is
-  never left blank, and a line with only spaces and marks that print nothing is dropped. Tidying
-  keeps every line of text in order, keeps the spacing between paragraphs, and makes no double space
-  unless one was typed.
+  never left blank, and a line with only spaces and marks that print nothing is dropped. That keeps
+  every line of text in order, and the spacing between paragraphs. It never makes two blank lines
+  in a row, unless the template or a value has them. Spaces within a line aren't tidied.
 - **Lists.** A phrase of any length has each item that isn't blank, in order, with the right commas,
-  semicolons and conjunction. No item with nothing visible in it gets a comma. The items of a
-  `#join` lose the whitespace around them. For a list field's items, that's only tested.
+  semicolons and conjunction between them. A blank item never gets a comma, but a comma that's part
+  of an item stays. The items of a `#join` lose the whitespace around them.
 - **Line breaks.** A `#join` never ends the line that it stands in, whether it prints a phrase or
-  its `{{else}}`. Nor does a field inside one, so a value's own lines are never separate items.
+  its `{{else}}`. Nor does a field inside one, so a value's own lines are never separate items. A
+  line break here is LF or CR LF. A lone CR, a form feed or a U+2028 between words is printed.
 
 src/required.stet says which values a letter needs, and src/reasons.stet which problems it has.
 `stet prove --list-claims` lists the claims.
@@ -200,18 +204,20 @@ src/required.stet says which values a letter needs, and src/reasons.stet which p
 - Reading a template: its marks, steps, pieces, line endings, line numbers and mistakes. Generated
   templates with every kind of section, field and piece are compared with a model, from their text
   to the letter or its problems.
-- Reading the records, apart from the two points above. That includes what counts as missing.
+- Reading the records: what counts as missing, trimming the whitespace around a text, and putting
+  each value, even a zero, under its key or in its list.
 - Reading a number, rounding it to the cent, its limit, and comparing it with N. Generated numbers
   are compared with arithmetic on big integers.
 - That a mark finds a key which looks the same, whatever spaces or accents they were typed with.
 - The warnings about conditions. Generated templates and files are compared with a model.
-- The label in a file's name and in the report, and the report's first line.
+- The label in a file's name and in the report, the report's first line, and its words for each
+  kind of problem, such as "isn't a date".
 - That `--no-numbers` holds back all of the letters that would share a name, and not just all but
   one. Generated recipients are compared with a model, by their saved files and the report.
-- The exit codes, and that each letter is saved under its name. Saving is tested under simulated
-  crashes, disk faults and two runs at once.
+- The options, the exit codes, and that each letter is saved under its name. Saving is tested under
+  simulated crashes, disk faults and two runs at once.
 
 ## What's checked at run time
-That no text or number in the records is kept as a blank value, which the proof about commas relies
-on, and that a template's text has been split at every line break, which the proof about those relies
-on. So are indexes and arithmetic that aren't proved safe.
+- That no text or number from the records is kept as a blank value. The rule on lists relies on it.
+- That a template's text has been split at every line break. The rule on line breaks relies on it.
+- Indexes and arithmetic that aren't proved safe.
