@@ -567,6 +567,39 @@ test "steps in the wrong order are a mistake in the template" with scenarios {
   })
 }
 
+test "a slip after money is a mistake in the template" with scenarios {
+  with_tool(() => {
+    json = `[{"name": "Ann", "fee": 5, "fees": [1, 2]}]`
+    expect run_on([`Dear {{name}},`, `Please pay {{fee | money 2}}.`], json) == CommandResult {
+      exit_code: 2,
+      stderr: "letters: t.txt, line 2: \"2\" isn't a currency sign\n",
+    }
+
+    expect run_on([`Pay {{fees | money $ or}}.`], json) == CommandResult {
+      exit_code: 2,
+      stderr: "letters: t.txt, line 1: \"$ or\" isn't a currency sign\n",
+    }
+
+    expect read_file("out/report.txt") is none
+  })
+}
+
+test "a sign may have letters and spaces, and a field's name may begin with else" with scenarios {
+  with_tool(() => {
+    lines = [
+      `{{fee | money US $}}, {{fee | money kr.}}, {{fee | money EUR}}`,
+      `{{fees | money US $ | or}}`,
+      `{{elsewhere}}, {{otherwise}}`,
+    ]
+    json = `[{"name": "Ann", "fee": 5, "fees": [1, 2], "elsewhere": "Leeds", "otherwise": "York"}]`
+    stdout = "1 letter written, 0 held back.\n"
+    expect run_on(lines, json) == CommandResult { stdout }
+    expect saved_letters()
+      == [("001-ann.txt", "US $5.00, kr.5.00, EUR5.00\nUS $1.00 or US $2.00\nLeeds, York\n")]
+    expect read_file("out/report.txt") == stdout
+  })
+}
+
 test "input that can't be used is refused, and nothing is written" with scenarios {
   with_tool(() => {
     write_file("broken", `{{name`)
