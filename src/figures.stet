@@ -1,7 +1,7 @@
 // Shows that a reader can trust a letter's figures, and the wording that they choose.
 import ./reasons { View }
 import ./required { has_values }
-import ./steps { Comparison }
+import ./steps { Comparison, Sign }
 import ./template { Branches, Field }
 import ./values { Name, Value, meaning }
 import ./wording { as_money, cents_of, shown, tally_text }
@@ -37,6 +37,13 @@ proof fn money_reads_back(cents: Int) {
   decimal_without_commas(size / 100)
   int_reads_back(size % 100, 2)
 }
+
+// Whatever its sign, an amount has just the digits that it would have with none.
+pub proof fn a_sign_adds_no_digit(cents: Int, sign: Sign) {
+  claim digits_in(as_money(cents, sign)) == digits_in(as_money(cents, ""))
+}
+
+spec fn digits_in(figure: [u8]) -> [u8] { figure.filter(byte => '0' <= byte <= '9') }
 
 // A missing balance never tells anyone that they owe nothing, whichever way the question is put.
 // It's the only problem that's given, so neither part was examined.

@@ -11,7 +11,7 @@ import ./reasons {
 }
 import ./required { has_all_values, is_amount, suits }
 import ./sheet { Stroke, is_invisible, laid_out }
-import ./steps { Comparison, Form, Measure, Tally }
+import ./steps { Comparison, Form, Measure, Sign, Tally }
 import ./template { Branches, Field, Node, Template }
 import ./values { Name, Value, look_up, meaning }
 import ./wording {
@@ -222,7 +222,7 @@ fn cents_in(value: Value) -> Cents {
   number.cents() else fail Fault.too_large
 }
 
-fn Draft.add_tally(edit self, list: Field, tally: Tally, sign: Text?, context: Context) {
+fn Draft.add_tally(edit self, list: Field, tally: Tally, sign: Sign?, context: Context) {
   claim fills(old self, self, :tally(list, tally, sign), context)
 
   cents = @work_out(list, tally, context) else return

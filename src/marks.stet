@@ -1,7 +1,7 @@
 // Splits a template into its text, its line breaks and its marks.
 import ./ink
 import ./phrase { Style }
-import ./steps { Comparison, Form, Tally, parse_condition, parse_field }
+import ./steps { Comparison, Form, Sign, Tally, parse_condition, parse_field }
 import ./values { Name }
 
 pub data Place { file: Text, line: Int }
@@ -20,7 +20,7 @@ pub type Token =
 
 pub type Mark =
   | field(Name, Form, Style)
-  | tally(Name, Tally, sign: Text?)
+  | tally(Name, Tally, Sign?)
   | comment
   | open(Section)
   | otherwise

@@ -5,7 +5,10 @@ import ./phrase { Style }
 import ./values { Name }
 
 // How a value, or each item of a list, is printed.
-pub type Form = plain | money(sign: Text) | date
+pub type Form = plain | money(Sign) | date
+
+// A currency sign, which may be empty. A digit in it would be read as part of the amount.
+pub type Sign = Text where it.bytes.all(byte => not byte.is_digit())
 
 // What's worked out from a list. A total has the name of the field that it adds up in each item.
 pub type Tally = count | total(Name)

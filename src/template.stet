@@ -2,7 +2,7 @@
 import ./marks { Mistake, Place, Section, Token }
 import ./phrase { Style }
 import ./pieces { Pieces }
-import ./steps { Comparison, Form, Tally }
+import ./steps { Comparison, Form, Sign, Tally }
 import ./values { Name }
 
 // `conditions` are the names that choose the wording, in the order that they're read, with each
@@ -13,8 +13,8 @@ pub type Node =
   | text(Unbroken)
   | line_break
   | field(Field, Form, Style)
-  | tally(Field, Tally, sign: Text?)  // It has a sign, which may be empty, if `money` follows.
-  | silent                            // A mark that prints nothing, such as a comment.
+  | tally(Field, Tally, Sign?)  // It has a sign, which may be empty, if `money` follows.
+  | silent                      // A mark that prints nothing, such as a comment.
   | when(Name, Branches)
   | compare(Field, Comparison, Branches)
   | each(Field, Branches)

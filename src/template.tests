@@ -23,6 +23,49 @@ test "a step that's misspelled, or whose mark isn't closed, is refused" {
   expect mistake_in(`{{a | ~}}`.replace("~", step)) == "t, line 1: \"{step}\" isn't a step"
 }
 
+table SignWord | text: Str | is_slip: Bool {
+  dollar       | "$"       | false
+  land         | "US"      | false
+  krone        | "kr."     | false
+  capitals     | "OR"      | false
+  longer       | "ore"     | false
+  places       | "2"       | true
+  pattern      | "$0.00"   | true
+  style        | "or"      | true
+  step         | "total"   | true
+}
+
+type SignWords = List<SignWord> where 1 <= it.size <= 3
+
+// Each ~ is a place where a sign can stand.
+const marks_with_signs: List<Text> = [
+  `{{a | money ~}}`,
+  `{{a | money ~ | or}}`,
+  `{{a | count | money ~}}`,
+  `{{a | total b | money ~}}`,
+  `{{#if a | money ~ | above 0}}{{/if}}`,
+  `{{#unless a | total | money ~ | is 0}}{{/unless}}`,
+]
+
+test "a sign is refused just when one of its words is a slip" (words: SignWords, gap: unseen.Run) {
+  sign = words.map(word => word.text).join(" ")
+  for mark in marks_with_signs {
+    expect mistake_in(mark.replace("~", sign.replace(" ", "{gap.text()}\u{a0}")))
+      == if words.any(word => word.is_slip) {
+        "t, line 1: \"{sign}\" isn't a currency sign"
+      } else {
+        "none"
+      }
+  }
+}
+
+test "no digit and no step's word is a sign" {
+  for sign in "0 1 2 3 4 5 6 7 8 9 and or commas money date count total above below is".words() {
+    expect mistake_in(`{{a | money ~}}`.replace("~", sign))
+      == "t, line 1: \"{sign}\" isn't a currency sign"
+  }
+}
+
 test "a comparison needs a number, written as text would have it" {
   (word, limit) = (each("above", "below", "is"), each("", "b", "$5", "1,200", "1e3", ".5", "1 2"))
   expect mistake_in(`{{#if a | ~}}{{/if}}`.replace("~", "{word} {limit}"))

@@ -5,7 +5,7 @@ import ./fill { ValueLines }
 import ./numbers { Number, most_cents }
 import ./phrase { Style, phrased }
 import ./sheet { Stroke, drawn, has_unbroken_text, is_invisible, laid_out, trimmed }
-import ./steps { Comparison, Form, Measure, Tally }
+import ./steps { Comparison, Form, Measure, Sign, Tally }
 import ./template { Branches, Node, Template }
 import ./values { Name, Value, meaning }
 
@@ -72,7 +72,7 @@ pub spec fn field_text(value: Value, form: Form, style: Style) -> [u8] {
   phrased(items.map(item => shown(item, form)), style)
 }
 
-pub spec fn tally_text(items: [Value], tally: Tally, sign: Text?) -> [u8] {
+pub spec fn tally_text(items: [Value], tally: Tally, sign: Sign?) -> [u8] {
   if sign is some(text) { return as_money(tallied(items, tally), text) }
   if tally is :count { signed_decimal(items.size) } else { as_money(tallied(items, tally), "") }
 }
