@@ -28,6 +28,7 @@
 13. A letter's text is the same with `--no-numbers` as without it.
 14. Without `--no-numbers`, every file's name begins with its recipient's position, and nobody is
     held back for their label.
+15. No letter has a digit in an amount that came from its currency sign.
 
 ## Other rules
 - A list that `#each` or `#join` names is required, even with an `{{else}}`. Missing isn't empty.
@@ -48,8 +49,8 @@
 - A mark that's `else`, `elseif`, `elsif` or `elif`, then a space and more, is a mistake too.
 - A space parts a step's word from what follows, so `money$` and `is1` are unknown steps.
 - A currency sign is read as the rest of its mark is. A brace in one is a mistake, since it means
-  that the mark wasn't closed. In a condition, a sign is allowed and makes no difference, and so is
-  a style after `count` or `total`.
+  that the mark wasn't closed. In a condition, a good sign is allowed and makes no difference, and
+  so is a style after `count` or `total`.
 - Only a JSON number may have an exponent. The limit of 10^15 is on a record's number or text before
   it's rounded, even in a comparison. A comparison's N has no limit.
 - `date` takes the years 1000 to 9999, with today's leap years.

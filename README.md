@@ -131,6 +131,11 @@ A number is any JSON number, or text such as "-19.50": digits, with an optional 
 point between digits. N is written as that text is. On a list, `money` and `date` print each item, in
 a phrase. An empty list counts 0 and totals 0.00.
 
+A currency sign may be "US $", "kr." or "EUR". It's a mistake in the template, in a condition too, if
+it has a digit from 0 to 9, or if one of its words is exactly `and`, `or`, `commas`, `money`, `date`,
+`count`, `total`, `above`, `below` or `is`. That catches `money 2`, and the forgotten `|` in
+`money $ or`.
+
 A field has `count` or `total`, then `money`, then a style (`and`, `or` or `commas`), each optional;
 or `date`, then an optional style. A condition with steps may have `count` or `total`, then `money`,
 and must end with one comparison. Anything else is a mistake in the template.

@@ -83,8 +83,24 @@ fn parse_step(written: Str, place: Place) -> Step {
   match (word, rest) {
     ("count", none) => :tally(:count)
     ("total", field) => :tally(:total(parse_name(field else ".", place)))
-    ("money", sign) if written.find_in(braces) is none => :form(:money(sign else ""))
+    ("money", sign) if written.find_in(braces) is none =>
+      :form(:money(parse_sign(sign else "", place)))
     ("date", none) => :form(:date)
     else => fail Mistake { place, message: "\"{written}\" isn't a step" }
   }
+}
+
+// A sign that has one of these words has most likely swallowed a step whose | was forgotten.
+fn is_step_word(word: Str) -> Bool {
+  word is "money" | "date" | "count" | "total"
+    or Style.all.any(style => style.written == word)
+    or Relation.all.any(relation => relation.written == word)
+}
+
+fn parse_sign(written: Str, place: Place) -> Sign {
+  if Sign.of(written) is some(sign) and not sign.words().any(word => is_step_word(word)) {
+    return sign
+  }
+
+  fail Mistake { place, message: "\"{written}\" isn't a currency sign" }
 }
