@@ -248,6 +248,23 @@ test "elseif is a mistake in the template" with scenarios {
   })
 }
 
+test "a misspelled else is a mistake in the template" with scenarios {
+  with_tool(() => {
+    json = `[{"name": "Ann", "paid": false}]`
+    lines = [`Dear {{name}},`, `{{#if paid}}`, "Thank you.", `{{Else}}`, "Please pay.", `{{/if}}`]
+    stderr = `letters: t.txt, line 4: "Else" has to be written {{else}}` + "\n"
+    expect run_on(lines, json) == CommandResult { exit_code: 2, stderr }
+
+    on_one_line = [`Dear {{name}},`, `{{#if paid}}Thank you.{{^}}Please pay.{{/if}}`]
+    expect run_on(on_one_line, json) == CommandResult {
+      exit_code: 2,
+      stderr: `letters: t.txt, line 2: "^" has to be written {{else}}` + "\n",
+    }
+
+    expect read_file("out/report.txt") is none
+  })
+}
+
 test "a label's control characters don't reach the report" with scenarios {
   with_tool(() => {
     lines = [`To {{city}}{{#if zip}} {{zip}}{{/if}}`]
