@@ -123,8 +123,18 @@ test "a broken section is refused" {
   expect mistake_in(`{{#items}}{{/items}}`) == "t, line 1: #items isn't a kind of section"
 }
 
+// Every way to write the word in capitals and small letters.
+fn casings(word: Str) -> List<Text> {
+  if word.is_empty() { return [""] }
+  casings(word[1..]).flat_map(rest => ["{word[..1]}{rest}", "{word[..1].upper_ascii()}{rest}"])
+}
+
+fn spellings_of_else() -> List<Text> {
+  "else elseif elsif elif".words().list().flat_map(word => casings(word))
+}
+
 test "any spelling of else is refused if a space and more follow it" (gap: unseen.Run) {
-  for word in ["else", "elseif", "elsif", "elif"] {
+  for word in spellings_of_else() {
     for rest in ["b", "if b", "b.c", "not b", "b | or"] {
       mark = ["", word, "\u{a0}", rest, ""].join(gap.text())
       expect mistake_in(`{{#if a}}{{~}}{{/if}}`.replace("~", mark))
@@ -133,8 +143,23 @@ test "any spelling of else is refused if a space and more follow it" (gap: unsee
   }
 }
 
+test "in any section, a spelling of else either parts it or is refused" (gap: unseen.Run) {
+  for word in spellings_of_else() + ["^"] {
+    mark = `{{` + gap.text() + word + gap.text() + `}}`
+    for section in ["if", "unless", "each", "with", "join"] {
+      expect mistake_in(`{{#@ a}}x~y{{/@}}`.replace("@", section).replace("~", mark))
+        == if word == "else" {
+          "none"
+        } else {
+          `t, line 1: "~" has to be written {{else}}`.replace("~", word)
+        }
+    }
+  }
+}
+
 test "a name that's only like an else is a field" {
-  name = each("elif", "elsif ", "elseif", "elif.name", "Elif Kaya", "elsewhere b", "my elif b")
+  name =
+    each(["elif.name", "Elifa Kaya", "elsewhere b", "my elif b", "otherwise", "esle", "^a", "^ a"])
   expect mistake_in(`{{~}}`.replace("~", name)) == "none"
 }
 
