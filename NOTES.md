@@ -46,7 +46,6 @@
 - Marks and keys are read as they look: the kind and number of spaces, characters that aren't drawn
   and the way that an accent is stored make no difference.
 - A mark has to fit on one line, and a `}}` with no `{{` is a mistake in the template.
-- A mark that's `else`, `elseif`, `elsif` or `elif`, then a space and more, is a mistake too.
 - A space parts a step's word from what follows, so `money$` and `is1` are unknown steps.
 - A currency sign is read as the rest of its mark is. A brace in one is a mistake, since it means
   that the mark wasn't closed. In a condition, a good sign is allowed and makes no difference, and

@@ -69,6 +69,11 @@ JSON's `false`, without quotes.
 | `{{! a comment }}` | Prints nothing. |
 | `{{{{`, `}}}}` | Prints `{{` or `}}`. |
 
+Apart from `{{else}}` itself, a mark is a mistake in the template if it's `^`, or if it's `else`,
+`elseif`, `elsif` or `elif` in any mix of capitals, alone or before a space. No other spelling is
+caught. `{{otherwise}}` and `{{esle}}` are fields, as `{{elsewhere}}` is, so if one stands for an
+`{{else}}` and the condition fails, neither part is printed and nothing warns you.
+
 Three or more items have a comma before the last "and". For "a, b, or c", write `{{list | or}}`, and
 for "a, b, c", write `{{list | commas}}`. Both work in `#join` too. Let those place your commas,
 since one that you type is never removed: `{{#each xs}}{{.}}, {{/each}}.` gives "a, b, .".

@@ -103,11 +103,19 @@ fn parse_mark(inside: Str, place: Place) -> Mark {
 
   if inside.strip_prefix("/") is some(word) { return :close(word.trim()) }
   if inside == "else" { return :otherwise }
-  if inside.cut(' ') is ("else" | "elseif" | "elsif" | "elif", some(_)) {
+  check_not_misspelled_else(inside, place)
+  parse_field(inside, place)
+}
+
+// If it were read as a field, the text after it would be left out whenever the text before it is.
+fn check_not_misspelled_else(inside: Str, place: Place) {
+  (word, rest) = inside.cut(' ')
+  if inside != "^" and word.lower_ascii() is not "else" | "elseif" | "elsif" | "elif" { return }
+  if rest is not none {
     fail Mistake { place, message: `{{else}} has to stand alone` }
   }
 
-  parse_field(inside, place)
+  fail Mistake { place, message: "\"{inside}\" has to be written " + `{{else}}` }
 }
 
 fn parse_opening(opening: Str, place: Place) -> Mark {
