@@ -242,6 +242,29 @@ test "the report says which item lacks a field" {
     == "held: x in item 2 of bs in item 2 of as is missing (t, line 2)"
 }
 
+test "in any section, a value is named from the record that has its name, even if it's null" {
+  section = each(`{{#each xs}}~{{/each}}`, `{{#join xs}}~{{/join}}`, `{{#with o}}~{{/with}}`)
+  record = `{"xs": [1, 2], "o": {"n": 1}, "due": null, "ys": ["a"], "home": {"n": 1}}`
+  for (inside, problem) in [
+    (`{{due}}`, "due is missing"),
+    (`{{home.city}}`, "home.city is missing"),
+    (`{{ys | money}}`, "item 1 of ys isn't a number"),
+    (`{{#if ys | total | is 0}}{{/if}}`, "item 1 of ys isn't a number"),
+    (`{{#each home}}{{/each}}`, "home isn't a list"),
+    (`{{#each ys}}{{. | date}}{{/each}}`, "item 1 of ys isn't a date"),
+    (`{{#with home}}{{city}}{{/with}}`, "city in home is missing"),
+  ] {
+    expect filled(section.replace("~", inside), record) == "held: {problem} (t, line 1)"
+  }
+}
+
+test "a problem that an earlier pass reported still hides the parts that rest on it" {
+  text = `{{#each xs}}{{#join}}{{a}}{{else}}{{b}}{{/join}}`
+    + `{{#if xs | total | is 0}}{{c}}{{else}}{{d}}{{/if}}{{/each}}`
+  expect filled(text, `{"a": null, "xs": [1, "x"]}`)
+    == "held: a is missing (t, line 1); item 2 of xs isn't a number (t, line 1)"
+}
+
 test "an empty item doesn't borrow the recipient's values" {
   expect filled(`{{#each kids}}{{name}}{{/each}}`, `{"name": "Ann", "kids": [null, {}]}`)
     == "held: item 1 of kids is missing (t, line 1); item 2 of kids is missing (t, line 1)"

@@ -406,6 +406,39 @@ test "each bad value gets a line in the report" with scenarios {
   })
 }
 
+test "the report names a value from the record that it's in" with scenarios {
+  with_tool(() => {
+    lines = [
+      `{{#each invoices}}`,
+      `{{amount | money}} of {{invoices | total amount}}`,
+      `Due {{due | date}}`,
+      `{{/each}}`,
+    ]
+    json = `[{"name": "Ann", "due": "2027-02-01", `
+      + `"invoices": [{"amount": 1}, {"amount": "1,200"}, {"amount": 3}]}, `
+      + `{"name": "Bob", "due": "soon", `
+      + `"invoices": [{"amount": 1}, {"amount": 2, "due": "later"}, {"amount": 3}]}, `
+      + `{"name": "Cy", "invoices": [{"amount": 1, "due": "2027-02-01"}, {"amount": 2}]}]`
+    expect run_on(lines, json)
+      == CommandResult { exit_code: 1, stdout: "0 letters written, 3 held back.\n" }
+    expect saved_letters().is_empty()
+    expect read_file("out/report.txt") == """
+      0 letters written, 3 held back.
+
+      Recipient 1 (Ann)
+        amount in item 2 of invoices isn't a number (t.txt, line 2)
+
+      Recipient 2 (Bob)
+        due isn't a date (t.txt, line 3)
+        due in item 2 of invoices isn't a date (t.txt, line 3)
+
+      Recipient 3 (Cy)
+        due in item 2 of invoices is missing (t.txt, line 3)
+
+      """
+  })
+}
+
 test "a missing balance doesn't tell anyone that they owe nothing" with scenarios {
   with_tool(() => {
     lines = [
