@@ -77,7 +77,7 @@ pub type ValueLines = kept | joined
 // `within` tells the report which value is the innermost, as in "item 2 of loans".
 type Context { scopes: List<Value>, within: Text?, value_lines: ValueLines }
 
-spec fn Context.view(self) -> View { View { scopes: @scopes, within: @within } }
+spec fn Context.view(self) -> View { View { scopes: @scopes, titles: @scopes.map(_ => @within) } }
 
 fn Context.enter(self, value: Value, description: Str) -> Context {
   Context { scopes: @scopes + [value], within: description, value_lines: @value_lines }

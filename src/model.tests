@@ -155,21 +155,40 @@ fn Parts.written(self, word: Str, subject: Str) -> Text {
   " [#{word} {subject}]\n{written(@body)}{otherwise}\t[/{word}]\n"
 }
 
-// Where a block stands: on `line` of `file`, and inside `scopes`, whose last the report calls
-// `within`. `piece` is what it gets if it includes one.
+// Where a block stands: on `line` of `file`, and inside `scopes`, each of which has an ending in
+// `withins` for the names in it. `piece` is what it gets if it includes one.
 data Spot {
   scopes: List<Record>,
   piece: List<Block>,
   file: Text = "t",
   line: Int = 1,
-  within: Text = "",
+  withins: List<Text> = ["", ""],
   is_in_join: Bool = false,
 }
 
 fn Spot.below(self, lines: Int) -> Spot { Spot { ..self, line: @line + lines } }
 
 fn Spot.inside(self, record: Record, name: Str) -> Spot {
-  Spot { ..self, scopes: @scopes + [record], within: " in {name}{@within}" }
+  Spot { ..self, scopes: @scopes + [record], withins: @withins + [" in {@placed(name)}"] }
+}
+
+// A name such as "a in item 1 of items" is placed by its last word.
+fn Spot.placed(self, name: Str) -> Text {
+  if name == "#join" { return name }
+
+  key = (name.words().last() else "").cut('.').0
+  name + @withins[@scopes.find_last_where(scope => scope.has(key)) else @scopes.size - 1]
+}
+
+fn Record.has(self, key: Str) -> Bool {
+  match key {
+    "a" => @a is not :absent
+    "b" => @b is not :absent
+    "tags" => @tags is not none
+    "items" => @items is not none
+    "home" => not @home.is_empty()
+    else => false
+  }
 }
 
 fn Spot.at_item(self, items: [Record], at: Int) -> Spot {
@@ -198,7 +217,7 @@ fn Spot.holds(self, key: Key) -> Bool { @entry(key) is not :absent | :null | :re
 data Expected { letter: Text = "", problems: List<Text> = [] }
 
 fn Expected.report(edit self, name: Str, fault: Str, spot: Spot) {
-  @problems.push("{name}{spot.within} {fault} ({spot.file}, line {spot.line})")
+  @problems.push("{spot.placed(name)} {fault} ({spot.file}, line {spot.line})")
 }
 
 // The first line begins with `lead`, and the others that aren't blank with `indent`.
@@ -381,8 +400,7 @@ fn Expected.add_joined(
     line = draft.text_lines().join(" ")
     @letter.add(if line == "" { "#" } else { "| {line}|" })
   } else {
-    within = if name == "#join" { "" } else { spot.within }
-    @report(name, "has nothing to list", Spot { ..spot, within })
+    @report(name, "has nothing to list", spot)
   }
 }
 
@@ -478,8 +496,39 @@ fn Case.check(self, blocks: [Block]) {
     :held(problems) => if expected.problems.is_empty() {
       expect expected.text().is_blank() and problems == [:empty_letter]
     } else {
+      for problem in problems { check_place(problem, all) }
       expect problems.map(problem => "{problem}") == Set.of(expected.problems).keys()
     }
+  }
+}
+
+// Goes where a line of the report sends its reader, who never looks outward. Each record or item on
+// the way has to be there, and the value at the end has to be wrong as the line says.
+fn check_place(problem: fill.Problem, all: records.Records) {
+  :field(name, fault, _) = problem else panic("a letter with problems isn't called empty")
+  if name == "#join" { return }
+
+  parts = name.split_text(" in ").list().reversed()
+  own = all.recipients[0]
+  key = (parts[0].words().last() else "").cut('.').0
+  var value = if own.member(key) is none { all.common } else { own }
+  for part in parts {
+    expect value is :record(_)
+    words = part.words().list()
+    value = value.follow(words[words.size - 1].split('.').map(step => "{step}"))
+    if words is ["item", number, "of", _] {
+      :list(items) = value else panic("{name} is in a list that isn't there")
+      value = items[(number.to_int() else panic("items are numbered")) - 1]
+    }
+  }
+
+  expect (value is :missing) == (fault is :missing)
+  match fault {
+    :not_number => expect value.as_number() is none
+    :too_large => expect value.as_number() is some(number) and number.cents() is none
+    :not_date => expect value.as_date() is none
+    :empty => expect value is :list(_)
+    else => {}
   }
 }
 

@@ -6,7 +6,7 @@ import ./required { can_be_measured, can_be_tallied, has_all_values, has_share, 
 import ./sheet { is_invisible }
 import ./steps { Form, Measure, Tally }
 import ./template { Branches, Field, Node, Template }
-import ./values { Name, Value, meaning }
+import ./values { Name, Value, meaning, source_of }
 import ./wording { all_strokes, holds, item_parts, letter_lines, passes, visible_lines }
 
 // A Problem, whose name has no limit on its size.
@@ -20,7 +20,7 @@ pub spec fn as_reasons(problems: [Problem]) -> [Reason] {
 }
 
 pub spec fn reasons_to_hold(template: Template, scopes: [Value]) -> [Reason] {
-  found = all_reasons(template.nodes, View { scopes, within: none })
+  found = all_reasons(template.nodes, View { scopes, titles: scopes.map(_ => none) })
   if found.size == 0 and not has_text(template, scopes) { [:empty_letter] } else { found }
 }
 
@@ -28,15 +28,21 @@ pub spec fn has_text(template: Template, scopes: [Value]) -> Bool {
   any line in letter_lines(template, scopes) { not is_invisible(line) }
 }
 
-// The records that a node sees, and what the report calls the innermost one.
-pub spec data View { scopes: List<Value>, within: List<u8>? }
+// The records that a node sees, and what the report calls each. The recipient's own record and the
+// shared one have no title.
+pub spec data View { scopes: List<Value>, titles: List<List<u8>?> }
 
 pub spec fn View.inside(self, value: Value, title: [u8]) -> View {
-  View { scopes: @scopes + [value], within: title }
+  View { scopes: @scopes + [value], titles: @titles + [some(title)] }
 }
 
+// A name is in the record that gives it its meaning, or if none does, in the innermost.
 pub spec fn View.title(self, name: Name) -> [u8] {
-  within = @within else return if name.steps.size == 0 { "." } else { name.steps.join(".") }
+  title_in(@titles.get(source_of(@scopes, name) else @scopes.size - 1) else none, name)
+}
+
+pub spec fn title_in(record_title: List<u8>?, name: Name) -> [u8] {
+  within = record_title else return if name.steps.size == 0 { "." } else { name.steps.join(".") }
   if name.steps.size == 0 { within } else { name.steps.join(".") + " in " + within }
 }
 
@@ -196,7 +202,7 @@ pub spec fn share_flaws(
   if item is :missing { return [:field(title, :missing, list.place)] }
   :total(name) = tally else return []
 
-  flaws(item.follow(name.steps), :money(""), view.inside(item, title).title(name), list.place)
+  flaws(item.follow(name.steps), :money(""), title_in(title, name), list.place)
 }
 
 pub spec fn item_reasons(branches: Branches, list: Field, items: [Value], view: View) -> [Reason] {

@@ -55,6 +55,21 @@ pub spec fn meaning(scopes: [Value], name: Name) -> Value {
   meaning(scopes[..scopes.size - 1], name)
 }
 
+// Which of the scopes a name gets its meaning from, if any.
+pub spec fn source_of(scopes: [Value], name: Name) -> Int? {
+  // The value is really in that record, so a report that sends its reader there is right.
+  claim if result is some(at) {
+    0 <= at < scopes.size and identical(meaning(scopes, name), scopes[at].follow(name.steps))
+  } else {
+    meaning(scopes, name) is :missing
+  }
+
+  innermost = scopes.last() else return none
+  if name.steps.size == 0 or has_key(innermost, name.steps[0]) { return scopes.size - 1 }
+
+  source_of(scopes[..scopes.size - 1], name)
+}
+
 // Looks a name up in `scopes`, whose last is the innermost. Only the first step searches outward,
 // so that half of one address is never completed from another.
 pub fn look_up(scopes: [Value], name: Name) -> Value {
