@@ -29,6 +29,7 @@
 14. Without `--no-numbers`, every file's name begins with its recipient's position, and nobody is
     held back for their label.
 15. No letter has a digit in an amount that came from its currency sign.
+16. The report never places a bad value in an item that it isn't in.
 
 ## Other rules
 - A list that `#each` or `#join` names is required, even with an `{{else}}`. Missing isn't empty.

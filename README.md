@@ -50,6 +50,11 @@ So a record that lacks a name borrows it from further out. If the shared values 
 record of their own, and write `{{office.name}}`. A name that's there but null or blank isn't
 borrowed, and `child.name` looks only in `child`.
 
+In every kind of section, the report names a value or a list from the record where its name was
+found, even if it's null there. So it says "due in item 2 of invoices" for an item's own `due`, and
+just "due" for the recipient's or a shared one. A name that isn't found is missing in the innermost
+item or record. An entry has each line once, where it first arises.
+
 Every value that a letter uses is required. To make one optional, put it inside an `#if`. Null, `{}`
 and text with nothing visible in it count as missing. Zero is a real value, and numbers are printed
 as they were written unless a step follows. The text "no" or "false" makes an `#if` true, so write

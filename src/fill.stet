@@ -62,7 +62,12 @@ pub fn fill(template: Template, scopes: [Value]) -> Outcome {
   }
 
   var draft = Draft { page: Page(), problems: [] }
-  draft.add_nodes(template.nodes, Context { scopes, within: none, value_lines: :kept })
+  draft.add_nodes(template.nodes, Context {
+    scopes,
+    titles: scopes.map(_ => none),
+    value_lines: :kept,
+  })
+
   if not draft.problems.is_empty() { return :held(Set.of(draft.problems).keys()) }
 
   lines = draft.page.finish()
@@ -74,20 +79,26 @@ pub fn fill(template: Template, scopes: [Value]) -> Outcome {
 // Inside a #join, a value's own lines are joined by spaces, so that only typed ones can be items.
 pub type ValueLines = kept | joined
 
-// `within` tells the report which value is the innermost, as in "item 2 of loans".
-type Context { scopes: List<Value>, within: Text?, value_lines: ValueLines }
+// `titles` has what the report calls each scope that a section entered, as in "item 2 of loans".
+type Context { scopes: List<Value>, titles: List<Frozen<Text>?>, value_lines: ValueLines }
 
-spec fn Context.view(self) -> View { View { scopes: @scopes, titles: @scopes.map(_ => @within) } }
+spec fn Context.view(self) -> View { View { scopes: @scopes, titles: @titles } }
 
 fn Context.enter(self, value: Value, description: Str) -> Context {
-  Context { scopes: @scopes + [value], within: description, value_lines: @value_lines }
+  titles = @titles + [some(Frozen.of("{description}"))]
+  Context { scopes: @scopes + [value], titles, value_lines: @value_lines }
 }
 
 fn Context.in_join(self) -> Context { Context { ..self, value_lines: :joined } }
 
+// A name is in the record where it's found, or if it isn't found, in the innermost.
 fn Context.describe(self, name: Name) -> Text {
-  within = @within else return name.written()
-  if name.steps.is_empty() { within } else { "{name.written()} in {within}" }
+  at = values.find_scope(@scopes, name) else @scopes.size - 1
+  if @titles.get(at) is some(some(title)) { describe_in(title, name) } else { name.written() }
+}
+
+fn describe_in(title: Str, name: Name) -> Text {
+  if name.steps.is_empty() { title } else { "{name.written()} in {title}" }
 }
 
 fn Context.describe_item(self, list: Name, index: Size) -> Text {
@@ -285,8 +296,7 @@ fn Draft.share_of(
   // Unlike look_up, this never borrows an amount from a record further out.
   amount = item.follow(name.steps)
   cents_in(amount) catch fault {
-    inner = context.enter(item, context.describe_item(list.name, index))
-    @reject(amount, fault, inner.describe(name), list.place)
+    @reject(amount, fault, describe_in(context.describe_item(list.name, index), name), list.place)
     0
   }
 }

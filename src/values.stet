@@ -89,14 +89,21 @@ pub fn look_up(scopes: [Value], name: Name) -> Value {
 
   claim identical(result, meaning(scopes, name))
 
-  first = name.steps.first() else return scopes.last() else :missing
-  for at, scope in reverse scopes {
-    invariant identical(meaning(scopes, name), meaning(scopes[..at], name))
+  at = find_scope(scopes, name) else return :missing
+  scopes[at].follow(name.steps)
+}
 
-    if scope.member(first) is not none { return scope.follow(name.steps) }
+// Returns the position of the innermost scope that has the name's first step, even as a null.
+pub fn find_scope(scopes: [Value], name: Name) -> Size? {
+  claim result == source_of(scopes, name)
+
+  for at, scope in reverse scopes {
+    invariant source_of(scopes, name) == source_of(scopes[..at], name)
+
+    if name.steps.is_empty() or scope.member(name.steps[0]) is not none { return at }
   }
 
-  :missing
+  none
 }
 
 // Returns what a letter shows for a single value, or none if this isn't one.
