@@ -1,5 +1,6 @@
 // Fills a template for one recipient.
 import time
+import ./findings { Findings }
 import ./ink
 import ./marks { Place }
 import ./numbers { Cents, Number }
@@ -56,19 +57,22 @@ pub fn fill(template: Template, scopes: [Value]) -> Outcome {
       and every real in reasons_to_hold(template, scopes) { as_reasons(problems).has(real) }
   }
 
+  // None is given twice.
+  claim if result is :held(problems) { problems.all_distinct(problem => problem) }
+
   // A letter has just the text that its template and records give it.
   claim if result is :letter(text) {
     text == letter_lines(template, scopes).map(line => line + template.line_ending.bytes).join("")
   }
 
-  var draft = Draft { page: Page(), problems: [] }
+  var draft = Draft { page: Page(), problems: Findings() }
   draft.add_nodes(template.nodes, Context {
     scopes,
     titles: scopes.map(_ => none),
     value_lines: :kept,
   })
 
-  if not draft.problems.is_empty() { return :held(Set.of(draft.problems).keys()) }
+  if draft.problems.count > 0 { return :held(draft.problems.each_once()) }
 
   lines = draft.page.finish()
   if lines.all(line => ink.is_blank(line)) { return :held([:empty_letter]) }
@@ -106,17 +110,17 @@ fn Context.describe_item(self, list: Name, index: Size) -> Text {
 }
 
 // Filling carries on after a problem, so that one report names everything that needs mending.
-type Draft { page: Page, problems: List<Problem> }
+type Draft { page: Page, problems: Findings }
 
 // The draft has gained just these problems, and has forgotten none.
 spec fn reports(before: Draft, after: Draft, added: [Reason]) -> Bool {
-  after.problems.size == before.problems.size + added.size
-    and as_reasons(after.problems) == as_reasons(before.problems) + added
+  after.problems.count == before.problems.count + added.size
+    and as_reasons(after.problems.history) == as_reasons(before.problems.history) + added
 }
 
 // Unless there's a new problem, the page has gained just these strokes.
 spec fn writes(before: Draft, after: Draft, added: [Stroke]) -> Bool {
-  after.problems.size > before.problems.size or after.page.strokes == before.page.strokes + added
+  after.problems.count > before.problems.count or after.page.strokes == before.page.strokes + added
 }
 
 spec fn fills(before: Draft, after: Draft, node: Node, context: Context) -> Bool {
@@ -189,14 +193,14 @@ fn Draft.add_list(
   ])
 
   if items.is_empty() {
-    @problems.push(:field(context.describe(field.name), :empty, field.place))
+    @problems.add(:field(context.describe(field.name), :empty, field.place))
   }
 
   var parts = List<Text>()
   for index, item in items {
     invariant items.size == 0
       or reports(old self, self, holes(field, items[..index], form, context.view()))
-    invariant if @problems.size == old @problems.size {
+    invariant if @problems.count == old @problems.count {
       parts == items[..index].map(done => shown(done, form))
     }
 
@@ -259,16 +263,16 @@ fn Draft.work_out(edit self, list: Field, tally: Tally, context: Context) -> i12
     return none
   }
 
-  problems_before = @problems.size
+  problems_before = @problems.count
   var cents: i128 = 0
   for index, item in items {
     invariant reports(old self, self, share_reasons(list, items[..index], tally, context.view()))
-    invariant if @problems.size == problems_before { cents == tallied(items[..index], tally) }
+    invariant if @problems.count == problems_before { cents == tallied(items[..index], tally) }
 
     cents += @share_of(list, index, item, tally, context)
   }
 
-  if @problems.size > problems_before { none } else { cents }
+  if @problems.count > problems_before { none } else { cents }
 }
 
 // Returns the cents that an item adds to a tally. They mean nothing if it reports a problem.
@@ -282,12 +286,12 @@ fn Draft.share_of(
 ) -> Cents {
   claim reports(old self, self, share_flaws(list, index, item, tally, context.view()))
   claim @page.strokes == old @page.strokes
-  claim if @problems.size == old @problems.size {
+  claim if @problems.count == old @problems.count {
     result == if tally is :total(name) { cents_of(item.follow(name.steps)) } else { 100 }
   }
 
   if item is :missing {
-    @problems.push(:field(context.describe_item(list.name, index), :missing, list.place))
+    @problems.add(:field(context.describe_item(list.name, index), :missing, list.place))
     return 0
   }
 
@@ -302,7 +306,7 @@ fn Draft.share_of(
 }
 
 fn Draft.add_value(edit self, text: Str, context: Context) {
-  claim @problems == old @problems
+  claim identical(@problems, old @problems)
   claim @page.strokes == old @page.strokes + [field_stroke(text, context.value_lines)]
 
   if context.value_lines is :kept or not text.has('\n') { return @page.insert(text) }
@@ -411,7 +415,7 @@ fn Draft.add_item(
 
   description = context.describe_item(list.name, index)
   if item is :missing {
-    return @problems.push(:field(description, :missing, list.place))
+    return @problems.add(:field(description, :missing, list.place))
   }
 
   @add_nodes(body, context.enter(item, description))
@@ -444,11 +448,11 @@ fn Draft.add_joined_items(
   description = context.describe(field.name)
   :list(items) = value else return @reject(value, :not_list, description, field.place)
 
-  problems_before = @problems.size
+  problems_before = @problems.count
   inner = context.in_join()
   var parts = List<Text>()
   for index, item in items {
-    invariant if @problems.size == problems_before {
+    invariant if @problems.count == problems_before {
       parts == item_parts(branches, items[..index], context.scopes)
     }
 
@@ -460,7 +464,7 @@ fn Draft.add_joined_items(
     if not ink.is_blank(part) { parts.push(part) }
   }
 
-  if @problems.size > problems_before { return }
+  if @problems.count > problems_before { return }
   @add_phrase(parts, style, branches.otherwise, :field(description, :empty, field.place), context)
 }
 
@@ -473,10 +477,10 @@ fn Draft.add_joined_lines(
 ) {
   claim fills(old self, self, :join_lines(place, style, branches), context)
 
-  problems_before = @problems.size
+  problems_before = @problems.count
   parts = text_lines(@fill_apart(branches.body, context.in_join()))
 
-  if @problems.size > problems_before { return }
+  if @problems.count > problems_before { return }
   @add_phrase(parts, style, branches.otherwise, :field("#join", :empty, place), context)
 }
 
@@ -515,7 +519,7 @@ fn Draft.add_phrase(
   }
 
   if not parts.is_empty() { return @page.insert(phrase.join(parts, style)) }
-  if otherwise.is_empty() { return @problems.push(if_empty) }
+  if otherwise.is_empty() { return @problems.add(if_empty) }
 
   line = as_one_line(@fill_apart(otherwise, context.in_join()))
   @page.note_mark()
@@ -535,7 +539,7 @@ fn Draft.add_piece(edit self, nodes: [Node], context: Context) {
 fn Draft.fill_apart(edit self, nodes: [Node], context: Context) -> Page {
   claim reports(old self, self, all_reasons(nodes, context.view()))
   claim @page.strokes == old @page.strokes
-  claim @problems.size > old @problems.size
+  claim @problems.count > old @problems.count
     or result.strokes == all_strokes(nodes, context.scopes, context.value_lines)
 
   outer_page = replace(edit @page, Page())
@@ -545,7 +549,7 @@ fn Draft.fill_apart(edit self, nodes: [Node], context: Context) -> Page {
 
 // Reports a value as missing, or else as being of the wrong kind.
 fn Draft.reject(edit self, value: Value, wrong_kind: Fault, description: Str, place: Place) {
-  @problems.push(:field(description, if value is :missing { :missing } else { wrong_kind }, place))
+  @problems.add(:field(description, if value is :missing { :missing } else { wrong_kind }, place))
 }
 
 // With the template {{#if due}}{{due}}{{else}}…{{/if}}, someone whose own record has a zero gets a

@@ -72,6 +72,15 @@ END
 test "$(grep -cxF '$999,999,999,999,999.99 February 29, 2028' owed/letters/001.txt)" = 200000
 test "$(tail -n 1 owed/letters/001.txt)" = '200001 199,999,999,999,999,998,000.01 exactly'
 
+# A misspelled total inside its own loop, which meets each of 2,000 problems 2,000 times.
+echo '{{#each xs}}{{n}} of {{xs | total m}}{{/each}}' > slip.txt
+echo "[{\"xs\": [$(repeat '{"n": 1},' 1999){\"n\": 1}]}]" > slip.json
+code=0
+"$PROGRAM" slip.txt slip.json slip > summary || code=$?
+test "$code" = 1
+seq 2000 | sed 's/.*/  m in item & of xs is missing (slip.txt, line 1)/' > expected
+tail -n +4 slip/report.txt | cmp - expected
+
 # A number and a limit of a million digits, and exponents of as many.
 zeros=$(repeat 0 1000000)
 echo "[{\"a\": 0.${zeros}2, \"b\": 0.${zeros}25e1000001, \"c\": 1e-1$zeros}]" > fine.json
