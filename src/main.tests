@@ -547,6 +547,24 @@ test "a label that can't name a file is reported after the other problems" with 
   })
 }
 
+test "characters that aren't drawn don't spoil a file's name, or hide a clash" with scenarios {
+  with_tool(() => {
+    json = `[{"name": "Ann", "account": "\u26a0\ufe0f A-1042"}, `
+      + `{"name": "Bob", "account": "A-1042"}, {"name": "Cy", "account": "77 \u2714\ufe0f"}, `
+      + `{"name": "Di", "account": "10\u200b43"}, {"name": "Ed", "account": "M\u00fcl\u00adler"}]`
+    stdout = "3 letters written, 2 held back.\n"
+    expect run_on([`Dear {{name}}`], json, ["--label account", "--no-numbers"])
+      == CommandResult { exit_code: 1, stdout }
+    expect saved_letters()
+      == [("1043.txt", "Dear Di\n"), ("77.txt", "Dear Cy\n"), ("müller.txt", "Dear Ed\n")]
+    expect read_file("out/report.txt")
+      == stdout
+        + "\nRecipient 1 (\u{26a0}\u{fe0f} A-1042)\n"
+        + "  account gives the same file name as Recipient 2\n"
+        + "\nRecipient 2 (A-1042)\n  account gives the same file name as Recipient 1\n"
+  })
+}
+
 table Account | json: Str | shown: Str | file: Str {
   absent      | "null"    | ""         | ""
   stars       | `"***"`   | " (***)"   | ""
