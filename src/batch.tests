@@ -131,6 +131,63 @@ test "letters that would share a name are all held back, however their labels ar
   }
 }
 
+// The names that a label gives, with a number and without. It gives no second if it's held back.
+fn names_for(label: Str) -> List<Text> {
+  source = "[\{\"due\": 1, \"name\": {json.encode("{label}")}}]"
+  batch_of(source).file_names() + batch_of(source, naming: :label_alone).file_names()
+}
+
+table Glyph | text: Str {
+  letter    | "e"
+  sigma     | "Σ"
+  digit     | "7"
+  accent    | "\u{301}"
+  vowel     | "\u{93f}"
+  space     | " "
+  control   | "\u{1b}"
+  emoji     | "\u{2764}"
+  long_word | "abcdefghijklmnopqrstuvwxyzabcdefghijklm"
+}
+
+type LabelPart = drawn(Glyph) | undrawn(unseen.Undrawn)
+
+test "labels that differ only in what isn't drawn give the same names" (parts: List<LabelPart>) {
+  var label = "", as_drawn = ""
+  for part in parts {
+    match part {
+      :undrawn(c) => label.add(c.text)
+      :drawn(glyph) => {
+        label.add(glyph.text)
+        as_drawn.add(glyph.text)
+      }
+    }
+  }
+
+  expect names_for(label) == names_for(as_drawn)
+}
+
+test "every character that isn't drawn counts for nothing in a name" {
+  for c in unseen.every_undrawn_char() {
+    expect names_for("{c}A{c}e{c}\u{301} {c} 7{c}") == ["001-a\u{e9}-7.txt", "a\u{e9}-7.txt"]
+    expect names_for("*{c}") == ["001.txt"]
+  }
+}
+
+test "an accent that follows no letter or digit counts for nothing" (glyphs: List<Glyph>) {
+  var without_strays = "", has_base = false
+  for glyph in glyphs {
+    if glyph is not :accent | :vowel { has_base = glyph is not :space | :control | :emoji }
+    if glyph is not :accent | :vowel or has_base { without_strays.add(glyph.text) }
+  }
+
+  expect names_for(glyphs.map(glyph => glyph.text).join("")) == names_for(without_strays)
+}
+
+test "the accents on a letter or a digit all stay" {
+  expect names_for("\u{301}x\u{301}\u{302} \u{301}\u{302}7\u{301} \u{301}")[1]
+    == "x\u{301}\u{302}-7\u{301}.txt"
+}
+
 test "the report points each letter that shares a name to the first of the others" {
   expect unnumbered(["B/7", "b 7", "b7", "B-7"]).report() == """
     1 letter written, 3 held back.

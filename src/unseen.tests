@@ -33,10 +33,16 @@ pub fn as_read(text: Str) -> Text {
 
 // These come from Unicode's tables, and not from the program's own idea of them.
 pub fn every_char() -> List<Char> {
-  ranges = (unicode.property_ranges("White_Space") else panic("it's a property"))
-    + (unicode.property_ranges("Default_Ignorable_Code_Point") else panic("it's a property"))
-    + (unicode.category_ranges("Cc") else panic("it's a category"))
+  chars_in(unicode.property_ranges("White_Space") else panic("it's a property"))
+    + every_undrawn_char()
+    + chars_in(unicode.category_ranges("Cc") else panic("it's a category"))
+}
 
+pub fn every_undrawn_char() -> List<Char> {
+  chars_in(unicode.property_ranges("Default_Ignorable_Code_Point") else panic("it's a property"))
+}
+
+fn chars_in(ranges: [Int]) -> List<Char> {
   var chars = List<Char>()
   for range in ranges.chunks(2) {
     for code in range[0]..=range[1] {
@@ -45,4 +51,16 @@ pub fn every_char() -> List<Char> {
   }
 
   chars
+}
+
+// One of each kind that isn't drawn. Unicode counts some as accents, and the filler as a letter.
+pub table Undrawn | text: Str {
+  zero_width      | "\u{200b}"
+  left_to_right   | "\u{200e}"
+  soft_hyphen     | "\u{ad}"
+  byte_order      | "\u{feff}"
+  emoji_selector  | "\u{fe0f}"
+  accent_joiner   | "\u{34f}"
+  hangul_filler   | "\u{3164}"
+  tag             | "\u{e0041}"
 }
