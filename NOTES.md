@@ -30,6 +30,7 @@
     held back for their label.
 15. No letter has a digit in an amount that came from its currency sign.
 16. The report never places a bad value in an item that it isn't in.
+17. Labels that differ only in characters that aren't drawn give the same file name.
 
 ## Other rules
 - A list that `#each` or `#join` names is required, even with an `{{else}}`. Missing isn't empty.
@@ -72,8 +73,10 @@
 - No letter can look up the `recipients` list.
 - A file's name has the label's letters and digits, in lower case, up to 80 bytes. The label comes
   from the recipient's own record, and without one the name is just the number.
+- In a file's name, numbered or not, characters that aren't drawn count for nothing, and nor does an
+  accent that follows no letter or digit. Spaces and control characters part words.
 - With `--no-numbers`, a label that's missing, a list or a record, or that has no letter or digit,
-  holds the letter back. An accent or an emoji's variation selector isn't a letter by itself.
+  holds the letter back.
 - Names are compared as they're written, so weiß.txt and weiss.txt are two files. A disk that takes
   them for one can't hold that run.
 - In the report, a label's whitespace becomes single spaces, and its other control characters are

@@ -222,10 +222,7 @@ fn name_fault_of(label: Text?, twin: Size?, field: Str) -> NameFault? {
   :shared(field, try twin + 1)
 }
 
-// A file's name keeps combining marks too, but they aren't enough: "❤️" ends with one.
-fn can_name_a_file(label: Text?) -> Bool {
-  label is some(text) and text.chars.any(c => unicode.is_letter(c) or unicode.is_digit(c))
-}
+fn can_name_a_file(label: Text?) -> Bool { not stem_of(label).is_empty() }
 
 // A file's name isn't made from this, since there a control character parts two words.
 fn Recipient.as_reported(self) -> Recipient {
@@ -260,11 +257,16 @@ pub fn Batch.file_name(self, recipient: Recipient) -> Text {
   if stem.is_empty() { "{number}.txt" } else { "{number}-{stem}.txt" }
 }
 
-// The label's part of a file's name. Only its letters and digits are used, so that a record can't
-// choose a path.
+// The label's part of a file's name. Only its letters and digits are used, with their accents, so
+// that a record can't choose a path.
 fn stem_of(label: Text?) -> Text {
-  lowered = unicode.nfc(unicode.lower(label else ""))
-  words = unicode.split_where(lowered, c => not is_in_word(c)).filter(word => not word.is_empty())
+  // What isn't drawn is left out first, so that it can't come between a letter and its accent.
+  drawn = Text.from_chars((label else "").chars.filter(c => not ink.is_undrawn(c)))
+  lowered = unicode.nfc(unicode.lower(drawn))
+  words = unicode
+    .split_where(lowered, c => not is_in_word(c))
+    .map(word => unicode.split_prefix_where(word, c => is_accent(c)).1)
+    .filter(word => not word.is_empty())
   words.join("-").first_bytes(longest_label_bytes).trim_suffix("-")
 }
 
@@ -272,10 +274,10 @@ spec fn leading_number(name: [u8]) -> Int? {
   parsed_int(name[..name.find_where(byte => not '0' <= byte <= '9') else name.size])
 }
 
-// Many scripts write their vowels as combining marks, whose categories begin with M.
-fn is_in_word(c: Char) -> Bool {
-  unicode.is_letter(c) or unicode.is_digit(c) or unicode.category(c).label.starts_with("M")
-}
+fn is_in_word(c: Char) -> Bool { unicode.is_letter(c) or unicode.is_digit(c) or is_accent(c) }
+
+// That's any combining mark, whose categories begin with M. Many scripts write their vowels so.
+fn is_accent(c: Char) -> Bool { unicode.category(c).label.starts_with("M") }
 
 // The counts, and then the warnings. It's printed, and it begins the report.
 pub fn Batch.summary(self) -> Text {

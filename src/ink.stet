@@ -13,6 +13,10 @@ pub fn has_ink(c: Char) -> Bool {
   }
 }
 
+// Whether it isn't drawn at all, like a zero-width space, a soft hyphen or a variation selector.
+// Spaces and control characters have no ink either, but they aren't among these.
+pub fn is_undrawn(c: Char) -> Bool { unicode.is_default_ignorable(c) }
+
 pub fn is_blank(text: Str) -> Bool {
   claim result == is_invisible(text)
 
