@@ -265,6 +265,23 @@ test "a misspelled else is a mistake in the template" with scenarios {
   })
 }
 
+test "a pasted mark is filled, though something that isn't drawn parts its braces" with scenarios {
+  with_tool(() => {
+    lines = [
+      `Dear {~{name}~},`.replace("~", "\u{200b}"),
+      `{~{#if late}~}You are late.{~{/if}~}`.replace("~", "\u{200e}"),
+      `{{~{{a}}~}} { {b~c`.replace("~", "\u{200b}"),
+    ]
+    json = `[{"name": "Ann Lee \u2764\ufe0f", "late": false}, {"late": false}]`
+    stdout = "1 letter written, 1 held back.\n"
+    expect run_on(lines, json) == CommandResult { exit_code: 1, stdout }
+    expect saved_letters()
+      == [("001-ann-lee.txt", "Dear Ann Lee \u{2764}\u{fe0f},\n" + `{{a}} { {b` + "\u{200b}c\n")]
+    expect read_file("out/report.txt")
+      == "{stdout}\nRecipient 2\n  name is missing (t.txt, line 1)\n"
+  })
+}
+
 test "a label's control characters don't reach the report" with scenarios {
   with_tool(() => {
     lines = [`To {{city}}{{#if zip}} {{zip}}{{/if}}`]
