@@ -91,6 +91,41 @@ test "doubled braces are written by doubling them again" {
   expect filled(`{{{{a}}}} { {{a}}}`, `{"a": 1}`) == `{{a}} { 1}¶`
 }
 
+// Each ~ is between the braces of one delimiter, and each ^ is elsewhere in the text.
+table Pasted | text: Str               | printed: Str {
+  field      | `{~{a}~}`               | "1"
+  condition  | `{~{#if b}~}x{~{/if}~}` | ""
+  comment    | `{~{! why }~}`          | ""
+  opening    | `{~{~{~{`               | `{{`
+  closing    | `}~}~}~}`               | `}}`
+  undrawn    | "^"                     | "^"
+  spaced     | `{^ ^{^a^}^ ^}^.`       | `{^ ^{^a^}^ ^}^.`
+  lone       | `^}^.`                  | `^}^.`
+}
+
+test "what isn't drawn makes no difference between braces, and stays elsewhere" (
+  parts: List<Pasted>,
+  runs: List<List<unseen.Undrawn>>,
+) {
+  // Each gap gets the next run, for as long as those last.
+  var text = ""
+  for at, stretch in parts.map(part => part.text).join("").split('~').list() {
+    if at > 0 and runs.get(at - 1) is some(run) { text.add(run.map(c => c.text).join("")) }
+    text.add(stretch)
+  }
+
+  expect filled("<{text}>".replace("^", "\u{200b}"), `{"a": 1}`)
+    == "<{parts.map(part => part.printed).join("")}>¶".replace("^", "\u{200b}")
+}
+
+test "braces are joined by every character that isn't drawn, and by no other unseen one" {
+  undrawn = Set.of(unseen.every_undrawn_char())
+  for c in unseen.every_char().filter(c => c is not '\n' | '\r') {
+    text = `{~{a}~} {~{~{~{ }~}~}~}`.replace("~", "{c}")
+    expect filled(text, `{"a": 1}`) == if undrawn.has(c) { `1 {{ }}¶` } else { "{text}¶" }
+  }
+}
+
 test "a value's lines keep its indentation" {
   expect filled(`  {{a}}!¶x {{a}}`, `{"a": "1\r\n\n2"}`) == "  1¶¶  2!¶x 1¶¶2¶"
 }

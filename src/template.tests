@@ -17,6 +17,18 @@ test "a broken mark is refused, with its line" {
     == `t, line 1: only "and", "or" or "commas" can follow a | in a #join`
 }
 
+test "a broken mark is refused, whatever isn't drawn between its braces" (c: unseen.Undrawn) {
+  for (text, message) in [
+    (`{~{name}`, `{{ has no }} on its line`),
+    (`{name}~}`, `}} has no {{ before it`),
+    (`}~}~}`, `}} has no {{ before it`),
+    (`}~}~}~}~}~}`, `}} has no {{ before it`),
+    (`{~{~{a}~}`, `"{a" isn't a name`),
+  ] {
+    expect mistake_in(text.replace("~", c.text)) == "t, line 1: {message}"
+  }
+}
+
 test "a step that's misspelled, or whose mark isn't closed, is refused" {
   step =
     each(["", "Money", "money$", "moneys", "date long", "count a", "or else", `money $} and {{b`])
