@@ -47,6 +47,9 @@
 - Names are case-sensitive and may contain spaces, but none of `. { } | # / > !`.
 - Marks and keys are read as they look: the kind and number of spaces, characters that aren't drawn
   and the way that an accent is stored make no difference.
+- Characters that aren't drawn make no difference between the braces of `{{`, `}}`, `{{{{` or `}}}}`,
+  and elsewhere in the text they stay. A space or a control character parts the braces, so `{ {` is
+  text.
 - A mark has to fit on one line, and a `}}` with no `{{` is a mistake in the template.
 - A space parts a step's word from what follows, so `money$` and `is1` are unknown steps.
 - A currency sign is read as the rest of its mark is. A brace in one is a mistake, since it means

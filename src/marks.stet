@@ -1,4 +1,5 @@
 // Splits a template into its text, its line breaks and its marks.
+import unicode
 import ./ink
 import ./phrase { Style }
 import ./steps { Comparison, Form, Sign, Tally, parse_condition, parse_field }
@@ -68,16 +69,16 @@ fn with_line_feeds(source: Str) -> Text {
 fn add_line(edit tokens: List<Token>, line: Str, place: Place) {
   var rest = line
   loop {
-    (text, after_opening) = rest.cut_text(`{{`)
+    (text, after_opening) = cut_pair(rest, '{')
     add_text(edit tokens, text, place)
     opened = after_opening else return
-    if opened.strip_prefix(`{{`) is some(after_escape) {
+    if strip_pair(opened, '{') is some(after_escape) {
       tokens.push(:text(`{{`))
       rest = after_escape
       continue
     }
 
-    (inside, some(after_mark)) = opened.cut_text(`}}`)
+    (inside, some(after_mark)) = cut_pair(opened, '}')
       else fail Mistake { place, message: `{{ has no }} on its line` }
 
     tokens.push(:mark(parse_mark(ink.as_seen(inside), place), place))
@@ -87,11 +88,39 @@ fn add_line(edit tokens: List<Token>, line: Str, place: Place) {
 
 // A lone }} is most likely a mark that lost its opening, and mustn't go out in a letter.
 fn add_text(edit tokens: List<Token>, text: Str, place: Place) {
-  if text.split_text(`}}}}`).any(part => part.contains(`}}`)) {
-    fail Mistake { place, message: `}} has no {{ before it` }
+  var unescaped = "", rest = text
+  while cut_pair(rest, '}') is (before, some(closed)) {
+    rest = strip_pair(closed, '}') else fail Mistake { place, message: `}} has no {{ before it` }
+    unescaped.add(before + `}}`)
   }
 
-  if not text.is_empty() { tokens.push(:text(text.replace(`}}}}`, `}}`))) }
+  if not text.is_empty() { tokens.push(:text(unescaped + rest)) }
+}
+
+type Brace = u8 where it is '{' | '}'
+
+// Returns the text before the first two braces that look as if they touch, and the text after them.
+fn cut_pair(text: Str, brace: Brace) -> (Str, Str?) {
+  from text
+
+  var rest = text
+  while rest.cut(brace).1 is some(after_first) {
+    if strip_brace(after_first, brace) is some(after_pair) {
+      return (text[..text.size - after_first.size - 1], after_pair)
+    }
+
+    rest = after_first
+  }
+
+  (text, none)
+}
+
+fn strip_pair(text: Str, brace: Brace) -> Str? { strip_brace(try strip_brace(text, brace), brace) }
+
+// Returns what follows the brace, if only characters that aren't drawn come before it.
+fn strip_brace(text: Str, brace: Brace) -> Str? {
+  drawn = unicode.split_prefix_where(text, c => ink.is_undrawn(c)).1
+  if drawn.get(0) == brace { drawn[1..] } else { none }
 }
 
 fn parse_mark(inside: Str, place: Place) -> Mark {
