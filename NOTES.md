@@ -1,11 +1,9 @@
 # Notes
 
 ## Open questions
-- With `--no-numbers`, who gets the file when several letters would have the same name? The ticket
-  doesn't say, and rule 2 forbids sharing one. It happens with one account listed twice, and also
-  with "B/7" and "b 7", or labels that differ only after 80 bytes. For now all of those letters are
-  held back: the archive would take a name with a number added for another account, and nothing says
-  that the first is the account's owner. Someone who's held back anyway takes no name.
+- Should a digit of another script, such as "２" or "٢", be a mistake in a currency sign? Rule 15
+  says "a digit", but the rule on signs names only 0 to 9. For now just those ten are refused, so
+  `money ２` prints a fee of 5 as "２5.00".
 
 ## Rules that must always hold
 1. No letter goes out with a hole in it. If a required value is missing, the letter is held back and
@@ -51,6 +49,7 @@
   and elsewhere in the text they stay. A space or a control character parts the braces, so `{ {` is
   text.
 - A mark has to fit on one line, and a `}}` with no `{{` is a mistake in the template.
+- A comment ends at the first `}}` on its line, even if that was meant to close a later mark.
 - A space parts a step's word from what follows, so `money$` and `is1` are unknown steps.
 - A currency sign is read as the rest of its mark is. A brace in one is a mistake, since it means
   that the mark wasn't closed. In a condition, a good sign is allowed and makes no difference, and
@@ -68,7 +67,8 @@
 - A piece loses the blank lines at its ends. A piece or a value that stands first on an indented
   line has all of its lines indented.
 - A piece has one definition, and can't include itself. Its sections are checked only if the
-  template uses it. In a `--pieces` file, text outside the definitions is ignored.
+  template uses it.
+- Text outside a `--pieces` file's definitions isn't printed, but its marks must be well formed.
 - Files are UTF-8. A letter ends with a line break, and uses CR LF if its template has one. A
   template whose lines all end with CR alone is read too, and its letters use LF.
 - A mistake in the template, a recipient that isn't a record, or two keys of one record that look
@@ -80,6 +80,8 @@
   accent that follows no letter or digit. Spaces and control characters part words.
 - With `--no-numbers`, a label that's missing, a list or a record, or that has no letter or digit,
   holds the letter back.
+- With `--no-numbers`, all letters that would share a name are held back, and someone who's held
+  back anyway takes no name.
 - Names are compared as they're written, so weiß.txt and weiss.txt are two files. A disk that takes
   them for one can't hold that run.
 - In the report, a label's whitespace becomes single spaces, and its other control characters are

@@ -87,6 +87,10 @@ test "marks in a value are only text" {
   expect filled(`{{a}}`, `{"a": "{{b}}", "b": 1}`) == `{{b}}¶`
 }
 
+test "a comment ends at the first closing braces on its line" {
+  expect filled(`{{! ask Jo } You owe {{fee}}now {{a}}`, `{"a": 1}`) == "now 1¶"
+}
+
 test "doubled braces are written by doubling them again" {
   expect filled(`{{{{a}}}} { {{a}}}`, `{"a": 1}`) == `{{a}} { 1}¶`
 }

@@ -156,6 +156,14 @@ test "--pieces reads pieces from other files, which the report names" with scena
   })
 }
 
+test "the marks outside a --pieces file's definitions must be well formed" with scenarios {
+  with_tool(() => {
+    write_file("p", `note }} here` + "\n" + `{{#piece p}}x{{/piece}}`)
+    expect run_command("t all out --pieces p")
+      == CommandResult { exit_code: 2, stderr: `letters: p, line 1: }} has no {{ before it` + "\n" }
+  })
+}
+
 // Runs the tool on a template that has these lines.
 fn run_on(lines: [Str], json: Str, options: [Str] = []) -> CommandResult {
   write_file("t.txt", lines.join("\n") + "\n")
