@@ -97,6 +97,8 @@ fn Context.in_join(self) -> Context { Context { ..self, value_lines: :joined } }
 
 // A name is in the record where it's found, or if it isn't found, in the innermost.
 fn Context.describe(self, name: Name) -> Text {
+  claim result == @view().title(name)
+
   at = values.find_scope(@scopes, name) else @scopes.size - 1
   if @titles.get(at) is some(some(title)) { describe_in(title, name) } else { name.written() }
 }
