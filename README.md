@@ -184,9 +184,10 @@ These are proved:
 - **Bad values.** A letter is held back if a figure, a date or a comparison in it rests on a value
   that's missing or bad. A date has to be a real one, from the year 1000 on.
 - **The report.** Each missing or bad value that a letter uses gets a line, with the field's name,
-  the item that it's in and the place of its mark. No good value gets one. One problem can hide
-  others, though. A section isn't examined for a list, item, record or compared value that's missing
-  or bad, and nor is the `{{else}}` of a `#join` whose body has a problem.
+  the item that it's in and the place of its mark. That item is the one that the value came from, or
+  the innermost if the name isn't found. No good value gets a line, and no problem is given twice.
+  One problem can hide others, though. A section isn't examined for a list, item, record or compared
+  value that's missing or bad, and nor is the `{{else}}` of a `#join` whose body has a problem.
 - **Recipients.** Each ends up exactly once among the letters or those held back. Their letter's
   text, or the problems with its values, depend neither on another recipient's record nor on
   `--no-numbers`. The shared values don't include the `recipients` list.
@@ -196,9 +197,10 @@ These are proved:
   its entry ends by saying which. A letter that's held back anyway isn't checked for a shared name.
 - **Looking up names.** A name gets its value from the innermost record that has it.
 - **The text.** A letter is, byte for byte, what src/wording.stet and src/sheet.stet describe. That
-  includes the next five rules.
+  includes the next six rules.
 - **Totals.** A total is the sum of its items' own amounts, each rounded as `money` rounds it. So
   the amounts as they're printed, leaving aside the currency sign, add up to the printed total.
+- **Currency signs.** A sign adds no digit from 0 to 9 to an amount.
 - **Zero.** A JSON number is kept as it was written. With no steps, every number, zero included,
   makes `#if` true and is printed.
 - **Blank lines.** The line on which an `#if`, `#unless`, `#each` or `#with` opens or closes is
@@ -218,15 +220,18 @@ src/required.stet says which values a letter needs, and src/reasons.stet which p
 ## What's only tested
 - Reading a template: its marks, steps, pieces, line endings, line numbers and mistakes. Generated
   templates with every kind of section, field and piece are compared with a model, from their text
-  to the letter or its problems.
+  to the letter or its problems. Generated signs, spellings of `else`, and braces with undrawn
+  characters between them are tested too.
 - Reading the records: what counts as missing, trimming the whitespace around a text, and putting
   each value, even a zero, under its key or in its list.
 - Reading a number, rounding it to the cent, its limit, and comparing it with N. Generated numbers
   are compared with arithmetic on big integers.
 - That a mark finds a key which looks the same, whatever spaces or accents they were typed with.
 - The warnings about conditions. Generated templates and files are compared with a model.
-- The label in a file's name and in the report, the report's first line, and its words for each
-  kind of problem, such as "isn't a date".
+- The label in a file's name and in the report. Generated labels give the same name with and without
+  the characters that aren't drawn, and each of those that Unicode lists is tried.
+- The report's first line, the order of an entry's lines, and its words for each kind of problem,
+  such as "isn't a date".
 - That `--no-numbers` holds back all of the letters that would share a name, and not just all but
   one. Generated recipients are compared with a model, by their saved files and the report.
 - The options, the exit codes, and that each letter is saved under its name. Saving is tested under

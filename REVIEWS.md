@@ -1,4 +1,7 @@
 # Reviews
+Each review is of the commit that it names. Their four bugs have since been mended or settled, and
+so have cases 1, 3 and 4 of the first, the zero-width space in its case 2, and cases 1 and 2 of the
+second. README.md and NOTES.md say what holds today.
 
 ## January 7, 2027, at 2332eb7
 Two small bugs. I found no wrong figure, lost letter, panic or slow run.
