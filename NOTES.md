@@ -1,34 +1,24 @@
 # Notes
 
-## Open questions
-- Should a digit of another script, such as "２" or "٢", be a mistake in a currency sign? Rule 15
-  says "a digit", but the rule on signs names only 0 to 9. For now just those ten are refused, so
-  `money ２` prints a fee of 5 as "２5.00".
-
 ## Rules that must always hold
-1. No letter goes out with a hole in it. If a required value is missing, the letter is held back and
-   the report names the field.
-2. Every recipient gets either one letter or one entry in the report, never both and never neither.
+1. No letter goes out with a hole in it, or with a figure, a date or a compared choice of wording
+   that rests on a missing or bad value. The letter is held back, and the report names the field.
+2. The report never places a bad value in an item that it isn't in.
+3. Every recipient gets either one letter or one entry in the report, never both and never neither.
    No two letters have the same file name.
-3. A name means the value in the innermost record that has it, and never another recipient's.
-4. Zero is a real value. It's printed, and a section that depends on it is included.
-5. Section marks leave no blank lines behind, and tidying up never loses a line of text.
-6. A list of any length reads as a natural phrase, with every item and no stray comma.
-7. The output folder holds one whole run, or nothing. Files that were already there are never
+4. A name means the value in the innermost record that has it, and never another recipient's.
+5. Zero is a real value. It's printed, and a section that depends on it is included.
+6. Section marks leave no blank lines behind, and tidying up never loses a line of text.
+7. A list of any length reads as a natural phrase, with every item and no stray comma. A line break
+   inside a value never adds an item, and a `#join` never breaks the line that it stands in.
+8. The output folder holds one whole run, or nothing. Files that were already there are never
    replaced, or mixed with new letters.
-8. The user is told of every condition that no record has, and of no other. Being told changes no
+9. The user is told of every condition that no record has, and of no other. Being told changes no
    letter and no exit code.
-9. A line break inside a value never adds an item to a phrase.
-10. A `#join` never breaks the line that it stands in.
-11. A printed total is exactly the sum of its items' amounts as `money` prints them.
-12. No letter goes out with a figure, a date or a compared choice of wording that rests on a missing
-    or bad value. An `#if` with no steps still takes a missing value for false.
-13. A letter's text is the same with `--no-numbers` as without it.
-14. Without `--no-numbers`, every file's name begins with its recipient's position, and nobody is
-    held back for their label.
-15. No letter has a digit in an amount that came from its currency sign.
-16. The report never places a bad value in an item that it isn't in.
-17. Labels that differ only in characters that aren't drawn give the same file name.
+10. A printed total is exactly the sum of its items' amounts as `money` prints them.
+11. No letter has a digit in an amount that came from its currency sign. Only 0 to 9 count as digits
+    in a sign, so `money ２`, with a full-width 2, prints a fee of 5 as "２5.00".
+12. Labels that differ only in characters that aren't drawn give the same file name.
 
 ## Other rules
 - A list that `#each` or `#join` names is required, even with an `{{else}}`. Missing isn't empty.
