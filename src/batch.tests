@@ -7,6 +7,16 @@ fn batch_of(source: Str, label_field: Str = "name", naming: Naming = :numbered) 
   prepare(parsed, records.parse(source), label_field, naming)
 }
 
+// Makes a record for each label, which is written in JSON. Each has all that its letter needs.
+fn batch_of_json_labels(labels: [Text], naming: Naming = :numbered) -> Batch {
+  recipients = labels.map(label => `{"due": 1, "name": ` + label + "}")
+  batch_of("[{recipients.join(",")}]", naming: naming)
+}
+
+fn batch_of_labels(labels: [Text], naming: Naming = :numbered) -> Batch {
+  batch_of_json_labels(labels.map(label => json.encode(label)), naming)
+}
+
 fn Batch.file_names(self) -> List<Text> { @letters.map(letter => @file_name(letter.recipient)) }
 
 test "recipients with the same name, or none, get files of their own" {
@@ -17,7 +27,7 @@ test "recipients with the same name, or none, get files of their own" {
 test "a file's name has only the letters and digits of the label" {
   (label, expected) =
     each(("../../Zoë  O'Neil/", "001-zoë-o-neil.txt"), ("अनिल", "001-अनिल.txt"), ("..", "001.txt"))
-  expect batch_of(`[{"due": 1, "name": "` + label + `"}]`).file_names() == ["{expected}"]
+  expect batch_of_labels([label]).file_names() == ["{expected}"]
 }
 
 test "whatever the label, a file's name is one that can be saved" (label: Text, repeats: u8) {
@@ -29,10 +39,10 @@ test "whatever the label, a file's name is one that can be saved" (label: Text, 
 }
 
 test "a label is spelled one way in a file's name, and doesn't end with a hyphen" {
-  expect batch_of(`[{"due": 1, "name": "Zoe\u0308"}]`).file_names() == ["001-zo\u{eb}.txt"]
+  expect batch_of_labels(["Zoe\u{308}"]).file_names() == ["001-zo\u{eb}.txt"]
 
   word = "a".repeat(79)
-  expect batch_of("[\{\"due\": 1, \"name\": \"{word} b\"}]").file_names() == ["001-{word}.txt"]
+  expect batch_of_labels(["{word} b"]).file_names() == ["001-{word}.txt"]
 }
 
 test "the label's field is found as a mark's would be" {
@@ -80,39 +90,31 @@ test "in the report, a label has single spaces and loses just its other control 
 }
 
 test "in a file's name, a control character parts the label's words" {
-  expect batch_of(`[{"due": 1, "name": "An\u0000n \u001bLee"}]`).file_names()
-    == ["001-an-n-lee.txt"]
+  expect batch_of_labels(["An\u{0}n \u{1b}Lee"]).file_names() == ["001-an-n-lee.txt"]
 }
 
 test "without numbers, a name loses just its number and the hyphen" (label: Text, repeats: u8) {
-  source = "[\{\"due\": 1, \"name\": {json.encode(label.repeat(repeats) + "7")}}]"
-  expect batch_of(source, naming: :label_alone).file_names().map(name => "001-{name}")
-    == batch_of(source).file_names()
+  labels = [label.repeat(repeats) + "7"]
+  expect batch_of_labels(labels, :label_alone).file_names().map(name => "001-{name}")
+    == batch_of_labels(labels).file_names()
 }
 
 test "a letter or a digit of any script can name a file" {
   (label, expected) = each((`"अनिल"`, "अनिल.txt"), (`"#٣"`, "٣.txt"), ("0", "0.txt"))
-  expect batch_of("[\{\"due\": 1, \"name\": {label}}]", naming: :label_alone).file_names()
-    == ["{expected}"]
+  expect batch_of_json_labels([label], :label_alone).file_names() == ["{expected}"]
 }
 
 test "a label with no letter or digit holds the letter back, but only without numbers" {
   label = each(["null", `" "`, `"../"`, `"\u0301"`, `"\u2764\ufe0f"`, `["a"]`, `{"a": 1}`])
-  source = "[\{\"due\": 1, \"name\": {label}}]"
-  batch = batch_of(source, naming: :label_alone)
+  batch = batch_of_json_labels([label], :label_alone)
   expect batch.letters.is_empty()
   expect batch.report().lines()[3..] == ["  name can't name a file"]
-  expect batch_of(source).held.is_empty()
+  expect batch_of_json_labels([label]).held.is_empty()
 }
 
 test "a label that can't name a file is the entry's last line, with the field as it was given" {
   expect batch_of("[\{}]", "who . id", :label_alone).report().lines()[2..]
     == ["Recipient 1", "  due is missing (t, line 1)", "  who . id can't name a file"]
-}
-
-fn unnumbered(labels: [Text]) -> Batch {
-  entries = labels.map(label => "\{\"due\": 1, \"name\": {json.encode(label)}}")
-  batch_of("[{entries.join(",")}]", naming: :label_alone)
 }
 
 test "letters that would share a name are all held back, however their labels are written" {
@@ -125,7 +127,7 @@ test "letters that would share a name are all held back, however their labels ar
     ["{long}1", "{long}2"],
   ]
   for pair in pairs {
-    batch = unnumbered([pair[0], "other", pair[1]])
+    batch = batch_of_labels([pair[0], "other", pair[1]], :label_alone)
     expect batch.file_names() == ["other.txt"]
     expect batch.held.map(held => held.name_fault) == [:shared("name", 3), :shared("name", 1)]
   }
@@ -133,8 +135,7 @@ test "letters that would share a name are all held back, however their labels ar
 
 // The names that a label gives, with a number and without. It gives no second if it's held back.
 fn names_for(label: Str) -> List<Text> {
-  source = "[\{\"due\": 1, \"name\": {json.encode("{label}")}}]"
-  batch_of(source).file_names() + batch_of(source, naming: :label_alone).file_names()
+  batch_of_labels([label]).file_names() + batch_of_labels([label], :label_alone).file_names()
 }
 
 table Glyph | text: Str {
@@ -189,7 +190,7 @@ test "the accents on a letter or a digit all stay" {
 }
 
 test "the report points each letter that shares a name to the first of the others" {
-  expect unnumbered(["B/7", "b 7", "b7", "B-7"]).report() == """
+  expect batch_of_labels(["B/7", "b 7", "b7", "B-7"], :label_alone).report() == """
     1 letter written, 3 held back.
 
     Recipient 1 (B/7)
