@@ -1,4 +1,4 @@
-// Fills a letter for every recipient, names its file, and writes the report.
+// Fills a letter for every recipient, and names its file.
 import unicode
 import ./conditions
 import ./fill { Outcome, Problem }
@@ -8,7 +8,8 @@ import ./repeats
 import ./template { Field, Template }
 import ./values { Value }
 
-// `number` is the recipient's position in the records, from 1, and `label` is their name.
+// `number` is the recipient's position in the records, from 1, and `label` is their name as the
+// records give it.
 pub data Recipient { number: Int, label: Text? }
 
 pub data Letter { recipient: Recipient, text: Text }
@@ -149,9 +150,8 @@ fn sort_out(
     name_fault = faults[index]
     match take outcome {
       :letter(text) if name_fault is none => letters.push(Letter { recipient, text })
-      :letter(_) => held.push(Held { recipient: recipient.as_reported(), problems: [], name_fault })
-      :held(problems) =>
-        held.push(Held { recipient: recipient.as_reported(), problems, name_fault })
+      :letter(_) => held.push(Held { recipient, problems: [], name_fault })
+      :held(problems) => held.push(Held { recipient, problems, name_fault })
     }
   }
 
@@ -224,17 +224,6 @@ fn name_fault_of(label: Text?, twin: Size?, field: Str) -> NameFault? {
 
 fn can_name_a_file(label: Text?) -> Bool { not stem_of(label).is_empty() }
 
-// A file's name isn't made from this, since there a control character parts two words.
-fn Recipient.as_reported(self) -> Recipient {
-  Recipient { number: @number, label: @label.map(label => as_plain_line(label)) }
-}
-
-// Turns whitespace into single spaces, and leaves out the other control characters.
-fn as_plain_line(text: Str) -> Text {
-  kept = text.char_list().filter(c => c.is_space() or unicode.category(c) is not :control)
-  unicode.words(Text.from_chars(kept)).join(" ")
-}
-
 fn Batch.size(self) -> Int { @letters.size + @held.size }
 
 // File systems allow some 255 bytes in a name.
@@ -278,67 +267,3 @@ fn is_in_word(c: Char) -> Bool { unicode.is_letter(c) or unicode.is_digit(c) or 
 
 // That's any combining mark, whose categories begin with M. Many scripts write their vowels so.
 fn is_accent(c: Char) -> Bool { unicode.category(c).label.starts_with("M") }
-
-// The counts, and then the warnings. It's printed, and it begins the report.
-pub fn Batch.summary(self) -> Text {
-  var summary =
-    "{@letters.size.with_noun("letter", "letters")} written, {@held.size.with_commas()} held back."
-  for condition in @unknown_conditions {
-    summary.add("\nNo record has {condition.name.written()} ({condition.place}).")
-  }
-
-  summary
-}
-
-pub fn Batch.report(self) -> Text {
-  // Everyone who was held back has an entry, with a line for each of their problems.
-  claim result == @summary() + "\n" + @held.flat_map(held => entry(held))
-
-  var report = "{@summary()}\n"
-  for held in @held { report.add(held.as_entry()) }
-
-  report
-}
-
-fn Held.as_entry(self) -> Text {
-  claim result == entry(self)
-
-  var lines = "\nRecipient {@recipient.number}"
-  if @recipient.label is some(label) { lines.add(" ({label})") }
-  lines.add("\n")
-  for problem in @problems { lines.add("  {problem}\n") }
-  if @name_fault is some(fault) { lines.add(fault.as_line()) }
-
-  lines
-}
-
-fn NameFault.as_line(self) -> Text {
-  claim result == name_line(self)
-
-  match self {
-    :unusable(field) => "  {field} can't name a file\n"
-    :shared(field, other) => "  {field} gives the same file name as Recipient {other}\n"
-  }
-}
-
-spec fn entry(held: Held) -> [u8] {
-  label: [u8] = if held.recipient.label is some(text) { " ({text})" } else { "" }
-  "\nRecipient {held.recipient.number}"
-    + label
-    + "\n"
-    + held.problems.flat_map(problem => problem_line(problem))
-    + name_line(held.name_fault)
-}
-
-spec fn name_line(fault: NameFault?) -> [u8] {
-  match fault {
-    none => ""
-    some(:unusable(field)) => "  {field} can't name a file\n"
-    some(:shared(field, other)) => "  {field} gives the same file name as Recipient {other}\n"
-  }
-}
-
-spec fn problem_line(problem: Problem) -> [u8] {
-  :field(name, fault, place) = problem else return "  the letter came out empty\n"
-  "  {name} {fault.message} ({place.file}, line {place.line})\n"
-}

@@ -1,19 +1,20 @@
 import json
+import ./report
 import ./template { Source }
 import ./unseen
 
-fn batch_of(source: Str, label_field: Str = "name", naming: Naming = :numbered) -> Batch {
+pub fn batch_of(source: Str, label_field: Str = "name", naming: Naming = :numbered) -> Batch {
   parsed = template.parse(Source { file: "t", text: `{{due}}` })
   prepare(parsed, records.parse(source), label_field, naming)
 }
 
 // Makes a record for each label, which is written in JSON. Each has all that its letter needs.
-fn batch_of_json_labels(labels: [Text], naming: Naming = :numbered) -> Batch {
+pub fn batch_of_json_labels(labels: [Text], naming: Naming = :numbered) -> Batch {
   recipients = labels.map(label => `{"due": 1, "name": ` + label + "}")
   batch_of("[{recipients.join(",")}]", naming: naming)
 }
 
-fn batch_of_labels(labels: [Text], naming: Naming = :numbered) -> Batch {
+pub fn batch_of_labels(labels: [Text], naming: Naming = :numbered) -> Batch {
   batch_of_json_labels(labels.map(label => json.encode(label)), naming)
 }
 
@@ -60,35 +61,6 @@ test "a long label is cut short, and numbers are wide enough to sort" {
   expect batch.file_names()[0] == "0001-{"é".repeat(40)}.txt"
 }
 
-test "the report names each recipient that was held back, and the field" {
-  expect batch_of(`[{"name": "Ann\nLee"}, {"due": 0}, {}]`).report() == """
-    1 letter written, 2 held back.
-
-    Recipient 1 (Ann Lee)
-      due is missing (t, line 1)
-
-    Recipient 3
-      due is missing (t, line 1)
-
-    """
-}
-
-test "in the report, a label has single spaces and loses just its other control characters" {
-  for c in unseen.every_char() {
-    label = "{c} A{c}n {c} Lee {c}"
-    shown = if c.is_space() {
-      "A n Lee"
-    } else if label.has_controls() {
-      "An Lee"
-    } else {
-      "{c}A{c}n {c} Lee{c}"
-    }
-
-    report = batch_of("[\{\"name\": {json.encode(label)}}]").report()
-    expect report.lines()[2] == "Recipient 1 ({shown})"
-  }
-}
-
 test "in a file's name, a control character parts the label's words" {
   expect batch_of_labels(["An\u{0}n \u{1b}Lee"]).file_names() == ["001-an-n-lee.txt"]
 }
@@ -108,13 +80,8 @@ test "a label with no letter or digit holds the letter back, but only without nu
   label = each(["null", `" "`, `"../"`, `"\u0301"`, `"\u2764\ufe0f"`, `["a"]`, `{"a": 1}`])
   batch = batch_of_json_labels([label], :label_alone)
   expect batch.letters.is_empty()
-  expect batch.report().lines()[3..] == ["  name can't name a file"]
+  expect report.full_text(batch).lines()[3..] == ["  name can't name a file"]
   expect batch_of_json_labels([label]).held.is_empty()
-}
-
-test "a label that can't name a file is the entry's last line, with the field as it was given" {
-  expect batch_of("[\{}]", "who . id", :label_alone).report().lines()[2..]
-    == ["Recipient 1", "  due is missing (t, line 1)", "  who . id can't name a file"]
 }
 
 test "letters that would share a name are all held back, however their labels are written" {
@@ -189,24 +156,8 @@ test "the accents on a letter or a digit all stay" {
     == "x\u{301}\u{302}-7\u{301}.txt"
 }
 
-test "the report points each letter that shares a name to the first of the others" {
-  expect batch_of_labels(["B/7", "b 7", "b7", "B-7"], :label_alone).report() == """
-    1 letter written, 3 held back.
-
-    Recipient 1 (B/7)
-      name gives the same file name as Recipient 2
-
-    Recipient 2 (b 7)
-      name gives the same file name as Recipient 1
-
-    Recipient 4 (B-7)
-      name gives the same file name as Recipient 1
-
-    """
-}
-
 test "someone who's held back anyway takes no name" {
   batch = batch_of(`[{"name": "A"}, {"name": "A", "due": 1}]`, naming: :label_alone)
   expect batch.file_names() == ["a.txt"]
-  expect batch.report().lines()[2..] == ["Recipient 1 (A)", "  due is missing (t, line 1)"]
+  expect report.full_text(batch).lines()[2..] == ["Recipient 1 (A)", "  due is missing (t, line 1)"]
 }

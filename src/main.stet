@@ -7,6 +7,7 @@ import io
 import system
 import ./batch { Batch, Naming }
 import ./records
+import ./report
 import ./template { Source }
 
 // Fills a template for each recipient. Writes the letters in OUT/letters, and lists those that were
@@ -72,7 +73,7 @@ fn save(prepared: Batch, out: Path) {
       tree.add_file("letters/{prepared.file_name(letter.recipient)}", fill: add => add(letter.text))
     }
 
-    tree.add_file("report.txt", fill: add => add(prepared.report()))
+    tree.add_file("report.txt", fill: add => add(report.full_text(prepared)))
   })
 }
 
@@ -93,6 +94,6 @@ fn main() -> u8 {
     return complain(not_saved, "can't save {options.out.text()}: {reason}")
   }
 
-  Console.print(prepared.summary())
+  Console.print(report.summary(prepared))
   if prepared.held.is_empty() { 0 } else { some_held_back }
 }

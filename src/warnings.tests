@@ -2,6 +2,7 @@
 // file and shares no code with the program.
 import ./batch
 import ./records
+import ./report
 import ./template { Source }
 
 type Few<T> = List<T> where it.size <= 3
@@ -134,6 +135,6 @@ test "the report names every condition that no record has, and no other" (
   }
 
   parsed = template.parse(source("t", lines), [source("p", piece)])
-  report = batch.prepare(parsed, records.parse(file.json()), "a").report()
-  expect report.cut_text("\n\n").0.lines()[1..].join("\n") == expected.join("\n")
+  text = report.full_text(batch.prepare(parsed, records.parse(file.json()), "a"))
+  expect text.cut_text("\n\n").0.lines()[1..].join("\n") == expected.join("\n")
 }
