@@ -5,7 +5,8 @@ import cli
 import file_trees
 import io
 import system
-import ./batch { Batch, Naming }
+import ./batch { Batch }
+import ./file_names { Naming }
 import ./records
 import ./report
 import ./template { Source }
@@ -70,7 +71,7 @@ fn save(prepared: Batch, out: Path) {
   file_trees.save_tree_with(out, tree_options, (edit tree) => {
     tree.add_folder("letters")
     for letter in prepared.letters {
-      tree.add_file("letters/{prepared.file_name(letter.recipient)}", fill: add => add(letter.text))
+      tree.add_file("letters/{letter.file_name}", fill: add => add(letter.text))
     }
 
     tree.add_file("report.txt", fill: add => add(report.full_text(prepared)))

@@ -1,6 +1,7 @@
 // Writes the report, which says who was held back and why.
 import unicode
-import ./batch { Batch, Held, NameFault }
+import ./batch { Batch, Held }
+import ./file_names { NameFault }
 import ./fill { Problem }
 
 // The counts, and then the warnings. It's printed, and it begins the report.
@@ -27,8 +28,8 @@ pub fn full_text(batch: Batch) -> Text {
 fn format_entry(held: Held) -> Text {
   claim result == entry(held)
 
-  var lines = "\nRecipient {held.recipient.number}"
-  if held.recipient.label is some(label) { lines.add(" ({as_plain_line(label)})") }
+  var lines = "\nRecipient {held.number}"
+  if held.label is some(label) { lines.add(" ({as_plain_line(label)})") }
   lines.add("\n")
   for problem in held.problems { lines.add("  {problem}\n") }
   if held.name_fault is some(fault) { lines.add(format_name_fault(fault)) }
@@ -41,7 +42,7 @@ fn format_name_fault(fault: NameFault) -> Text {
 
   match fault {
     :unusable(field) => "  {field} can't name a file\n"
-    :shared(field, other) => "  {field} gives the same file name as Recipient {other}\n"
+    :clash(field, other) => "  {field} gives the same file name as Recipient {other}\n"
   }
 }
 
@@ -54,8 +55,8 @@ fn as_plain_line(text: Str) -> Text {
 // The rest says what an entry has to be. Only claims use it, and it repeats the code above so that
 // one slip can't change both.
 spec fn entry(held: Held) -> [u8] {
-  label: [u8] = if held.recipient.label is some(text) { " ({as_plain_line(text)})" } else { "" }
-  "\nRecipient {held.recipient.number}"
+  label: [u8] = if held.label is some(text) { " ({as_plain_line(text)})" } else { "" }
+  "\nRecipient {held.number}"
     + label
     + "\n"
     + held.problems.flat_map(problem => problem_line(problem))
@@ -66,7 +67,7 @@ spec fn name_line(fault: NameFault?) -> [u8] {
   match fault {
     none => ""
     some(:unusable(field)) => "  {field} can't name a file\n"
-    some(:shared(field, other)) => "  {field} gives the same file name as Recipient {other}\n"
+    some(:clash(field, other)) => "  {field} gives the same file name as Recipient {other}\n"
   }
 }
 

@@ -36,7 +36,7 @@ test "a label that can't name a file is the entry's last line, with the field as
     == ["Recipient 1", "  due is missing (t, line 1)", "  who . id can't name a file"]
 }
 
-test "the report points each letter that shares a name to the first of the others" {
+test "the report points each letter in a clash to the first of the others" {
   expect full_text(batch_of_labels(["B/7", "b 7", "b7", "B-7"], :label_alone)) == """
     1 letter written, 3 held back.
 
