@@ -28,16 +28,16 @@ pub fn prepare(
       == 1
   }
 
-  // Their text and their problems depend on their own record and the common one, and not on anyone
+  // Their text and their problems depend on their own record and the shared one, and not on anyone
   // else's or on the naming.
   claim every letter in result.letters {
     records.recipients.get(letter.number - 1) is some(record)
-      and fill.fill(template, [records.common, record]) == :letter(letter.text)
+      and fill.fill(template, [records.shared, record]) == :letter(letter.text)
   }
 
   claim every held in result.held {
     records.recipients.get(held.number - 1) is some(record)
-      and match fill.fill(template, [records.common, record]) {
+      and match fill.fill(template, [records.shared, record]) {
         :held(problems) => held.problems == problems
         :letter(_) => held.problems.is_empty() and held.name_fault is not none
       }
@@ -70,8 +70,8 @@ pub fn prepare(
       other != held.number
         and records.recipients.get(held.number - 1) is some(own)
         and records.recipients.get(other - 1) is some(theirs)
-        and fill.fill(template, [records.common, own]) is :letter(_)
-        and fill.fill(template, [records.common, theirs]) is :letter(_)
+        and fill.fill(template, [records.shared, own]) is :letter(_)
+        and fill.fill(template, [records.shared, theirs]) is :letter(_)
         and stem_of(label_of(own, label_field)) == stem_of(label_of(theirs, label_field))
     }
   }
@@ -83,7 +83,7 @@ pub fn prepare(
     }
   }
 
-  outcomes = records.recipients.map(record => fill.fill(template, [records.common, record]))
+  outcomes = records.recipients.map(record => fill.fill(template, [records.shared, record]))
   requests = List.filled_by(outcomes.size, at => Request {
     label: label_of(records.recipients[at], label_field),
     is_complete: outcomes[at] is :letter(_),

@@ -2,7 +2,7 @@
 import unicode
 import ./fill { ValueLines }
 import ./phrase { Style }
-import ./sheet { Row, Sheet, Stroke, drawn, laid_out, lines_of, trimmed, up_to_last_text }
+import ./sheet { Row, Sheet, Stroke, sheet_after, laid_out, lines_of, trimmed, up_to_last_text }
 import ./template { Branches, Node }
 import ./values { Value, meaning }
 import ./wording { all_strokes, item_parts, items_of, one_line, repeated, strokes, visible_lines }
@@ -15,7 +15,7 @@ pub proof fn a_join_never_breaks_its_line(
   value_lines: ValueLines,
 ) {
   require join is :join_items(_, _, _) | :join_lines(_, _, _)
-  claim drawn(before + strokes(join, scopes, value_lines)).rows == drawn(before).rows
+  claim sheet_after(before + strokes(join, scopes, value_lines)).rows == sheet_after(before).rows
 
   match join {
     :join_items(field, style, branches) => {
@@ -35,7 +35,7 @@ pub proof fn a_join_never_breaks_its_line(
 // Nor does a field that's inside a #join, so it can't begin another item.
 pub proof fn a_value_never_parts_items(before: [Stroke], node: Node, scopes: [Value]) {
   require node is :field(_, _, _) | :tally(_, _, _)
-  claim drawn(before + strokes(node, scopes, :joined)).rows == drawn(before).rows
+  claim sheet_after(before + strokes(node, scopes, :joined)).rows == sheet_after(before).rows
 
   text: [u8] = match node {
     :field(field, form, style) => wording.field_text(meaning(scopes, field.name), form, style)
@@ -56,8 +56,8 @@ proof fn a_phrase_ends_no_line(
   scopes: [Value],
 ) {
   require are_unbroken(parts)
-  claim drawn(before + wording.join_strokes(parts, style, branches.otherwise, scopes)).rows
-    == drawn(before).rows
+  claim sheet_after(before + wording.join_strokes(parts, style, branches.otherwise, scopes)).rows
+    == sheet_after(before).rows
 
   phrase.adds_no_line_break(parts, style)
   ends_no_line(before, phrase.phrased(parts, style))
@@ -68,7 +68,7 @@ proof fn a_phrase_ends_no_line(
 
 proof fn ends_no_line(before: [Stroke], text: [u8]) {
   require not text.has('\n')
-  claim drawn(before + [:value(text)]).rows == drawn(before).rows
+  claim sheet_after(before + [:value(text)]).rows == sheet_after(before).rows
 }
 
 spec fn are_unbroken(lines: [[u8]]) -> Bool {
@@ -98,8 +98,8 @@ proof fn lines_are_unbroken(page: [Stroke]) {
   require sheet.has_unbroken_text(page)
   claim are_unbroken(visible_lines(page)) and not one_line(page).has('\n')
 
-  drawing_is_unbroken(page)
-  spacing_is_unbroken(drawn(page).rows)
+  sheet_is_unbroken(page)
+  spacing_is_unbroken(sheet_after(page).rows)
   prove every line in laid_out(page) { not trimmed(line).has('\n') } by {
     trimming_is_unbroken(line)
   }
@@ -107,15 +107,15 @@ proof fn lines_are_unbroken(page: [Stroke]) {
   joining_is_unbroken(visible_lines(page))
 }
 
-proof fn drawing_is_unbroken(page: [Stroke]) {
+proof fn sheet_is_unbroken(page: [Stroke]) {
   require sheet.has_unbroken_text(page)
-  claim is_unbroken(drawn(page))
+  claim is_unbroken(sheet_after(page))
 
   if page.last() is some(last) {
     earlier = page[..page.size - 1]
-    drawing_is_unbroken(earlier)
+    sheet_is_unbroken(earlier)
     if last is :value(value) {
-      so_far = drawn(earlier)
+      so_far = sheet_after(earlier)
       adding_is_unbroken(
         so_far,
         lines_of(value),

@@ -14,7 +14,7 @@ pub fn unknown(conditions: [Field], records: Records) -> List<Field> {
     sought.get_or_insert(first, Set()).add(condition.name)
   }
 
-  cross_off(edit sought, records.common)
+  cross_off(edit sought, records.shared)
   for record in records.recipients { cross_off(edit sought, record) }
 
   unfound = Set.of(sought.values().flat_map(names => names.keys()))

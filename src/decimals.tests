@@ -1,5 +1,5 @@
-// Draws numbers as a record could spell them, and works out their values in big integers. It shares
-// no code with the program.
+// Generates numbers as a record could spell them, and works out their values in big integers. It
+// uses no code of the program.
 import big { Integer }
 
 // With few digits to choose from, ties, carries and equal numbers are common.
@@ -14,33 +14,33 @@ table Digit | text: Str {
 type Digits = List<Digit> where it.size <= 20
 type Exponent = Int where -25 <= it <= 25
 
-pub data Drawn { is_negative: Bool, whole: Digits, fraction: Digits, exponent: Exponent? }
+pub data Numeral { is_negative: Bool, whole: Digits, fraction: Digits, exponent: Exponent? }
 
 fn spelled(digits: [Digit]) -> Text { digits.map(digit => digit.text).join("") }
 
 fn integer(digits: Str) -> Integer { Integer.parse_decimal(digits) else panic("those are digits") }
 
 // The number as text would have it, with any leading zeros, and without its exponent.
-pub fn Drawn.text(self) -> Text { @with_whole("0{spelled(@whole)}") }
+pub fn Numeral.text(self) -> Text { @with_whole("0{spelled(@whole)}") }
 
-pub fn Drawn.json(self) -> Text {
+pub fn Numeral.json(self) -> Text {
   exponent = @exponent.map(n => if n % 2 == 0 { "e{n}" } else if n > 0 { "E+0{n}" } else { "E{n}" })
   @with_whole(integer("0{spelled(@whole)}").decimal()) + (exponent else "")
 }
 
-fn Drawn.with_whole(self, whole: Str) -> Text {
+fn Numeral.with_whole(self, whole: Str) -> Text {
   point = if @fraction.is_empty() { "" } else { "." }
   "{if @is_negative { "-" } else { "" }}{whole}{point}{spelled(@fraction)}"
 }
 
-pub fn Drawn.without_exponent(self) -> Drawn { Drawn { ..self, exponent: none } }
+pub fn Numeral.without_exponent(self) -> Numeral { Numeral { ..self, exponent: none } }
 
 // An exact value, in units of 10^-50.
 pub data Exact { units: Integer }
 
 fn ten_to(power: Int) -> Integer { Integer.from_int(10).pow(power) }
 
-pub fn Drawn.exact(self) -> Exact {
+pub fn Numeral.exact(self) -> Exact {
   digits = integer("0{spelled(@whole)}{spelled(@fraction)}")
   size = digits.mul(ten_to(50 - @fraction.size + (@exponent else 0)))
   Exact { units: if @is_negative { size.neg() } else { size } }

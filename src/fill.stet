@@ -7,8 +7,9 @@ import ./numbers { Cents, Number }
 import ./page { Page }
 import ./phrase { Style, phrased }
 import ./reasons {
-  Reason, View, all_reasons, as_reasons, fault_in, measure_reasons, share_flaws, share_reasons,
-  tally_reasons, has_text, holes, item_reasons, reasons, reasons_to_hold,
+  Reason, View, all_reasons, as_reasons, fault_in, measure_reasons, contribution_reasons,
+  all_contribution_reasons, tally_reasons, has_text, list_field_reasons, item_reasons, reasons,
+  reasons_to_hold,
 }
 import ./required { has_all_values, is_amount, suits }
 import ./sheet { Stroke, is_invisible, laid_out }
@@ -22,7 +23,8 @@ import ./wording {
 
 pub type Outcome = letter(Text) | held(List<Problem>)
 
-pub type Problem = field(name: Text, fault: Fault, place: Place) | empty_letter
+// A title is what the report calls a value, such as "due in item 2 of loans".
+pub type Problem = field(title: Text, fault: Fault, place: Place) | empty_letter
 
 pub table Fault | message: Str {
   missing       | "is missing"
@@ -38,7 +40,7 @@ pub table Fault | message: Str {
 Problem is Shown {
   fn text(self) -> Text {
     match self {
-      :field(name, fault, place) => "{name} {fault.message} ({place})"
+      :field(title, fault, place) => "{title} {fault.message} ({place})"
       :empty_letter => "the letter came out empty"
     }
   }
@@ -88,27 +90,27 @@ type Context { scopes: List<Value>, titles: List<Frozen<Text>?>, value_lines: Va
 
 spec fn Context.view(self) -> View { View { scopes: @scopes, titles: @titles } }
 
-fn Context.enter(self, value: Value, description: Str) -> Context {
-  titles = @titles + [some(Frozen.of("{description}"))]
+fn Context.enter(self, value: Value, title: Str) -> Context {
+  titles = @titles + [some(Frozen.of("{title}"))]
   Context { scopes: @scopes + [value], titles, value_lines: @value_lines }
 }
 
 fn Context.in_join(self) -> Context { Context { ..self, value_lines: :joined } }
 
 // A name is in the record where it's found, or if it isn't found, in the innermost.
-fn Context.describe(self, name: Name) -> Text {
+fn Context.title(self, name: Name) -> Text {
   claim result == @view().title(name)
 
   at = values.find_scope(@scopes, name) else @scopes.size - 1
-  if @titles.get(at) is some(some(title)) { describe_in(title, name) } else { name.written() }
+  if @titles.get(at) is some(some(title)) { title_in(title, name) } else { name.written() }
 }
 
-fn describe_in(title: Str, name: Name) -> Text {
-  if name.steps.is_empty() { title } else { "{name.written()} in {title}" }
+fn title_in(record_title: Str, name: Name) -> Text {
+  if name.steps.is_empty() { record_title } else { "{name.written()} in {record_title}" }
 }
 
-fn Context.describe_item(self, list: Name, index: Size) -> Text {
-  "item {index + 1} of {@describe(list)}"
+fn Context.item_title(self, list: Name, index: Size) -> Text {
+  "item {index + 1} of {@title(list)}"
 }
 
 // Filling carries on after a problem, so that one report names everything that needs mending.
@@ -167,7 +169,7 @@ fn Draft.add_field(edit self, field: Field, form: Form, style: Style, context: C
   if value is :list(items) { return @add_list(field, items, form, style, context) }
 
   text = printed(value, form) catch fault {
-    return @reject(value, fault, context.describe(field.name), field.place)
+    return @reject(value, fault, context.title(field.name), field.place)
   }
 
   @add_value(text, context)
@@ -187,7 +189,7 @@ fn Draft.add_list(
     if items.size == 0 {
       [:field(context.view().title(field.name), :empty, field.place)]
     } else {
-      holes(field, items, form, context.view())
+      list_field_reasons(field, items, form, context.view())
     },
   )
   claim writes(old self, self, [
@@ -195,19 +197,19 @@ fn Draft.add_list(
   ])
 
   if items.is_empty() {
-    @problems.add(:field(context.describe(field.name), :empty, field.place))
+    @problems.add(:field(context.title(field.name), :empty, field.place))
   }
 
   var parts = List<Text>()
   for index, item in items {
     invariant items.size == 0
-      or reports(old self, self, holes(field, items[..index], form, context.view()))
+      or reports(old self, self, list_field_reasons(field, items[..index], form, context.view()))
     invariant if @problems.count == old @problems.count {
       parts == items[..index].map(done => shown(done, form))
     }
 
     parts.push(printed(item, form)) catch fault {
-      @reject(item, fault, context.describe_item(field.name, index), field.place)
+      @reject(item, fault, context.item_title(field.name, index), field.place)
     }
   }
 
@@ -261,24 +263,28 @@ fn Draft.work_out(edit self, list: Field, tally: Tally, context: Context) -> i12
 
   value = look_up(context.scopes, list.name)
   :list(items) = value else {
-    @reject(value, :not_list, context.describe(list.name), list.place)
+    @reject(value, :not_list, context.title(list.name), list.place)
     return none
   }
 
   problems_before = @problems.count
   var cents: i128 = 0
   for index, item in items {
-    invariant reports(old self, self, share_reasons(list, items[..index], tally, context.view()))
+    invariant reports(
+      old self,
+      self,
+      all_contribution_reasons(list, items[..index], tally, context.view()),
+    )
     invariant if @problems.count == problems_before { cents == tallied(items[..index], tally) }
 
-    cents += @share_of(list, index, item, tally, context)
+    cents += @contribution_of(list, index, item, tally, context)
   }
 
   if @problems.count > problems_before { none } else { cents }
 }
 
 // Returns the cents that an item adds to a tally. They mean nothing if it reports a problem.
-fn Draft.share_of(
+fn Draft.contribution_of(
   edit self,
   list: Field,
   index: Size,
@@ -286,14 +292,14 @@ fn Draft.share_of(
   tally: Tally,
   context: Context,
 ) -> Cents {
-  claim reports(old self, self, share_flaws(list, index, item, tally, context.view()))
+  claim reports(old self, self, contribution_reasons(list, index, item, tally, context.view()))
   claim @page.strokes == old @page.strokes
   claim if @problems.count == old @problems.count {
     result == if tally is :total(name) { cents_of(item.follow(name.steps)) } else { 100 }
   }
 
   if item is :missing {
-    @problems.add(:field(context.describe_item(list.name, index), :missing, list.place))
+    @problems.add(:field(context.item_title(list.name, index), :missing, list.place))
     return 0
   }
 
@@ -302,7 +308,7 @@ fn Draft.share_of(
   // Unlike look_up, this never borrows an amount from a record further out.
   amount = item.follow(name.steps)
   cents_in(amount) catch fault {
-    @reject(amount, fault, describe_in(context.describe_item(list.name, index), name), list.place)
+    @reject(amount, fault, title_in(context.item_title(list.name, index), name), list.place)
     0
   }
 }
@@ -362,7 +368,7 @@ fn Draft.measure(edit self, field: Field, measure: Measure, context: Context) ->
 
   value = look_up(context.scopes, field.name)
   cents = cents_in(value) catch fault {
-    @reject(value, fault, context.describe(field.name), field.place)
+    @reject(value, fault, context.title(field.name), field.place)
     return none
   }
 
@@ -376,8 +382,7 @@ fn Draft.add_loop(edit self, field: Field, branches: Branches, context: Context)
 
   @page.note_mark()
   value = look_up(context.scopes, field.name)
-  :list(items) =
-    value else return @reject(value, :not_list, context.describe(field.name), field.place)
+  :list(items) = value else return @reject(value, :not_list, context.title(field.name), field.place)
 
   if items.is_empty() { @add_nodes(branches.otherwise, context) }
   for index, item in items {
@@ -403,24 +408,22 @@ fn Draft.add_item(
   body: [Node],
   context: Context,
 ) {
-  spec title = context.view().item_title(list.name, index)
+  spec expected_title = context.view().item_title(list.name, index)
   claim reports(
     old self,
     self,
     if item is :missing {
-      [:field(title, :missing, list.place)]
+      [:field(expected_title, :missing, list.place)]
     } else {
-      all_reasons(body, context.view().inside(item, title))
+      all_reasons(body, context.view().inside(item, expected_title))
     },
   )
   claim writes(old self, self, all_strokes(body, context.scopes + [item], context.value_lines))
 
-  description = context.describe_item(list.name, index)
-  if item is :missing {
-    return @problems.add(:field(description, :missing, list.place))
-  }
+  title = context.item_title(list.name, index)
+  if item is :missing { return @problems.add(:field(title, :missing, list.place)) }
 
-  @add_nodes(body, context.enter(item, description))
+  @add_nodes(body, context.enter(item, title))
 }
 
 fn Draft.add_record(edit self, field: Field, branches: Branches, context: Context) {
@@ -428,11 +431,11 @@ fn Draft.add_record(edit self, field: Field, branches: Branches, context: Contex
 
   @page.note_mark()
   value = look_up(context.scopes, field.name)
-  description = context.describe(field.name)
+  title = context.title(field.name)
   match value {
-    :record(_) => @add_nodes(branches.body, context.enter(value, description))
+    :record(_) => @add_nodes(branches.body, context.enter(value, title))
     :missing if not branches.otherwise.is_empty() => @add_nodes(branches.otherwise, context)
-    else => @reject(value, :not_record, description, field.place)
+    else => @reject(value, :not_record, title, field.place)
   }
 }
 
@@ -447,8 +450,8 @@ fn Draft.add_joined_items(
   claim fills(old self, self, :join_items(field, style, branches), context)
 
   value = look_up(context.scopes, field.name)
-  description = context.describe(field.name)
-  :list(items) = value else return @reject(value, :not_list, description, field.place)
+  title = context.title(field.name)
+  :list(items) = value else return @reject(value, :not_list, title, field.place)
 
   problems_before = @problems.count
   inner = context.in_join()
@@ -467,7 +470,7 @@ fn Draft.add_joined_items(
   }
 
   if @problems.count > problems_before { return }
-  @add_phrase(parts, style, branches.otherwise, :field(description, :empty, field.place), context)
+  @add_phrase(parts, style, branches.otherwise, :field(title, :empty, field.place), context)
 }
 
 fn Draft.add_joined_lines(
@@ -550,13 +553,13 @@ fn Draft.fill_apart(edit self, nodes: [Node], context: Context) -> Page {
 }
 
 // Reports a value as missing, or else as being of the wrong kind.
-fn Draft.reject(edit self, value: Value, wrong_kind: Fault, description: Str, place: Place) {
-  @problems.add(:field(description, if value is :missing { :missing } else { wrong_kind }, place))
+fn Draft.reject(edit self, value: Value, wrong_kind: Fault, title: Str, place: Place) {
+  @problems.add(:field(title, if value is :missing { :missing } else { wrong_kind }, place))
 }
 
 // With the template {{#if due}}{{due}}{{else}}…{{/if}}, someone whose own record has a zero gets a
 // letter that shows it, whatever the other records and the {{else}} part hold.
-pub proof fn zero_reaches_the_letter(template: Template, common: Value, own: Value, due: Field) {
+pub proof fn zero_reaches_the_letter(template: Template, shared: Value, own: Value, due: Field) {
   require due.name.steps.size == 1
     and own.member(due.name.steps[0]) is some(:number(written))
     and written == "0"
@@ -567,9 +570,9 @@ pub proof fn zero_reaches_the_letter(template: Template, common: Value, own: Val
     and branches.body.size == 3
     and branches.body[1] is :field(field, :plain, _)
     and field == due
-  claim fill(template, [common, own]) is :letter(text) and text == "0" + template.line_ending
+  claim fill(template, [shared, own]) is :letter(text) and text == "0" + template.line_ending
 
-  scopes = [common, own]
+  scopes = [shared, own]
   prove values.meaning(scopes, due.name) is :number(kept) and kept == "0"
   if template.nodes[0] is :when(_, parts) {
     prove all_strokes(parts.body, scopes, :kept) == [:mark, :value("0"), :mark] by {
@@ -580,17 +583,17 @@ pub proof fn zero_reaches_the_letter(template: Template, common: Value, own: Val
   }
 
   prove has_all_values(template.nodes, scopes)
-  drawing: [Stroke] = [:mark, :mark, :value("0"), :mark, :line_break]
-  prove all_strokes(template.nodes, scopes, :kept) == drawing by {
+  page: [Stroke] = [:mark, :mark, :value("0"), :mark, :line_break]
+  prove all_strokes(template.nodes, scopes, :kept) == page by {
     unfold all_strokes(template.nodes, scopes, :kept) 3
   }
 
   prove sheet.lines_of("0") == ["0"] by { unfold sheet.lines_of("0") }
   prove not sheet.is_invisible("0") by { prove utf8_chars("0")[0] == '0' }
-  prove sheet.drawn(drawing)
+  prove sheet.sheet_after(page)
       == sheet.Sheet { rows: [:text("0")], current: [], has_mark: false } by {
-    unfold sheet.drawn(drawing) 6
+    unfold sheet.sheet_after(page) 6
   }
 
-  prove laid_out(drawing) == ["0"]
+  prove laid_out(page) == ["0"]
 }

@@ -588,8 +588,8 @@ test "count and total need a list, with all of its items" {
 // Reads back what a letter printed.
 fn cents_printed(figure: Str) -> i128 { i128.parse(figure.replace(",", "").replace(".", "")) }
 
-test "a printed total is the sum of the printed amounts" (drawn: List<decimals.Drawn>) {
-  amounts = drawn.filter(amount => not amount.exact().is_too_large())
+test "a printed total is the sum of the printed amounts" (numerals: List<decimals.Numeral>) {
+  amounts = numerals.filter(amount => not amount.exact().is_too_large())
   record = "\{\"xs\": [{amounts.map(amount => "\{\"n\": {amount.json()}}").join(",")}]}"
   letter = filled(`{{xs | total n}}{{#each xs}} {{n | money}}{{/each}}`, record)
   figures = letter.trim_suffix("¶").words().map(figure => cents_printed(figure))

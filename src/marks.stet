@@ -119,8 +119,8 @@ fn strip_pair(text: Str, brace: Brace) -> Str? { strip_brace(try strip_brace(tex
 
 // Returns what follows the brace, if only characters that aren't drawn come before it.
 fn strip_brace(text: Str, brace: Brace) -> Str? {
-  drawn = unicode.split_prefix_where(text, c => ink.is_undrawn(c)).1
-  if drawn.get(0) == brace { drawn[1..] } else { none }
+  rest = unicode.split_prefix_where(text, c => ink.is_undrawn(c)).1
+  if rest.get(0) == brace { rest[1..] } else { none }
 }
 
 fn parse_mark(inside: Str, place: Place) -> Mark {

@@ -463,7 +463,7 @@ table Ending | written: Str | printed: Str {
   cr         | "\r"         | "\n"
 }
 
-data Case { common: Record, own: Record, piece: Few<Block>, ending: Ending, piece_ending: Ending }
+data Case { shared: Record, own: Record, piece: Few<Block>, ending: Ending, piece_ending: Ending }
 
 fn source(file: Str, text: Str, ending: Ending) -> Source {
   Source { file, text: text.replace("[", `{{`).replace("]", `}}`).replace("\n", ending.written) }
@@ -477,18 +477,18 @@ fn Case.pieces(self) -> Source {
 
 fn Case.expected(self, blocks: [Block]) -> Expected {
   var expected = Expected {}
-  expected.add(blocks, Spot { scopes: [@common, @own], piece: @piece })
+  expected.add(blocks, Spot { scopes: [@shared, @own], piece: @piece })
   expected
 }
 
 fn Case.check(self, blocks: [Block]) {
   parsed = template.parse(source("t", written(blocks), @ending), [@pieces()])
   all = records.parse(
-    @common.json().replace_first(`"id": 1`, "\"recipients\": [{@own.json()}], \"id\": 1")
+    @shared.json().replace_first(`"id": 1`, "\"recipients\": [{@own.json()}], \"id\": 1")
   )
 
   expected = @expected(blocks)
-  match fill.fill(parsed, [all.common, all.recipients[0]]) {
+  match fill.fill(parsed, [all.shared, all.recipients[0]]) {
     :letter(letter) => {
       expect expected.problems.is_empty() and not letter.is_blank()
       expect letter == expected.text().replace("\n", @ending.printed)
@@ -505,19 +505,19 @@ fn Case.check(self, blocks: [Block]) {
 // Goes where a line of the report sends its reader, who never looks outward. Each record or item on
 // the way has to be there, and the value at the end has to be wrong as the line says.
 fn check_place(problem: fill.Problem, all: records.Records) {
-  :field(name, fault, _) = problem else panic("a letter with problems isn't called empty")
-  if name == "#join" { return }
+  :field(title, fault, _) = problem else panic("a letter with problems isn't called empty")
+  if title == "#join" { return }
 
-  parts = name.split_text(" in ").list().reversed()
+  parts = title.split_text(" in ").list().reversed()
   own = all.recipients[0]
   key = (parts[0].words().last() else "").cut('.').0
-  var value = if own.member(key) is none { all.common } else { own }
+  var value = if own.member(key) is none { all.shared } else { own }
   for part in parts {
     expect value is :record(_)
     words = part.words().list()
     value = value.follow(words[words.size - 1].split('.').map(step => "{step}"))
     if words is ["item", number, "of", _] {
-      :list(items) = value else panic("{name} is in a list that isn't there")
+      :list(items) = value else panic("{title} is in a list that isn't there")
       value = items[(number.to_int() else panic("items are numbered")) - 1]
     }
   }
@@ -536,12 +536,12 @@ test "letters match the model" (
   blocks: List<Block>,
   piece: Few<Block>,
   own: Record,
-  has_common_values: Bool,
+  has_shared_values: Bool,
   ending: Ending,
   piece_ending: Ending,
 ) {
   inner = Record { a: :zero, b: :absent }
-  common = if has_common_values {
+  shared = if has_shared_values {
     Record {
       a: :word,
       b: :zero,
@@ -553,7 +553,7 @@ test "letters match the model" (
     Record { a: :absent, b: :absent }
   }
 
-  case = Case { common, own, piece, ending, piece_ending }
+  case = Case { shared, own, piece, ending, piece_ending }
   case.check(blocks)
 
   // A long template nearly always lacks some value, and then its text wouldn't be compared.
@@ -571,7 +571,7 @@ test "letters whose values are all amounts match the model" (
   tags: List<Entry> = amounts.map(amount => amount)
   items = tags.map(tag => Record { a: tag, b: a, home: [Record { a: tag, b: :day }] })
   own = Record { a, b: :day, tags: some(tags), items: some(items) }
-  case = Case { common: own, own, piece: [], ending: :lf, piece_ending: :lf }
+  case = Case { shared: own, own, piece: [], ending: :lf, piece_ending: :lf }
   case.check(blocks.filter(block => case.expected([block]).problems.is_empty()))
 }
 

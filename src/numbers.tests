@@ -1,5 +1,5 @@
 import big
-import ./decimals { Drawn }
+import ./decimals { Numeral }
 
 fn printed(read: Number?) -> Text {
   number = read else return "not a number"
@@ -69,14 +69,14 @@ test "a sign goes between the minus and the digits" {
   expect money(i128(most_cents) * 1000 + 7, "kr.") == "kr.1,000,000,000,000,000,000.07"
 }
 
-fn expected_money(drawn: Drawn) -> Text {
-  exact = drawn.exact()
+fn expected_money(numeral: Numeral) -> Text {
+  exact = numeral.exact()
   if exact.is_too_large() { "too large" } else { decimals.as_money(exact.cents(), "") }
 }
 
-test "rounding matches big integers" (drawn: Drawn) {
-  expect printed(from_json(drawn.json())) == expected_money(drawn)
-  expect printed(from_text(drawn.text())) == expected_money(drawn.without_exponent())
+test "rounding matches big integers" (numeral: Numeral) {
+  expect printed(from_json(numeral.json())) == expected_money(numeral)
+  expect printed(from_text(numeral.text())) == expected_money(numeral.without_exponent())
 }
 
 fn order(a: Number?, b: Number?) -> Int? {
@@ -113,15 +113,15 @@ test "numbers are compared by their exact values" {
   }
 }
 
-test "comparing matches big integers" (a: Drawn, other: Drawn, cents: Int) {
+test "comparing matches big integers" (a: Numeral, other: Numeral, cents: Int) {
   // Numbers that differ in only one part are the hardest to tell apart.
-  for drawn in [
+  for numeral in [
     other,
     a,
-    Drawn { ..a, fraction: other.fraction },
-    Drawn { ..a, whole: other.whole },
+    Numeral { ..a, fraction: other.fraction },
+    Numeral { ..a, whole: other.whole },
   ] {
-    b = drawn.without_exponent()
+    b = numeral.without_exponent()
     expect order(from_json(a.json()), from_text(b.text())) == a.exact().compare(b.exact())
     expect order(from_cents(cents), from_text(b.text()))
       == decimals.of_cents(big.Integer.from_int(cents)).compare(b.exact())

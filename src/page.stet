@@ -1,11 +1,11 @@
 // Collects the lines of a letter as it's filled.
 import ./ink
 import ./layout { Line }
-import ./sheet { Sheet, Stroke, drawn, is_spacing, laid_out, lines_of }
+import ./sheet { Sheet, Stroke, sheet_after, is_spacing, laid_out, lines_of }
 
 // `strokes` is all that has been put on the page, and only proofs have it.
 pub type Page { paper: Paper, pub readonly strokes: ProofOnly<List<Stroke>> }
-  claim @paper.sheet() == drawn(@strokes)
+  claim @paper.sheet() == sheet_after(@strokes)
 
 type Paper { lines: List<Line> = [], current: Text = "", has_mark: Bool = false }
 

@@ -2,19 +2,21 @@
 // fills a letter so that one slip can't change both.
 import ./fill { Fault, Problem }
 import ./marks { Place }
-import ./required { can_be_measured, can_be_tallied, has_all_values, has_share, has_values, suits }
+import ./required {
+  can_be_measured, can_be_tallied, has_all_values, can_contribute, has_values, suits,
+}
 import ./sheet { is_invisible }
 import ./steps { Form, Measure, Tally }
 import ./template { Branches, Field, Node, Template }
 import ./values { Name, Value, meaning, source_of }
 import ./wording { all_strokes, holds, item_parts, letter_lines, passes, visible_lines }
 
-// A Problem, whose name has no limit on its size.
-pub spec type Reason = field(name: List<u8>, fault: Fault, place: Place) | empty_letter
+// A Problem, whose title has no limit on its size.
+pub spec type Reason = field(title: List<u8>, fault: Fault, place: Place) | empty_letter
 
 pub spec fn as_reasons(problems: [Problem]) -> [Reason] {
   problems.map(problem => match problem {
-    :field(name, fault, place) => Reason.field(name, fault, place)
+    :field(title, fault, place) => Reason.field(title, fault, place)
     :empty_letter => :empty_letter
   })
 }
@@ -68,9 +70,10 @@ pub spec fn reasons(node: Node, view: View) -> [Reason] {
       :list(items) => if items.size == 0 {
         [reason(field, :empty, view)]
       } else {
-        holes(field, items, form, view)
+        list_field_reasons(field, items, form, view)
       }
-      else => flaws(meaning(view.scopes, field.name), form, view.title(field.name), field.place)
+      else =>
+        value_reasons(meaning(view.scopes, field.name), form, view.title(field.name), field.place)
     }
     :tally(list, tally, _) => tally_reasons(list, tally, view)
     :when(name, branches) => if holds(meaning(view.scopes, name)) {
@@ -138,17 +141,17 @@ pub spec fn fallback_reasons(branches: Branches, without_else: Reason, view: Vie
   if branches.otherwise.size == 0 { [without_else] } else { all_reasons(branches.otherwise, view) }
 }
 
-// The items of a list field that can't be printed.
-pub spec fn holes(list: Field, items: [Value], form: Form, view: View) -> [Reason] {
+// What's wrong with the items of a list field: those that are missing, and those that are bad.
+pub spec fn list_field_reasons(list: Field, items: [Value], form: Form, view: View) -> [Reason] {
   claim (result.size == 0) == every item in items { suits(item, form) }
 
   last = items.last() else return []
-  holes(list, items[..items.size - 1], form, view)
-    + flaws(last, form, view.item_title(list.name, items.size - 1), list.place)
+  list_field_reasons(list, items[..items.size - 1], form, view)
+    + value_reasons(last, form, view.item_title(list.name, items.size - 1), list.place)
 }
 
 // What's wrong with a single value, if anything.
-pub spec fn flaws(value: Value, form: Form, title: [u8], place: Place) -> [Reason] {
+pub spec fn value_reasons(value: Value, form: Form, title: [u8], place: Place) -> [Reason] {
   claim (result.size == 0) == suits(value, form)
 
   if value is :missing { return [:field(title, :missing, place)] }
@@ -168,42 +171,47 @@ pub spec fn measure_reasons(field: Field, measure: Measure, view: View) -> [Reas
   claim (result.size == 0) == can_be_measured(meaning(view.scopes, field.name), measure)
 
   if measure is :tally(tally) { return tally_reasons(field, tally, view) }
-  flaws(meaning(view.scopes, field.name), :money(""), view.title(field.name), field.place)
+  value_reasons(meaning(view.scopes, field.name), :money(""), view.title(field.name), field.place)
 }
 
 pub spec fn tally_reasons(list: Field, tally: Tally, view: View) -> [Reason] {
   claim (result.size == 0) == can_be_tallied(meaning(view.scopes, list.name), tally)
 
   match meaning(view.scopes, list.name) {
-    :list(items) => share_reasons(list, items, tally, view)
+    :list(items) => all_contribution_reasons(list, items, tally, view)
     :missing => [reason(list, :missing, view)]
     else => [reason(list, :not_list, view)]
   }
 }
 
-// The items that can't be counted or added up.
-pub spec fn share_reasons(list: Field, items: [Value], tally: Tally, view: View) -> [Reason] {
-  claim (result.size == 0) == every item in items { has_share(item, tally) }
+// What's wrong with the items that can't be counted or added up.
+pub spec fn all_contribution_reasons(
+  list: Field,
+  items: [Value],
+  tally: Tally,
+  view: View,
+) -> [Reason] {
+  claim (result.size == 0) == every item in items { can_contribute(item, tally) }
 
   last = items.last() else return []
-  share_reasons(list, items[..items.size - 1], tally, view)
-    + share_flaws(list, items.size - 1, last, tally, view)
+  all_contribution_reasons(list, items[..items.size - 1], tally, view)
+    + contribution_reasons(list, items.size - 1, last, tally, view)
 }
 
-pub spec fn share_flaws(
+pub spec fn contribution_reasons(
   list: Field,
   index: Int,
   item: Value,
   tally: Tally,
   view: View,
 ) -> [Reason] {
-  claim (result.size == 0) == has_share(item, tally)
+  claim (result.size == 0) == can_contribute(item, tally)
 
   title = view.item_title(list.name, index)
   if item is :missing { return [:field(title, :missing, list.place)] }
   :total(name) = tally else return []
 
-  flaws(item.follow(name.steps), :money(""), title_in(title, name), list.place)
+  value_reasons(item.follow(name.steps), :money(""), title_in(title, name), list.place)
 }
 
 pub spec fn item_reasons(branches: Branches, list: Field, items: [Value], view: View) -> [Reason] {

@@ -6,30 +6,30 @@ import ./values { Value }
 // Deeper records would risk overflowing the stack.
 const deepest_nesting = 1000
 
-// `common` is the record around all of the recipients, for values such as the date.
-pub data Records { common: Value, recipients: List<Value> }
+// `shared` is the record around all of the recipients, for values such as the date.
+pub data Records { shared: Value, recipients: List<Value> }
 
 // Accepts a list of recipients, or a record that has that list as its "recipients".
 pub fn parse(source: [u8]) -> Records {
   // The values that the letters share don't lead to the other recipients.
-  claim if succeeds { result.common.member("recipients") is none }
+  claim if succeeds { result.shared.member("recipients") is none }
 
   // by_name refuses a repeated key, and can say where it is.
   options = json.Options { max_depth: deepest_nesting, allow_duplicates: true }
   document = json.parse_with(source, options)
   root = document.root()
   match root.value() {
-    :list(_) => Records { common: :missing, recipients: read_recipients(root) }
+    :list(_) => Records { shared: :missing, recipients: read_recipients(root) }
     :object(members) => {
       // The list is left out, so that no letter can reach another recipient's values.
       named = by_name(members)
-      var common = Map<Text, Value>()
+      var shared = Map<Text, Value>()
       for name, node in named {
-        if name != "recipients" { common[name] = read_value(node) }
+        if name != "recipients" { shared[name] = read_value(node) }
       }
 
       list = named.get("recipients") else fail root.at("recipients").error("is needed")
-      Records { common: record_of(common), recipients: read_recipients(list) }
+      Records { shared: record_of(shared), recipients: read_recipients(list) }
     }
     else => fail root.error("must be a list of recipients, or a record that has \"recipients\"")
   }

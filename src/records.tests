@@ -5,7 +5,7 @@ import ./values { Name, look_up }
 fn value_of(source: Str, name: Str) -> Value {
   records = parse(source)
   steps: List<Text> = name.split('.').map(step => "{step}")
-  look_up([records.common, records.recipients[0]], Name { steps })
+  look_up([records.shared, records.recipients[0]], Name { steps })
 }
 
 fn refusal(source: Str) -> Text {

@@ -72,6 +72,6 @@ spec fn name_line(fault: NameFault?) -> [u8] {
 }
 
 spec fn problem_line(problem: Problem) -> [u8] {
-  :field(name, fault, place) = problem else return "  the letter came out empty\n"
-  "  {name} {fault.message} ({place.file}, line {place.line})\n"
+  :field(title, fault, place) = problem else return "  the letter came out empty\n"
+  "  {title} {fault.message} ({place.file}, line {place.line})\n"
 }

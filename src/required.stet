@@ -70,10 +70,11 @@ pub spec fn can_be_measured(value: Value, measure: Measure) -> Bool {
 }
 
 pub spec fn can_be_tallied(value: Value, tally: Tally) -> Bool {
-  value is :list(items) and every item in items { has_share(item, tally) }
+  value is :list(items) and every item in items { can_contribute(item, tally) }
 }
 
-pub spec fn has_share(item: Value, tally: Tally) -> Bool {
+// Whether the item has what it takes to be counted, or added to a total.
+pub spec fn can_contribute(item: Value, tally: Tally) -> Bool {
   item is not :missing and if tally is :total(name) { is_amount(item.follow(name.steps)) }
 }
 

@@ -20,9 +20,9 @@ pub spec type Row = text(List<u8>) | blank | emptied
 // `rows` are the lines that have ended, and the other fields describe the one that hasn't.
 pub spec data Sheet { rows: List<Row>, current: List<u8>, has_mark: Bool }
 
-pub spec fn drawn(strokes: [Stroke]) -> Sheet {
+pub spec fn sheet_after(strokes: [Stroke]) -> Sheet {
   last = strokes.last() else return Sheet { rows: [], current: [], has_mark: false }
-  sheet = drawn(strokes[..strokes.size - 1])
+  sheet = sheet_after(strokes[..strokes.size - 1])
   match last {
     :text(text) => sheet.with_text(text)
     :value(value) =>
@@ -94,7 +94,7 @@ pub spec fn is_spacing(text: [u8]) -> Bool { is_invisible(text) and not text.has
 
 // The lines of the finished page.
 pub spec fn laid_out(strokes: [Stroke]) -> [[u8]] {
-  sheet = drawn(strokes)
+  sheet = sheet_after(strokes)
   spaced(
     if sheet.has_mark or sheet.current.size > 0 { sheet.with_break().rows } else { sheet.rows }
   )
@@ -140,7 +140,7 @@ pub proof fn a_line_of_marks_is_emptied(before: [Stroke], line: [Stroke]) {
     stroke is :mark or (stroke is :text(text) and is_utf8(text) and is_spacing(text))
   }
 
-  claim drawn(before + line + [:line_break]).rows == drawn(before).rows + [:emptied]
+  claim sheet_after(before + line + [:line_break]).rows == sheet_after(before).rows + [:emptied]
 
   stays_spacing(before, line)
 }
@@ -151,33 +151,35 @@ proof fn stays_spacing(before: [Stroke], line: [Stroke]) {
     stroke is :mark or (stroke is :text(text) and is_utf8(text) and is_spacing(text))
   }
 
-  spec sheet = drawn(before + line)
-  claim sheet.rows == drawn(before).rows and is_utf8(sheet.current) and is_spacing(sheet.current)
+  spec sheet = sheet_after(before + line)
+  claim sheet.rows == sheet_after(before).rows
+    and is_utf8(sheet.current)
+    and is_spacing(sheet.current)
   claim sheet.has_mark == any stroke in line { stroke is :mark }
 
   if line.last() is some(last) {
     earlier = line[..line.size - 1]
     stays_spacing(before, earlier)
     prove (before + line)[..before.size + earlier.size] == before + earlier
-    if last is :text(text) { utf8_chars_join(drawn(before + earlier).current, text) }
+    if last is :text(text) { utf8_chars_join(sheet_after(before + earlier).current, text) }
   }
 }
 
 // Whatever comes before and after a mark, its line is either emptied or has something to show.
 pub proof fn a_marked_line_is_never_blank(before: [Stroke], after: [Stroke]) {
   require before.last() is some(:mark)
-  claim drawn(before + after).has_no_blank_at(drawn(before).rows.size)
+  claim sheet_after(before + after).has_no_blank_at(sheet_after(before).rows.size)
 
   if after.last() is some(last) {
     earlier = after[..after.size - 1]
     a_marked_line_is_never_blank(before, earlier)
     if last is :value(value) {
-      sheet = drawn(before + earlier)
+      sheet = sheet_after(before + earlier)
       lines_add_no_blank(
         sheet,
         lines_of(value),
         if is_spacing(sheet.current) { sheet.current } else { [] },
-        drawn(before).rows.size,
+        sheet_after(before).rows.size,
       )
     }
   }

@@ -1,4 +1,4 @@
-// Characters that can't be seen, for other tests to draw from.
+// Characters that can't be seen, for other tests to pick from.
 import unicode
 
 pub table Unseen | text: Str  | is_space: Bool {

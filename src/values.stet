@@ -3,7 +3,7 @@ import time
 import ./ink
 import ./numbers { Number }
 
-// Lists and records are shared, so that entering one doesn't copy it.
+// Lists and records are frozen, so that entering one doesn't copy it.
 pub type Value =
   | missing  // A null, a blank text, an empty record, or a name that no record has.
   | flag(Bool)

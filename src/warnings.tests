@@ -44,17 +44,17 @@ fn Record.ways(self) -> List<Text> {
   ways
 }
 
-data File { common: Record?, recipients: Few<Record> }
+data File { shared: Record?, recipients: Few<Record> }
 
 fn File.json(self) -> Text {
   list = Entry.list(@recipients.map(record => Entry.record(record)))
-  var root = copy @common else return list.json()
+  var root = copy @shared else return list.json()
   root.members[:recipients] = list
   root.json()
 }
 
 fn File.knows(self, name: Str) -> Bool {
-  shared_ways = (@common?.ways() else []).filter(way => not way.starts_with(".recipients"))
+  shared_ways = (@shared?.ways() else []).filter(way => not way.starts_with(".recipients"))
   ways = shared_ways + @recipients.flat_map(record => record.ways())
   name == "." or ways.any(way => way.ends_with(".{name}"))
 }

@@ -4,7 +4,7 @@ import time
 import ./fill { ValueLines }
 import ./numbers { Number, most_cents }
 import ./phrase { Style, phrased }
-import ./sheet { Stroke, drawn, has_unbroken_text, is_invisible, laid_out, trimmed }
+import ./sheet { Stroke, sheet_after, has_unbroken_text, is_invisible, laid_out, trimmed }
 import ./steps { Comparison, Form, Measure, Sign, Tally }
 import ./template { Branches, Node, Template }
 import ./values { Name, Value, meaning }
@@ -215,8 +215,8 @@ pub proof fn a_section_leaves_no_blank_line(
   require section is :when(_, _) | :compare(_, _, _) | :each(_, _) | :enter(_, _) | :silent
 
   spec through = before + strokes(section, scopes, value_lines)
-  claim drawn(through + after).has_no_blank_at(drawn(before).rows.size)
-  claim drawn(through + after).has_no_blank_at(drawn(through).rows.size)
+  claim sheet_after(through + after).has_no_blank_at(sheet_after(before).rows.size)
+  claim sheet_after(through + after).has_no_blank_at(sheet_after(through).rows.size)
 
   own = strokes(section, scopes, value_lines)
   a_section_is_between_marks(section, scopes, value_lines)
