@@ -1,8 +1,9 @@
 // Fills a letter for every recipient, and sorts out those that go out from those held back.
 import ./conditions
 import ./file_names { Answer, NameFault, Naming, Request, is_name_for, stem_of }
-import ./fill { Outcome, Problem }
+import ./fill { Outcome }
 import ./ink
+import ./problems { Problem }
 import ./records { Records }
 import ./template { Field, Template }
 import ./values { Value }

@@ -1,10 +1,9 @@
 // Shows that a line break can't get out of a #join, or out of a value that's inside one.
 import unicode
-import ./fill { ValueLines }
 import ./phrase { Style }
 import ./sheet { Row, Sheet, Stroke, sheet_after, laid_out, lines_of, trimmed, up_to_last_text }
 import ./template { Branches, Node }
-import ./values { Value, meaning }
+import ./values { Value, ValueLines, meaning }
 import ./wording { all_strokes, item_parts, items_of, one_line, repeated, strokes, visible_lines }
 
 // Wherever a #join stands, and whatever it prints, it ends no line.

@@ -6,6 +6,7 @@ import ./marks { Place }
 import ./numbers { Cents, Number }
 import ./page { Page }
 import ./phrase { Style, phrased }
+import ./problems { Fault, Problem }
 import ./reasons {
   Reason, View, all_reasons, as_reasons, fault_in, measure_reasons, contribution_reasons,
   all_contribution_reasons, tally_reasons, has_text, list_field_reasons, item_reasons, reasons,
@@ -15,36 +16,13 @@ import ./required { has_all_values, is_amount, suits }
 import ./sheet { Stroke, is_invisible, laid_out }
 import ./steps { Comparison, Form, Measure, Sign, Tally }
 import ./template { Branches, Field, Node, Template }
-import ./values { Name, Value, look_up, meaning }
+import ./values { Name, Value, ValueLines, look_up, meaning }
 import ./wording {
   all_strokes, cents_of, field_stroke, items_of, measured, tallied, item_parts, join_strokes,
   letter_lines, one_line, repeated, shown, strokes, visible_lines,
 }
 
 pub type Outcome = letter(Text) | held(List<Problem>)
-
-// A title is what the report calls a value, such as "due in item 2 of loans".
-pub type Problem = field(title: Text, fault: Fault, place: Place) | empty_letter
-
-pub table Fault | message: Str {
-  missing       | "is missing"
-  not_printable | "has several values where one is needed"
-  not_list      | "isn't a list"
-  not_record    | "isn't a record"
-  empty         | "has nothing to list"
-  not_number    | "isn't a number"
-  not_date      | "isn't a date"
-  too_large     | "is too large"
-}
-
-Problem is Shown {
-  fn text(self) -> Text {
-    match self {
-      :field(title, fault, place) => "{title} {fault.message} ({place})"
-      :empty_letter => "the letter came out empty"
-    }
-  }
-}
 
 // `scopes` are the records that names are looked up in, with the recipient's last.
 pub fn fill(template: Template, scopes: [Value]) -> Outcome {
@@ -81,9 +59,6 @@ pub fn fill(template: Template, scopes: [Value]) -> Outcome {
 
   :letter(lines.map(line => line + template.line_ending).join(""))
 }
-
-// Inside a #join, a value's own lines are joined by spaces, so that only typed ones can be items.
-pub type ValueLines = kept | joined
 
 // `titles` has what the report calls each scope that a section entered, as in "item 2 of loans".
 type Context { scopes: List<Value>, titles: List<Frozen<Text>?>, value_lines: ValueLines }
@@ -555,45 +530,4 @@ fn Draft.fill_apart(edit self, nodes: [Node], context: Context) -> Page {
 // Reports a value as missing, or else as being of the wrong kind.
 fn Draft.reject(edit self, value: Value, wrong_kind: Fault, title: Str, place: Place) {
   @problems.add(:field(title, if value is :missing { :missing } else { wrong_kind }, place))
-}
-
-// With the template {{#if due}}{{due}}{{else}}…{{/if}}, someone whose own record has a zero gets a
-// letter that shows it, whatever the other records and the {{else}} part hold.
-pub proof fn zero_reaches_the_letter(template: Template, shared: Value, own: Value, due: Field) {
-  require due.name.steps.size == 1
-    and own.member(due.name.steps[0]) is some(:number(written))
-    and written == "0"
-  require template.nodes.size == 2
-    and template.nodes[1] is :line_break
-    and template.nodes[0] is :when(name, branches)
-    and name == due.name
-    and branches.body.size == 3
-    and branches.body[1] is :field(field, :plain, _)
-    and field == due
-  claim fill(template, [shared, own]) is :letter(text) and text == "0" + template.line_ending
-
-  scopes = [shared, own]
-  prove values.meaning(scopes, due.name) is :number(kept) and kept == "0"
-  if template.nodes[0] is :when(_, parts) {
-    prove all_strokes(parts.body, scopes, :kept) == [:mark, :value("0"), :mark] by {
-      unfold all_strokes(parts.body, scopes, :kept) 4
-    }
-
-    prove has_all_values(parts.body, scopes)
-  }
-
-  prove has_all_values(template.nodes, scopes)
-  page: [Stroke] = [:mark, :mark, :value("0"), :mark, :line_break]
-  prove all_strokes(template.nodes, scopes, :kept) == page by {
-    unfold all_strokes(template.nodes, scopes, :kept) 3
-  }
-
-  prove sheet.lines_of("0") == ["0"] by { unfold sheet.lines_of("0") }
-  prove not sheet.is_invisible("0") by { prove utf8_chars("0")[0] == '0' }
-  prove sheet.sheet_after(page)
-      == sheet.Sheet { rows: [:text("0")], current: [], has_mark: false } by {
-    unfold sheet.sheet_after(page) 6
-  }
-
-  prove laid_out(page) == ["0"]
 }

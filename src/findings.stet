@@ -1,6 +1,6 @@
 // Collects a letter's problems. A total inside its own loop meets each bad amount on every pass, so
 // a problem is stored only the first time.
-import ./fill { Problem }
+import ./problems { Problem }
 
 // `count` includes the repeats, so that a section can tell whether it met any problem at all. So
 // does `history`, which only proofs have.

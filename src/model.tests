@@ -3,6 +3,7 @@
 import big
 import ./decimals
 import ./fill
+import ./problems { Problem }
 import ./records
 import ./template { Source }
 
@@ -504,7 +505,7 @@ fn Case.check(self, blocks: [Block]) {
 
 // Goes where a line of the report sends its reader, who never looks outward. Each record or item on
 // the way has to be there, and the value at the end has to be wrong as the line says.
-fn check_place(problem: fill.Problem, all: records.Records) {
+fn check_place(problem: Problem, all: records.Records) {
   :field(title, fault, _) = problem else panic("a letter with problems isn't called empty")
   if title == "#join" { return }
 

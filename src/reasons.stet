@@ -1,9 +1,9 @@
 // Says why a letter is held back. Only claims use this, and it's kept apart from the code that
 // fills a letter so that one slip can't change both.
-import ./fill { Fault, Problem }
 import ./marks { Place }
+import ./problems { Fault, Problem }
 import ./required {
-  can_be_measured, can_be_tallied, has_all_values, can_contribute, has_values, suits,
+  can_be_measured, can_be_tallied, can_contribute, has_all_values, has_values, suits,
 }
 import ./sheet { is_invisible }
 import ./steps { Form, Measure, Tally }

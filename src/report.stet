@@ -2,7 +2,7 @@
 import unicode
 import ./batch { Batch, Held }
 import ./file_names { NameFault }
-import ./fill { Problem }
+import ./problems { Problem }
 
 // The counts, and then the warnings. It's printed, and it begins the report.
 pub fn summary(batch: Batch) -> Text {

@@ -15,6 +15,9 @@ pub type Value =
 // A value that nobody could see would leave a hole in a letter.
 pub type Visible = Text where not ink.is_blank(it)
 
+// Inside a #join, a value's own lines are joined by spaces, so that only typed ones can be items.
+pub type ValueLines = kept | joined
+
 // The steps of a name such as `address.city`. With no steps, it means the innermost value itself.
 pub data Name { steps: List<Text> }
 

@@ -1,13 +1,12 @@
 // Says what a letter's text is, if the records have all of its values. Only claims use this, and
 // it's kept apart from the code that fills a letter so that one slip can't change both.
 import time
-import ./fill { ValueLines }
 import ./numbers { Number, most_cents }
 import ./phrase { Style, phrased }
 import ./sheet { Stroke, sheet_after, has_unbroken_text, is_invisible, laid_out, trimmed }
 import ./steps { Comparison, Form, Measure, Sign, Tally }
 import ./template { Branches, Node, Template }
-import ./values { Name, Value, meaning }
+import ./values { Name, Value, ValueLines, meaning }
 
 pub spec fn letter_lines(template: Template, scopes: [Value]) -> [[u8]] {
   laid_out(all_strokes(template.nodes, scopes, :kept))
