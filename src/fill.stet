@@ -1,5 +1,6 @@
 // Fills a template for one recipient.
 import time
+import ./context { Context, title_in }
 import ./findings { Findings }
 import ./ink
 import ./marks { Place }
@@ -8,15 +9,15 @@ import ./page { Page }
 import ./phrase { Style, phrased }
 import ./problems { Fault, Problem }
 import ./reasons {
-  Reason, View, all_reasons, as_reasons, fault_in, measure_reasons, contribution_reasons,
-  all_contribution_reasons, tally_reasons, has_text, list_field_reasons, item_reasons, reasons,
-  reasons_to_hold,
+  Reason, all_contribution_reasons, all_reasons, as_reasons, contribution_reasons, fault_in,
+  has_text, item_reasons, list_field_reasons, measure_reasons, reasons, reasons_to_hold,
+  tally_reasons,
 }
 import ./required { has_all_values, is_amount, suits }
 import ./sheet { Stroke, is_invisible, laid_out }
 import ./steps { Comparison, Form, Measure, Sign, Tally }
 import ./template { Branches, Field, Node, Template }
-import ./values { Name, Value, ValueLines, look_up, meaning }
+import ./values { Name, Value, meaning }
 import ./wording {
   all_strokes, cents_of, field_stroke, items_of, measured, tallied, item_parts, join_strokes,
   letter_lines, one_line, repeated, shown, strokes, visible_lines,
@@ -46,11 +47,7 @@ pub fn fill(template: Template, scopes: [Value]) -> Outcome {
   }
 
   var draft = Draft { page: Page(), problems: Findings() }
-  draft.add_nodes(template.nodes, Context {
-    scopes,
-    titles: scopes.map(_ => none),
-    value_lines: :kept,
-  })
+  draft.add_nodes(template.nodes, Context(scopes))
 
   if draft.problems.count > 0 { return :held(draft.problems.each_once()) }
 
@@ -58,34 +55,6 @@ pub fn fill(template: Template, scopes: [Value]) -> Outcome {
   if lines.all(line => ink.is_blank(line)) { return :held([:empty_letter]) }
 
   :letter(lines.map(line => line + template.line_ending).join(""))
-}
-
-// `titles` has what the report calls each scope that a section entered, as in "item 2 of loans".
-type Context { scopes: List<Value>, titles: List<Frozen<Text>?>, value_lines: ValueLines }
-
-spec fn Context.view(self) -> View { View { scopes: @scopes, titles: @titles } }
-
-fn Context.enter(self, value: Value, title: Str) -> Context {
-  titles = @titles + [some(Frozen.of("{title}"))]
-  Context { scopes: @scopes + [value], titles, value_lines: @value_lines }
-}
-
-fn Context.in_join(self) -> Context { Context { ..self, value_lines: :joined } }
-
-// A name is in the record where it's found, or if it isn't found, in the innermost.
-fn Context.title(self, name: Name) -> Text {
-  claim result == @view().title(name)
-
-  at = values.find_scope(@scopes, name) else @scopes.size - 1
-  if @titles.get(at) is some(some(title)) { title_in(title, name) } else { name.written() }
-}
-
-fn title_in(record_title: Str, name: Name) -> Text {
-  if name.steps.is_empty() { record_title } else { "{name.written()} in {record_title}" }
-}
-
-fn Context.item_title(self, list: Name, index: Size) -> Text {
-  "item {index + 1} of {@title(list)}"
 }
 
 // Filling carries on after a problem, so that one report names everything that needs mending.
@@ -104,12 +73,12 @@ spec fn writes(before: Draft, after: Draft, added: [Stroke]) -> Bool {
 
 spec fn fills(before: Draft, after: Draft, node: Node, context: Context) -> Bool {
   reports(before, after, reasons(node, context.view()))
-    and writes(before, after, strokes(node, context.scopes, context.value_lines))
+    and writes(before, after, strokes(node, context.values(), context.value_lines))
 }
 
 fn Draft.add_nodes(edit self, nodes: [Node], context: Context) {
   claim reports(old self, self, all_reasons(nodes, context.view()))
-  claim writes(old self, self, all_strokes(nodes, context.scopes, context.value_lines))
+  claim writes(old self, self, all_strokes(nodes, context.values(), context.value_lines))
 
   for at, node in nodes {
     invariant reports(old self, self, all_reasons(nodes[..at], context.view()))
@@ -140,7 +109,7 @@ fn Draft.add_node(edit self, node: Node, context: Context) {
 fn Draft.add_field(edit self, field: Field, form: Form, style: Style, context: Context) {
   claim fills(old self, self, :field(field, form, style), context)
 
-  value = look_up(context.scopes, field.name)
+  value = context.look_up(field.name)
   if value is :list(items) { return @add_list(field, items, form, style, context) }
 
   text = printed(value, form) catch fault {
@@ -233,10 +202,10 @@ fn Draft.work_out(edit self, list: Field, tally: Tally, context: Context) -> i12
   claim reports(old self, self, found) and @page.strokes == old @page.strokes
   claim (result is none) == (found.size > 0)
   claim if result is some(cents) {
-    cents == tallied(items_of(meaning(context.scopes, list.name)), tally)
+    cents == tallied(items_of(meaning(context.values(), list.name)), tally)
   }
 
-  value = look_up(context.scopes, list.name)
+  value = context.look_up(list.name)
   :list(items) = value else {
     @reject(value, :not_list, context.title(list.name), list.place)
     return none
@@ -303,7 +272,7 @@ fn Draft.add_condition(edit self, name: Name, branches: Branches, context: Conte
   claim fills(old self, self, :when(name, branches), context)
 
   @page.note_mark()
-  if look_up(context.scopes, name).counts() {
+  if context.look_up(name).counts() {
     @add_nodes(branches.body, context)
   } else {
     @add_nodes(branches.otherwise, context)
@@ -335,13 +304,13 @@ fn Draft.measure(edit self, field: Field, measure: Measure, context: Context) ->
   spec found = measure_reasons(field, measure, context.view())
   claim reports(old self, self, found) and @page.strokes == old @page.strokes
   claim (result is none) == (found.size > 0)
-  claim found.size > 0 or result == measured(meaning(context.scopes, field.name), measure)
+  claim found.size > 0 or result == measured(meaning(context.values(), field.name), measure)
 
   if measure is :tally(tally) {
     return numbers.from_cents(try @work_out(field, tally, context))
   }
 
-  value = look_up(context.scopes, field.name)
+  value = context.look_up(field.name)
   cents = cents_in(value) catch fault {
     @reject(value, fault, context.title(field.name), field.place)
     return none
@@ -356,7 +325,7 @@ fn Draft.add_loop(edit self, field: Field, branches: Branches, context: Context)
   claim fills(old self, self, :each(field, branches), context)
 
   @page.note_mark()
-  value = look_up(context.scopes, field.name)
+  value = context.look_up(field.name)
   :list(items) = value else return @reject(value, :not_list, context.title(field.name), field.place)
 
   if items.is_empty() { @add_nodes(branches.otherwise, context) }
@@ -367,7 +336,7 @@ fn Draft.add_loop(edit self, field: Field, branches: Branches, context: Context)
       or writes(
         old self,
         self,
-        [:mark] + repeated(branches, items[..index], context.scopes, context.value_lines),
+        [:mark] + repeated(branches, items[..index], context.values(), context.value_lines),
       )
 
     @add_item(field, index, item, branches.body, context)
@@ -393,7 +362,7 @@ fn Draft.add_item(
       all_reasons(body, context.view().inside(item, expected_title))
     },
   )
-  claim writes(old self, self, all_strokes(body, context.scopes + [item], context.value_lines))
+  claim writes(old self, self, all_strokes(body, context.values() + [item], context.value_lines))
 
   title = context.item_title(list.name, index)
   if item is :missing { return @problems.add(:field(title, :missing, list.place)) }
@@ -405,7 +374,7 @@ fn Draft.add_record(edit self, field: Field, branches: Branches, context: Contex
   claim fills(old self, self, :enter(field, branches), context)
 
   @page.note_mark()
-  value = look_up(context.scopes, field.name)
+  value = context.look_up(field.name)
   title = context.title(field.name)
   match value {
     :record(_) => @add_nodes(branches.body, context.enter(value, title))
@@ -424,7 +393,7 @@ fn Draft.add_joined_items(
 ) {
   claim fills(old self, self, :join_items(field, style, branches), context)
 
-  value = look_up(context.scopes, field.name)
+  value = context.look_up(field.name)
   title = context.title(field.name)
   :list(items) = value else return @reject(value, :not_list, title, field.place)
 
@@ -433,7 +402,7 @@ fn Draft.add_joined_items(
   var parts = List<Text>()
   for index, item in items {
     invariant if @problems.count == problems_before {
-      parts == item_parts(branches, items[..index], context.scopes)
+      parts == item_parts(branches, items[..index], context.values())
     }
 
     invariant reports(old self, self, item_reasons(branches, field, items[..index], context.view()))
@@ -489,7 +458,7 @@ fn Draft.add_phrase(
   context: Context,
 ) {
   proved require every part in parts { not is_invisible(part) }
-  claim writes(old self, self, join_strokes(parts, style, otherwise, context.scopes))
+  claim writes(old self, self, join_strokes(parts, style, otherwise, context.values()))
   claim if parts.size > 0 {
     reports(old self, self, [])
   } else if otherwise.size > 0 {
@@ -520,7 +489,7 @@ fn Draft.fill_apart(edit self, nodes: [Node], context: Context) -> Page {
   claim reports(old self, self, all_reasons(nodes, context.view()))
   claim @page.strokes == old @page.strokes
   claim @problems.count > old @problems.count
-    or result.strokes == all_strokes(nodes, context.scopes, context.value_lines)
+    or result.strokes == all_strokes(nodes, context.values(), context.value_lines)
 
   outer_page = replace(edit @page, Page())
   @add_nodes(nodes, context)

@@ -1,11 +1,12 @@
+import ./context { Context }
 import ./unseen
-import ./values { Name, look_up }
+import ./values { Name }
 
 // Returns what the name means for the first recipient.
 fn value_of(source: Str, name: Str) -> Value {
   records = parse(source)
   steps: List<Text> = name.split('.').map(step => "{step}")
-  look_up([records.shared, records.recipients[0]], Name { steps })
+  Context([records.shared, records.recipients[0]]).look_up(Name { steps })
 }
 
 fn refusal(source: Str) -> Text {

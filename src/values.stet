@@ -1,4 +1,4 @@
-// The values that letters are filled from, and how a name finds one.
+// The values that letters are filled from, and which one a name means.
 import time
 import ./ink
 import ./numbers { Number }
@@ -46,7 +46,9 @@ pub fn Value.follow(self, steps: [Text]) -> Value {
   member.follow(steps[1..])
 }
 
-spec fn has_key(scope: Value, key: Str) -> Bool { scope is :record(members) and members.has(key) }
+pub spec fn has_key(scope: Value, key: Str) -> Bool {
+  scope is :record(members) and members.has(key)
+}
 
 // What a name means, for claims whose scopes have no limit on their size.
 pub spec fn meaning(scopes: [Value], name: Name) -> Value {
@@ -71,42 +73,6 @@ pub spec fn source_of(scopes: [Value], name: Name) -> Int? {
   if name.steps.size == 0 or has_key(innermost, name.steps[0]) { return scopes.size - 1 }
 
   source_of(scopes[..scopes.size - 1], name)
-}
-
-// Looks a name up in `scopes`, whose last is the innermost. Only the first step searches outward,
-// so that half of one address is never completed from another.
-pub fn look_up(scopes: [Value], name: Name) -> Value {
-  // The innermost record that has the name decides, and if none has it, it's missing.
-  claim if name.steps.first() is some(key) {
-    every at in 0..scopes.size {
-      if has_key(scopes[at], key)
-          and every inner in at + 1..scopes.size { not has_key(scopes[inner], key) } {
-        identical(result, scopes[at].follow(name.steps))
-      }
-    }
-  }
-
-  claim if name.steps.first() is some(key) and every scope in scopes { not has_key(scope, key) } {
-    result is :missing
-  }
-
-  claim identical(result, meaning(scopes, name))
-
-  at = find_scope(scopes, name) else return :missing
-  scopes[at].follow(name.steps)
-}
-
-// Returns the position of the innermost scope that has the name's first step, even as a null.
-pub fn find_scope(scopes: [Value], name: Name) -> Size? {
-  claim result == source_of(scopes, name)
-
-  for at, scope in reverse scopes {
-    invariant source_of(scopes, name) == source_of(scopes[..at], name)
-
-    if name.steps.is_empty() or scope.member(name.steps[0]) is not none { return at }
-  }
-
-  none
 }
 
 // Returns what a letter shows for a single value, or none if this isn't one.
