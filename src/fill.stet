@@ -185,15 +185,21 @@ fn cents_in(value: Value) -> Cents {
   number.cents() else fail Fault.too_large
 }
 
+// A count is worked out in cents, as a total is, so that `money` and the comparisons can take
+// either one. Only a count that's printed as it is has to be turned back.
+const cents_per_counted_item = 100
+
 fn Draft.add_tally(edit self, list: Field, tally: Tally, sign: Sign?, context: Context) {
   claim fills(old self, self, :tally(list, tally, sign), context)
 
   cents = @work_out(list, tally, context) else return
-  is_plain = tally is :count and sign is none
-  @add_value(
-    if is_plain { (cents / 100).text() } else { numbers.money(cents, sign else "") },
-    context,
-  )
+  text = if tally is :count and sign is none {
+    (cents / cents_per_counted_item).text()
+  } else {
+    numbers.money(cents, sign else "")
+  }
+
+  @add_value(text, context)
 }
 
 // Returns a list's count or total in cents, or else reports each value that's missing or bad.
@@ -247,7 +253,7 @@ fn Draft.contribution_of(
     return 0
   }
 
-  :total(name) = tally else return 100
+  :total(name) = tally else return cents_per_counted_item
 
   // Unlike look_up, this never borrows an amount from a record further out.
   amount = item.follow(name.steps)
@@ -339,35 +345,37 @@ fn Draft.add_loop(edit self, field: Field, branches: Branches, context: Context)
         [:mark] + repeated(branches, items[..index], context.values(), context.value_lines),
       )
 
-    @add_item(field, index, item, branches.body, context)
+    inner = @enter_item(field, index, item, context) else continue
+    @add_nodes(branches.body, inner)
   }
 }
 
-// An item that's missing has no names, so all of them would be taken from the records around it.
-fn Draft.add_item(
+// Returns the context to fill an item in, or else reports that it's missing. Such an item has no
+// names, so all of them would be taken from the records around it.
+fn Draft.enter_item(
   edit self,
   list: Field,
   index: Size,
   item: Value,
-  body: [Node],
   context: Context,
-) {
+) -> Context? {
   spec expected_title = context.view().item_title(list.name, index)
-  claim reports(
-    old self,
-    self,
-    if item is :missing {
-      [:field(expected_title, :missing, list.place)]
-    } else {
-      all_reasons(body, context.view().inside(item, expected_title))
-    },
-  )
-  claim writes(old self, self, all_strokes(body, context.values() + [item], context.value_lines))
+  claim @page.strokes == old @page.strokes
+  claim if result is some(inner) {
+    item is not :missing
+      and reports(old self, self, [])
+      and identical(inner.view(), context.view().inside(item, expected_title))
+      and identical(inner.values(), context.values() + [item])
+      and inner.value_lines == context.value_lines
+  } else {
+    item is :missing and reports(old self, self, [:field(expected_title, :missing, list.place)])
+  }
 
   title = context.item_title(list.name, index)
-  if item is :missing { return @problems.add(:field(title, :missing, list.place)) }
+  if item is not :missing { return context.enter(item, title) }
 
-  @add_nodes(body, context.enter(item, title))
+  @problems.add(:field(title, :missing, list.place))
+  none
 }
 
 fn Draft.add_record(edit self, field: Field, branches: Branches, context: Context) {
@@ -398,7 +406,7 @@ fn Draft.add_joined_items(
   :list(items) = value else return @reject(value, :not_list, title, field.place)
 
   problems_before = @problems.count
-  inner = context.in_join()
+  in_join = context.in_join()
   var parts = List<Text>()
   for index, item in items {
     invariant if @problems.count == problems_before {
@@ -407,9 +415,8 @@ fn Draft.add_joined_items(
 
     invariant reports(old self, self, item_reasons(branches, field, items[..index], context.view()))
 
-    outer_page = replace(edit @page, Page())
-    @add_item(field, index, item, branches.body, inner)
-    part = as_one_line(replace(edit @page, outer_page))
+    inner = @enter_item(field, index, item, in_join) else continue
+    part = as_one_line(@fill_apart(branches.body, inner))
     if not ink.is_blank(part) { parts.push(part) }
   }
 
