@@ -2,7 +2,7 @@
 import unicode
 import ./ink
 import ./phrase { Style }
-import ./steps { Comparison, Form, Sign, Tally, parse_condition, parse_field }
+import ./steps { Comparison, Form, Sign, Tally, parse_condition, parse_field, parse_join }
 import ./values { Name }
 
 pub data Place { file: Text, line: Int }
@@ -164,22 +164,11 @@ fn parse_section(word: Str, subject: Str, place: Place) -> Section {
     "each" => :each(parse_name(subject, place))
     "with" => :enter(parse_name(subject, place))
     "join" => {
-      (name, style) = split_style(subject, place)
-      if name.is_empty() { :join_lines(style) } else { :join_items(parse_name(name, place), style) }
+      (name, style) = parse_join(subject, place)
+      if name is some(list) { :join_items(list, style) } else { :join_lines(style) }
     }
     else => fail Mistake { place, message: "#{word} isn't a kind of section" }
   }
-}
-
-// Splits "items | or" into the name and the style.
-fn split_style(written: Str, place: Place) -> (Str, Style) {
-  from written
-
-  (name, some(word)) = written.cut('|') else return (written, :every_one)
-  style = Style.all.first_where(known => known.written == word.trim())
-    else fail Mistake { place, message: `only "and", "or" or "commas" can follow a | in a #join` }
-
-  (name.trim(), style)
 }
 
 const reserved = ascii_set(`{}|#/>!`)

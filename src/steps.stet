@@ -20,9 +20,27 @@ pub type Measure = exact | rounded | tally(Tally)
 
 type Step = tally(Tally) | form(Form) | style(Style) | compare(Relation, Number)
 
+// The word that a step begins with.
+type Keyword = count | total | money | date | style(Style) | compare(Relation)
+
+fn keyword_of(word: Str) -> Keyword? {
+  if Style.all.first_where(style => style.written == word) is some(style) { return :style(style) }
+  if Relation.all.first_where(relation => relation.written == word) is some(relation) {
+    return :compare(relation)
+  }
+
+  match word {
+    "count" => :count
+    "total" => :total
+    "money" => :money
+    "date" => :date
+    else => none
+  }
+}
+
 // Reads a field, such as "fees | money $ | or".
 pub fn parse_field(written: Str, place: Place) -> Mark {
-  (name, all_steps) = split_steps(written, place)
+  (name, all_steps) = parse_steps(written, place)
   var steps = all_steps, style = Style.every_one
   if steps.last() is some(:style(chosen)) {
     style = chosen
@@ -43,7 +61,7 @@ const field_order =
 
 // Reads what follows #if or #unless, such as "invoices | count | is 1".
 pub fn parse_condition(written: Str, place: Place) -> (Name, Comparison?) {
-  (name, steps) = split_steps(written, place)
+  (name, steps) = parse_steps(written, place)
   last = steps.last() else return (name, none)
   :compare(relation, limit) = last else fail Mistake { place, message: condition_order }
   measure: Measure = match steps[..steps.size - 1] {
@@ -59,48 +77,68 @@ pub fn parse_condition(written: Str, place: Place) -> (Name, Comparison?) {
 const condition_order =
   "a condition's steps may be count or total, then money, and must end with one comparison"
 
-fn split_steps(written: Str, place: Place) -> (Name, List<Step>) {
-  parts = written.split('|').list()
-  (parse_name(parts[0].trim(), place), parts[1..].map(step => parse_step(step.trim(), place)))
+// Reads what follows #join, such as "items | or". Without a name, it joins its own lines.
+pub fn parse_join(written: Str, place: Place) -> (Name?, Style) {
+  (subject, steps) = split_at_bars(written)
+  style: Style = match steps.map(step => keyword_of(step)) {
+    [] => :every_one
+    [some(:style(chosen))] => chosen
+    else => fail Mistake {
+      place,
+      message: `only "and", "or" or "commas" can follow a | in a #join`,
+    }
+  }
+
+  (if subject.is_empty() { none } else { parse_name(subject, place) }, style)
 }
 
-// A sign that has one of these has most likely swallowed the text after a mark that wasn't closed.
-const braces = ascii_set(`{}`)
+// Returns what comes before the first |, and each step as it's written.
+fn split_at_bars(written: Str) -> (Str, List<Str>) {
+  from written
+
+  var parts = written.split('|').map(part => part.trim())
+  subject = parts.remove(0)
+  (subject, parts)
+}
+
+fn parse_steps(written: Str, place: Place) -> (Name, List<Step>) {
+  (subject, steps) = split_at_bars(written)
+  (parse_name(subject, place), steps.map(step => parse_step(step, place)))
+}
 
 fn parse_step(written: Str, place: Place) -> Step {
-  if Style.all.first_where(style => style.written == written) is some(style) {
-    return :style(style)
-  }
-
   (word, rest) = written.cut(' ')
-  if Relation.all.first_where(relation => relation.written == word) is some(relation) {
-    limit = numbers.from_text(rest else "")
-      else fail Mistake { place, message: "\"{word}\" needs a number, such as -9.99" }
+  keyword = keyword_of(word) else fail not_a_step(written, place)
+  match keyword {
+    :count | :date | :style(_) if rest is not none => fail not_a_step(written, place)
+    :count => :tally(:count)
+    :total => :tally(:total(parse_name(rest else ".", place)))
+    :money => :form(:money(parse_sign(rest else "", written, place)))
+    :date => :form(:date)
+    :style(style) => :style(style)
+    :compare(relation) => {
+      limit = numbers.from_text(rest else "")
+        else fail Mistake { place, message: "\"{word}\" needs a number, such as -9.99" }
 
-    return :compare(relation, limit)
-  }
-
-  match (word, rest) {
-    ("count", none) => :tally(:count)
-    ("total", field) => :tally(:total(parse_name(field else ".", place)))
-    ("money", sign) if written.find_in(braces) is none =>
-      :form(:money(parse_sign(sign else "", place)))
-    ("date", none) => :form(:date)
-    else => fail Mistake { place, message: "\"{written}\" isn't a step" }
+      :compare(relation, limit)
+    }
   }
 }
 
-// A sign that has one of these words has most likely swallowed a step whose | was forgotten.
-fn is_step_word(word: Str) -> Bool {
-  word is "money" | "date" | "count" | "total"
-    or Style.all.any(style => style.written == word)
-    or Relation.all.any(relation => relation.written == word)
+fn not_a_step(written: Str, place: Place) -> Mistake {
+  Mistake { place, message: "\"{written}\" isn't a step" }
 }
 
-fn parse_sign(written: Str, place: Place) -> Sign {
-  if Sign.of(written) is some(sign) and not sign.words().any(word => is_step_word(word)) {
-    return sign
-  }
+const braces = ascii_set(`{}`)
+
+// `step` is the whole of the step that the sign is written in.
+fn parse_sign(written: Str, step: Str, place: Place) -> Sign {
+  // With a brace, it has most likely swallowed the text after a mark that wasn't closed.
+  if written.find_in(braces) is not none { fail not_a_step(step, place) }
+
+  // With a keyword, it has most likely swallowed a step whose | was forgotten.
+  has_keyword = written.words().any(word => keyword_of(word) is not none)
+  if not has_keyword and Sign.of(written) is some(sign) { return sign }
 
   fail Mistake { place, message: "\"{written}\" isn't a currency sign" }
 }

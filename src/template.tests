@@ -78,6 +78,18 @@ test "no digit and no step's word is a sign" {
   }
 }
 
+test "a #join takes one style, and says so before it looks at its name" {
+  steps = each("", "money", "money 2", "is x", "or else", "or | and", "or |")
+  expect mistake_in(
+    `{{#join @ | ~}}{{/join}}`.replace("~", steps).replace("@", each("a", "", "a..b"))
+  ) == `t, line 1: only "and", "or" or "commas" can follow a | in a #join`
+}
+
+test "a brace in a sign is the mistake that's named, whatever else the sign has" {
+  step = "money {each(`$}`, `2{`, `or }`)} x"
+  expect mistake_in(`{{a | ~}}`.replace("~", step)) == "t, line 1: \"{step}\" isn't a step"
+}
+
 test "a comparison needs a number, written as text would have it" {
   (word, limit) = (each("above", "below", "is"), each("", "b", "$5", "1,200", "1e3", ".5", "1 2"))
   expect mistake_in(`{{#if a | ~}}{{/if}}`.replace("~", "{word} {limit}"))
