@@ -40,7 +40,6 @@ pub spec fn View.inside(self, value: Value, title: [u8]) -> View {
 
 // A name is in the record that gives it its meaning, or if none does, in the innermost.
 pub spec fn View.title(self, name: Name) -> [u8] {
-  opaque
   title_in(@titles.get(source_of(@scopes, name) else @scopes.size - 1) else none, name)
 }
 

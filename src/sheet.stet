@@ -1,5 +1,6 @@
-// Says what a page looks like after any run of strokes. Only claims use this, and it's kept apart
-// from page.stet and layout.stet so that one slip can't change both.
+// Says what a page looks like after any run of strokes, and which text can be seen on it. So it's
+// the spec of page.stet and layout.stet, and of ink.stet too. Only claims use this, and it's kept
+// apart from that code so that one slip can't change both.
 import unicode
 
 // One thing that's put on a page.
@@ -58,11 +59,18 @@ pub spec fn Sheet.with_lines(self, lines: [[u8]], indent: [u8]) -> Sheet {
     .with_text(if last.size == 0 { [] } else { indent + last })
 }
 
+const byte_order_mark = "\u{feff}"
+
+// A value's lines as Str.lines gives them, which is how a page splits it. That drops a byte-order
+// mark at the start, so a text that's only the mark has no lines.
 pub spec fn lines_of(text: [u8]) -> [[u8]] {
+  // Few proofs care about the mark, so the prover is told to look in here last.
   opaque
   all = text.line_list()
-  if all.size == 0 or not all[0].starts_with("\u{feff}") { return all }
-  if text.size == 3 { [] } else { [all[0][3..]] + all[1..] }
+  if all.size == 0 or not all[0].starts_with(byte_order_mark) { return all }
+  if text.size == byte_order_mark.size { return [] }
+
+  [all[0][byte_order_mark.size..]] + all[1..]
 }
 
 pub spec fn is_invisible(text: [u8]) -> Bool {
@@ -85,12 +93,17 @@ pub spec fn trimmed(text: [u8]) -> [u8] {
   unicode.utf8_of_chars(unspaced(codes[..start]) + codes[start..end] + unspaced(codes[end..]))
 }
 
+// Leaves out the whitespace. is_blank_char also counts five characters that take no room, and those
+// stay, since they may belong to the word beside them. They're the zero-width space, non-joiner and
+// joiner (200b to 200d), the word joiner (2060) and the byte-order mark (feff).
 pub spec fn unspaced(codes: [Int]) -> [Int] {
   codes.filter(code => not is_blank_char(code) or code is 0x200b..=0x200d | 0x2060 | 0xfeff)
 }
 
-// A page break can't be seen, but it isn't mere spacing.
-pub spec fn is_spacing(text: [u8]) -> Bool { is_invisible(text) and not text.has(12) }
+const form_feed: u8 = 12
+
+// A form feed is a page break. It can't be seen, but it isn't mere spacing.
+pub spec fn is_spacing(text: [u8]) -> Bool { is_invisible(text) and not text.has(form_feed) }
 
 // The lines of the finished page.
 pub spec fn laid_out(strokes: [Stroke]) -> [[u8]] {

@@ -150,6 +150,8 @@ pub spec fn passes(value: Value, comparison: Comparison) -> Bool {
 }
 
 pub spec fn measured(value: Value, measure: Measure) -> Number? {
+  // Most proofs need only that the code measures the same number, and not how either does, so the
+  // prover is told to look in here last.
   opaque
   match measure {
     :exact => value.as_number()
