@@ -4,18 +4,40 @@ import server/scenarios {
   write_file,
 }
 
-fn with_tool(scene: fn()) {
-  files: List<(Str, [u8])> = [
-    ("t", `{{name}} owes {{due}}.`),
-    ("all", `[{"name": "Ann", "due": 0}, {"name": "Bob", "due": 5}]`),
-    ("some", `[{"name": "Ann"}, {"name": "Bob", "due": 7}]`),
-  ]
-  scenarios.run(main, autostart: false, files: files, scene)
+// Runs the scene on a machine that has the tool, and no files.
+fn with_tool(scene: fn()) { scenarios.run(main, autostart: false, scene) }
+
+// Writes a template that has these lines as t.txt, and the records as r.json.
+fn write_inputs(lines: [Str], json: Str) {
+  write_file("t.txt", lines.join("\n") + "\n")
+  write_file("r.json", json)
 }
+
+fn run_on(lines: [Str], json: Str, options: [Str] = []) -> CommandResult {
+  write_inputs(lines, json)
+  run_command((["t.txt r.json out"] + options).join(" "))
+}
+
+// Every file in out/letters, with its text, in the order of their names.
+fn saved_letters() -> List<(Text, Text)> {
+  paths = main_host().edit_disk(disk => disk.files.keys()).map(path => path.utf8_lossy())
+  var saved = List<(Text, Text)>()
+  for path in paths.sorted() {
+    name = path.cut_text("out/letters/").1 else continue
+    saved.push((name, read_file(path) else panic("it was just listed")))
+  }
+
+  saved
+}
+
+const owes = `{{name}} owes {{due}}.`
+const all_complete = `[{"name": "Ann", "due": 0}, {"name": "Bob", "due": 5}]`
+const one_incomplete = `[{"name": "Ann"}, {"name": "Bob", "due": 7}]`
 
 test "each recipient gets a letter" with scenarios {
   with_tool(() => {
-    expect run_command("t all out") == CommandResult { stdout: "2 letters written, 0 held back.\n" }
+    expect run_on([owes], all_complete)
+      == CommandResult { stdout: "2 letters written, 0 held back.\n" }
     expect read_file("out/letters/001-ann.txt") == "Ann owes 0.\n"
     expect read_file("out/letters/002-bob.txt") == "Bob owes 5.\n"
     expect read_file("out/report.txt") == "2 letters written, 0 held back.\n"
@@ -24,45 +46,12 @@ test "each recipient gets a letter" with scenarios {
 
 test "a letter that's held back has no file, and the others are written" with scenarios {
   with_tool(() => {
-    expect run_command("t some out")
+    expect run_on([owes], one_incomplete)
       == CommandResult { exit_code: 1, stdout: "1 letter written, 1 held back.\n" }
     expect read_file("out/letters/001-ann.txt") is none
     expect read_file("out/letters/002-bob.txt") == "Bob owes 7.\n"
     expect read_file("out/report.txt")
-      == "1 letter written, 1 held back.\n\nRecipient 1 (Ann)\n  due is missing (t, line 1)\n"
-  })
-}
-
-data Member { is_named: Bool, has_due: Bool }
-type Members = List<Member> where it.size <= 12
-
-test "each recipient gets their own file or an entry, even if all have one name" (members: Members)
-    with scenarios {
-  with_tool(() => {
-    entries = List.filled_by(members.size, at => {
-      name = if members[at].is_named { `"Ann"` } else { "null" }
-      due = if members[at].has_due { "{at}" } else { "null" }
-      "\{\"name\": {name}, \"due\": {due}}"
-    })
-
-    write_file("owing", `{{due}}`)
-    write_file("members", "[{entries.join(",")}]")
-    expect run_command("owing members out").exit_code
-      == if members.all(member => member.has_due) { 0 } else { 1 }
-
-    var held = ""
-    for at, member in members {
-      (suffix, label) = if member.is_named { ("-ann", " (Ann)") } else { ("", "") }
-      letter = read_file("out/letters/{(at + 1).zero_pad(3)}{suffix}.txt")
-      if member.has_due {
-        expect letter == "{at}\n"
-      } else {
-        expect letter is none
-        held.add("\nRecipient {at + 1}{label}\n  due is missing (owing, line 1)\n")
-      }
-    }
-
-    expect (try read_file("out/report.txt")).cut('\n').1 == held
+      == "1 letter written, 1 held back.\n\nRecipient 1 (Ann)\n  due is missing (t.txt, line 1)\n"
   })
 }
 
@@ -140,17 +129,17 @@ test "the example of a payment reminder" with scenarios {
 
 test "--label chooses the field that names the files" with scenarios {
   with_tool(() => {
-    expect run_command("t all out --label due").exit_code == 0
+    expect run_on([owes], all_complete, ["--label due"]).exit_code == 0
     expect read_file("out/letters/001-0.txt") == "Ann owes 0.\n"
   })
 }
 
 test "--pieces reads pieces from other files, which the report names" with scenarios {
   with_tool(() => {
-    write_file("uses", `{{> hello}} {{> debt}}`)
     write_file("p1", `This text is ignored. {{#piece hello}}Hi {{name}}.{{/piece}}`)
     write_file("p2", "\n" + `{{#piece debt}}Pay {{due}}.{{/piece}}`)
-    expect run_command("uses some out --pieces p1 --pieces p2").exit_code == 1
+    expect run_on([`{{> hello}} {{> debt}}`], one_incomplete, ["--pieces p1 --pieces p2"]).exit_code
+      == 1
     expect read_file("out/letters/002-bob.txt") == "Hi Bob. Pay 7.\n"
     expect (try read_file("out/report.txt")).ends_with("due is missing (p2, line 2)\n")
   })
@@ -159,28 +148,9 @@ test "--pieces reads pieces from other files, which the report names" with scena
 test "the marks outside a --pieces file's definitions must be well formed" with scenarios {
   with_tool(() => {
     write_file("p", `note }} here` + "\n" + `{{#piece p}}x{{/piece}}`)
-    expect run_command("t all out --pieces p")
+    expect run_on([owes], all_complete, ["--pieces p"])
       == CommandResult { exit_code: 2, stderr: `letters: p, line 1: }} has no {{ before it` + "\n" }
   })
-}
-
-// Runs the tool on a template that has these lines.
-fn run_on(lines: [Str], json: Str, options: [Str] = []) -> CommandResult {
-  write_file("t.txt", lines.join("\n") + "\n")
-  write_file("r.json", json)
-  run_command((["t.txt r.json out"] + options).join(" "))
-}
-
-// Every file in out/letters, with its text, in the order of their names.
-fn saved_letters() -> List<(Text, Text)> {
-  paths = main_host().edit_disk(disk => disk.files.keys()).map(path => path.utf8_lossy())
-  var saved = List<(Text, Text)>()
-  for path in paths.sorted() {
-    name = path.cut_text("out/letters/").1 else continue
-    saved.push((name, read_file(path) else panic("it was just listed")))
-  }
-
-  saved
 }
 
 test "a misspelled condition is named, and the letter is still written" with scenarios {
@@ -590,53 +560,69 @@ test "characters that aren't drawn don't spoil a file's name, or hide a clash" w
   })
 }
 
-table Account | json: Str | shown: Str | file: Str {
-  absent      | "null"    | ""         | ""
-  stars       | `"***"`   | " (***)"   | ""
-  slashed     | `"B/7"`   | " (B/7)"   | "b-7.txt"
-  spaced      | `"b 7"`   | " (b 7)"   | "b-7.txt"
-  joined      | `"b7"`    | " (b7)"    | "b7.txt"
-  zero        | "0"       | " (0)"     | "0.txt"
+// How a label is written in the records, shown in the report, and used in a file's name.
+table Label | json: Str | shown: Str | stem: Str {
+  absent    | "null"    | ""         | ""
+  stars     | `"***"`   | " (***)"   | ""
+  word      | `"Ann"`   | " (Ann)"   | "ann"
+  slashed   | `"B/7"`   | " (B/7)"   | "b-7"
+  spaced    | `"b 7"`   | " (b 7)"   | "b-7"
+  joined    | `"b7"`    | " (b7)"    | "b7"
+  zero      | "0"       | " (0)"     | "0"
 }
 
-data Customer { account: Account, has_due: Bool }
-type Customers = List<Customer> where it.size <= 8
+data Recipient { label: Label, has_due: Bool }
+type Recipients = List<Recipient> where it.size <= 12
 
-test "with --no-numbers, each recipient gets their own file or an entry" (customers: Customers)
-    with scenarios {
-  with_tool(() => {
-    var entries = List<Text>(), letters = List<(Text, Text)>(), held = ""
-    for at, customer in customers {
-      due = if customer.has_due { "{at}" } else { "null" }
-      entries.push("\{\"id\": {customer.account.json}, \"due\": {due}}")
+// The line that ends a recipient's entry if their label can't name a file by itself, or else "".
+fn label_line(recipients: [Recipient], at: Int, field: Str) -> Text {
+  own = recipients[at]
+  if own.label.stem == "" { return "  {field} can't name a file\n" }
 
-      rival = List
-        .filled_by(customers.size, other => {
-          other != at
-            and customers[other].has_due
-            and customers[other].account.file == customer.account.file
-        })
-        .find(true)
-      var lines = ""
-      if not customer.has_due { lines.add("  due is missing (t.txt, line 1)\n") }
-      if customer.account.file == "" {
-        lines.add("  id can't name a file\n")
-      } else if customer.has_due and rival is some(other) {
-        lines.add("  id gives the same file name as Recipient {other + 1}\n")
-      }
-
-      if lines.is_empty() {
-        letters.push((customer.account.file, "{at}\n"))
-      } else {
-        held.add("\nRecipient {at + 1}{customer.account.shown}\n{lines}")
-      }
+  for other, theirs in recipients {
+    if other != at and own.has_due and theirs.has_due and theirs.label.stem == own.label.stem {
+      return "  {field} gives the same file name as Recipient {other + 1}\n"
     }
+  }
 
-    expect run_on([`{{due}}`], "[{entries.join(",")}]", ["--label id", "--no-numbers"]).exit_code
-      == if held.is_empty() { 0 } else { 1 }
-    expect saved_letters() == letters.sorted()
-    expect (try read_file("out/report.txt")).cut('\n').1 == held
-  })
+  ""
+}
+
+// Compares a run's files and report with a model. The options have to make `field` the label's.
+fn check_run(recipients: [Recipient], field: Str, options: [Str]) {
+  has_numbers = not options.has("--no-numbers")
+  var records = List<Text>(), letters = List<(Text, Text)>(), entries = ""
+  for at, recipient in recipients {
+    due = if recipient.has_due { "{at}" } else { "null" }
+    records.push("\{\"{field}\": {recipient.label.json}, \"due\": {due}}")
+
+    var lines = ""
+    if not recipient.has_due { lines.add("  due is missing (t.txt, line 1)\n") }
+    if not has_numbers { lines.add(label_line(recipients, at, field)) }
+
+    if lines.is_empty() {
+      number = if has_numbers { "{(at + 1).zero_pad(3)}-" } else { "" }
+      letters.push(((number + recipient.label.stem).trim_suffix("-") + ".txt", "{at}\n"))
+    } else {
+      entries.add("\nRecipient {at + 1}{recipient.label.shown}\n{lines}")
+    }
+  }
+
+  expect run_on([`{{due}}`], "[{records.join(",")}]", options).exit_code
+    == if entries.is_empty() { 0 } else { 1 }
+  expect saved_letters() == letters.sorted()
+  expect (try read_file("out/report.txt")).cut('\n').1 == entries
+}
+
+test "each recipient gets their own file or an entry, even if several have one name" (
+  recipients: Recipients,
+) with scenarios {
+  with_tool(() => check_run(recipients, "name", []))
+}
+
+test "with --no-numbers, each recipient gets their own file or an entry" (recipients: Recipients)
+    with scenarios {
+  with_tool(() => check_run(recipients, "id", ["--label id", "--no-numbers"]))
 }
 
 test "a condition that has steps needs a comparison" with scenarios {
@@ -695,15 +681,16 @@ test "a sign may have letters and spaces, and a field's name may begin with else
 
 test "input that can't be used is refused, and nothing is written" with scenarios {
   with_tool(() => {
+    write_inputs([owes], all_complete)
     write_file("broken", `{{name`)
     write_file("latin", [0xe9])
     write_file("twice", `[{"due": 1, "due ": 2}]`)
     for (arguments, message) in [
-      ("x all out", "x: no such file or folder"),
-      ("latin all out", "latin: it isn't UTF-8 text"),
-      ("broken all out", `broken, line 1: {{ has no }} on its line`),
-      ("t t out", "t: must be JSON, but has a syntax error at byte 1"),
-      ("t twice out", `twice: "[0].due ": looks the same as another key of its record`),
+      ("x r.json out", "x: no such file or folder"),
+      ("latin r.json out", "latin: it isn't UTF-8 text"),
+      ("broken r.json out", `broken, line 1: {{ has no }} on its line`),
+      ("t.txt t.txt out", "t.txt: must be JSON, but has a syntax error at byte 1"),
+      ("t.txt twice out", `twice: "[0].due ": looks the same as another key of its record`),
     ] {
       expect run_command(arguments)
         == CommandResult { exit_code: 2, stderr: "letters: {message}\n" }
@@ -714,8 +701,8 @@ test "input that can't be used is refused, and nothing is written" with scenario
 
 test "a folder that has files in it is left alone" with scenarios {
   with_tool(() => {
-    expect run_command("t all out").exit_code == 0
-    expect run_command("t some out") == CommandResult {
+    expect run_on([owes], all_complete).exit_code == 0
+    expect run_on([owes], one_incomplete) == CommandResult {
       exit_code: 3,
       stderr: "letters: can't save out: it's already there, so name a new or empty folder\n",
     }
@@ -725,9 +712,16 @@ test "a folder that has files in it is left alone" with scenarios {
 }
 
 test "whatever fails, the folder has the whole run or nothing" with scenarios {
-  with_tool(() => check_all_or_nothing("t all out"))
+  with_tool(() => {
+    write_inputs([owes], all_complete)
+    check_all_or_nothing("t.txt r.json out")
+  })
 }
 
 test "two runs at once never mix their letters" with scenarios {
-  with_tool(() => check_concurrent("t all out", "t some out", busy: ["another run"]))
+  with_tool(() => {
+    write_inputs([owes], all_complete)
+    write_file("other.json", one_incomplete)
+    check_concurrent("t.txt r.json out", "t.txt other.json out", busy: ["another run"])
+  })
 }
