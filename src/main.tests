@@ -35,6 +35,11 @@ const owes = `{{name}} owes {{due}}.`
 const all_complete = `[{"name": "Ann", "due": 0}, {"name": "Bob", "due": 5}]`
 const one_incomplete = `[{"name": "Ann"}, {"name": "Bob", "due": 7}]`
 
+fn folder_refused() -> CommandResult {
+  stderr = "letters: can't save out: it's already there, so name a new or empty folder\n"
+  CommandResult { exit_code: 3, stderr }
+}
+
 test "each recipient gets a letter" with scenarios {
   with_tool(() => {
     expect run_on([owes], all_complete)
@@ -67,6 +72,35 @@ test "--pieces reads pieces from other files, which the report names" with scena
   })
 }
 
+test "pieces from two files make a letter, which a later run leaves alone" with scenarios {
+  with_tool(() => {
+    address = `{{#piece address}}¶{{#with home}}¶{{street}}¶{{city}}¶{{/with}}¶{{/piece}}¶`
+    write_file("a.txt", address.replace("¶", "\n"))
+    write_file("b.txt", "Not printed.\n" + `{{#piece sign}}Yours, {{clerk}}{{/piece}}` + "\n")
+    lines = [
+      `Dear {{name}},`,
+      "",
+      `  {{> address}}`,
+      "",
+      `{{#if note}}`,
+      `{{note}}`,
+      `{{/if}}`,
+      "",
+      `{{> sign}}`,
+    ]
+    json = `{"clerk": "Mo", "city": "York", "recipients": [`
+      + `{"name": "Ann", "home": {"street": "1 Elm St"}}, `
+      + `{"name": "Bob", "note": "Hi", "home": {"city": "Hull"}}]}`
+    stdout = "1 letter written, 1 held back.\n"
+    expect run_on(lines, json, ["--pieces a.txt --pieces b.txt"])
+      == CommandResult { exit_code: 1, stdout }
+    expect run_on([`Hello {{name}}`], json) == folder_refused()
+    expect saved_letters() == [("001-ann.txt", "Dear Ann,\n\n  1 Elm St\n  York\n\nYours, Mo\n")]
+    expect read_file("out/report.txt")
+      == "{stdout}\nRecipient 2 (Bob)\n  street in home is missing (a.txt, line 3)\n"
+  })
+}
+
 test "the marks outside a --pieces file's definitions must be well formed" with scenarios {
   with_tool(() => {
     write_file("p", `note }} here` + "\n" + `{{#piece p}}x{{/piece}}`)
@@ -81,12 +115,14 @@ test "input that can't be used is refused, and nothing is written" with scenario
     write_file("broken", `{{name`)
     write_file("latin", [0xe9])
     write_file("twice", `[{"due": 1, "due ": 2}]`)
+    write_file("names", `[{"name": "Ann", "name ": "Bob"}]`)
     for (arguments, message) in [
       ("x r.json out", "x: no such file or folder"),
       ("latin r.json out", "latin: it isn't UTF-8 text"),
       ("broken r.json out", `broken, line 1: {{ has no }} on its line`),
       ("t.txt t.txt out", "t.txt: must be JSON, but has a syntax error at byte 1"),
       ("t.txt twice out", `twice: "[0].due ": looks the same as another key of its record`),
+      ("t.txt names out", `names: "[0].name ": looks the same as another key of its record`),
     ] {
       expect run_command(arguments)
         == CommandResult { exit_code: 2, stderr: "letters: {message}\n" }
@@ -98,11 +134,7 @@ test "input that can't be used is refused, and nothing is written" with scenario
 test "a folder that has files in it is left alone" with scenarios {
   with_tool(() => {
     expect run_on([owes], all_complete).exit_code == 0
-    expect run_on([owes], one_incomplete) == CommandResult {
-      exit_code: 3,
-      stderr: "letters: can't save out: it's already there, so name a new or empty folder\n",
-    }
-
+    expect run_on([owes], one_incomplete) == folder_refused()
     expect read_file("out/letters/002-bob.txt") == "Bob owes 5.\n"
   })
 }

@@ -101,6 +101,22 @@ test "characters that aren't drawn don't spoil a file's name, or hide a clash" w
   })
 }
 
+test "a control character parts a file's name, though the report leaves it out" with scenarios {
+  with_tool(() => {
+    json = `[{"id": "B\u001b7", "fee": 1}, {"id": "b 7"}, {"id": "b/7", "fee": 3}, `
+      + `{"id": "b7", "fee": 4}]`
+    stdout = "1 letter written, 3 held back.\n"
+    expect run_on([`{{fee}}`], json, ["--label id", "--no-numbers"])
+      == CommandResult { exit_code: 1, stdout }
+    expect saved_letters() == [("b7.txt", "4\n")]
+    expect read_file("out/report.txt")
+      == stdout
+        + "\nRecipient 1 (B7)\n  id gives the same file name as Recipient 3\n"
+        + "\nRecipient 2 (b 7)\n  fee is missing (t.txt, line 1)\n"
+        + "\nRecipient 3 (b/7)\n  id gives the same file name as Recipient 1\n"
+  })
+}
+
 // How a label is written in the records, shown in the report, and used in a file's name.
 table Label | json: Str | shown: Str | stem: Str {
   absent    | "null"    | ""         | ""

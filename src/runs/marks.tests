@@ -1,4 +1,4 @@
-// Runs the tool on marks that are misspelled, or only look as if they are.
+// Runs the tool on the ways that marks and lines may be typed, and mistyped.
 import server/scenarios { CommandResult, read_file }
 import ../main { run_on, saved_letters, with_tool }
 
@@ -53,5 +53,18 @@ test "a pasted mark is filled, though something that isn't drawn parts its brace
       == [("001-ann-lee.txt", "Dear Ann Lee \u{2764}\u{fe0f},\n" + `{{a}} { {b` + "\u{200b}c\n")]
     expect read_file("out/report.txt")
       == "{stdout}\nRecipient 2\n  name is missing (t.txt, line 1)\n"
+  })
+}
+
+test "a template's CR LF is kept, and a letter with no text is held back" with scenarios {
+  with_tool(() => {
+    lines = [`{{#if places}}`, `Visit {{places}}.`, `{{n}} {{paid}}`, `{{/if}}`]
+    json = `[{"name": "Ann", "places": ["Rome", "Paris, Texas", "Oslo"], "n": 0, "paid": false}, `
+      + `{"name": "Bob", "places": []}]`
+    stdout = "1 letter written, 1 held back.\n"
+    expect run_on([lines.join("\r\n") + "\r"], json) == CommandResult { exit_code: 1, stdout }
+    expect saved_letters() == [("001-ann.txt", "Visit Rome; Paris, Texas; and Oslo.\r\n0 no\r\n")]
+    expect read_file("out/report.txt")
+      == "{stdout}\nRecipient 2 (Bob)\n  the letter came out empty\n"
   })
 }

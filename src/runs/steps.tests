@@ -75,6 +75,21 @@ test "a total is exact, and agrees with its printed amounts" with scenarios {
   })
 }
 
+test "a count can be printed as it is, printed as money, or compared" with scenarios {
+  with_tool(() => {
+    line = `{{xs | count}} {{xs | count | money}} {{xs | count | money $}}`
+      + `{{#if xs | count | above 1.5}} many{{/if}}`
+    json = `[{"name": "Ann", "xs": [0, false]}, {"name": "Bob", "xs": []}, `
+      + `{"name": "Cy", "xs": {"a": 1}}]`
+    stdout = "2 letters written, 1 held back.\n"
+    expect run_on([line], json) == CommandResult { exit_code: 1, stdout }
+    expect saved_letters()
+      == [("001-ann.txt", "2 2.00 $2.00 many\n"), ("002-bob.txt", "0 0.00 $0.00\n")]
+    expect read_file("out/report.txt")
+      == "{stdout}\nRecipient 3 (Cy)\n  xs isn't a list (t.txt, line 1)\n"
+  })
+}
+
 test "comparisons choose each recipient's wording" with scenarios {
   with_tool(() => {
     lines = [
@@ -179,6 +194,24 @@ test "steps in the wrong order are a mistake in the template" with scenarios {
     stderr = "letters: t.txt, line 3: a field may have count or total, then money, then a style; "
       + "or date, then a style\n"
     expect run_on(lines, `[{"name": "Ann", "fees": [1]}]`) == CommandResult { exit_code: 2, stderr }
+    expect read_file("out/report.txt") is none
+  })
+}
+
+test "money in a #join is a mistake in the template" with scenarios {
+  with_tool(() => {
+    lines = [`Dear {{name}},`, `{{#join fees | money}}{{.}}{{/join}}`]
+    stderr = `letters: t.txt, line 2: only "and", "or" or "commas" can follow a | in a #join` + "\n"
+    expect run_on(lines, `[{"name": "Ann", "fees": [1]}]`) == CommandResult { exit_code: 2, stderr }
+    expect read_file("out/report.txt") is none
+  })
+}
+
+test "a sign doesn't swallow the text after a mark that isn't closed" with scenarios {
+  with_tool(() => {
+    stderr = `letters: t.txt, line 1: "money $} by {{due" isn't a step` + "\n"
+    expect run_on([`Pay {{fee | money $} by {{due}}.`], `[{"fee": 1, "due": "May"}]`)
+      == CommandResult { exit_code: 2, stderr }
     expect read_file("out/report.txt") is none
   })
 }
