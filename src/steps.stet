@@ -24,17 +24,16 @@ type Step = tally(Tally) | form(Form) | style(Style) | compare(Relation, Number)
 type Keyword = count | total | money | date | style(Style) | compare(Relation)
 
 fn keyword_of(word: Str) -> Keyword? {
-  if Style.all.first_where(style => style.written == word) is some(style) { return :style(style) }
-  if Relation.all.first_where(relation => relation.written == word) is some(relation) {
-    return :compare(relation)
-  }
-
   match word {
     "count" => :count
     "total" => :total
     "money" => :money
     "date" => :date
-    else => none
+    else => if Style.all.first_where(style => style.written == word) is some(style) {
+      :style(style)
+    } else {
+      :compare(try Relation.all.first_where(relation => relation.written == word))
+    }
   }
 }
 
@@ -80,9 +79,9 @@ const condition_order =
 // Reads what follows #join, such as "items | or". Without a name, it joins its own lines.
 pub fn parse_join(written: Str, place: Place) -> (Name?, Style) {
   (subject, steps) = split_at_bars(written)
-  style: Style = match steps.map(step => keyword_of(step)) {
+  style: Style = match steps {
     [] => :every_one
-    [some(:style(chosen))] => chosen
+    [step] if keyword_of(step) is some(:style(chosen)) => chosen
     else => fail Mistake {
       place,
       message: `only "and", "or" or "commas" can follow a | in a #join`,
@@ -96,9 +95,8 @@ pub fn parse_join(written: Str, place: Place) -> (Name?, Style) {
 fn split_at_bars(written: Str) -> (Str, List<Str>) {
   from written
 
-  var parts = written.split('|').map(part => part.trim())
-  subject = parts.remove(0)
-  (subject, parts)
+  (subject, some(steps)) = written.cut('|') else return (written.trim(), [])
+  (subject.trim(), steps.split('|').map(step => step.trim()))
 }
 
 fn parse_steps(written: Str, place: Place) -> (Name, List<Step>) {
