@@ -3,13 +3,14 @@
 import ./reasons { View }
 import ./values { Name, Value, ValueLines, has_key, meaning, source_of }
 
-// One that a section entered has a title, such as "item 2 of loans".
-type Scope { value: Value, title: Frozen<Text>? }
+// `subject` is a record, or a list's item. If a section entered it, it has a title, such as
+// "item 2 of loans".
+type Scope { subject: Value, title: Text? }
 
-// The last scope is the innermost.
-pub type Context { scopes: List<Scope>, pub readonly value_lines: ValueLines }
+// The last scope is the innermost. They're frozen, since each pass of a loop copies the list.
+pub type Context { scopes: List<Frozen<Scope>>, pub readonly value_lines: ValueLines }
 
-pub spec fn Context.values(self) -> [Value] { @scopes.map(scope => scope.value) }
+pub spec fn Context.values(self) -> [Value] { @scopes.map(scope => scope.subject) }
 
 pub spec fn Context.view(self) -> View {
   View { scopes: @values(), titles: @scopes.map(scope => scope.title) }
@@ -18,11 +19,14 @@ pub spec fn Context.view(self) -> View {
 pub fn Context.new(records: [Value]) -> Context {
   claim identical(result.view(), View { scopes: records, titles: records.map(_ => none) })
 
-  Context { scopes: records.map(value => Scope { value, title: none }), value_lines: :kept }
+  Context {
+    scopes: records.map(value => Frozen.of(Scope { subject: value, title: none })),
+    value_lines: :kept,
+  }
 }
 
 pub fn Context.enter(self, value: Value, title: Str) -> Context {
-  inner = Scope { value, title: Frozen.of("{title}") }
+  inner = Frozen.of(Scope { subject: value, title })
   Context { scopes: @scopes + [inner], value_lines: @value_lines }
 }
 
@@ -50,7 +54,7 @@ pub fn Context.look_up(self, name: Name) -> Value {
   claim identical(result, meaning(scopes, name))
 
   at = @find_scope(name) else return :missing
-  @scopes[at].value.follow(name.steps)
+  @scopes[at].subject.follow(name.steps)
 }
 
 // Returns the position of the innermost scope that has the name's first step, even as a null.
@@ -60,7 +64,7 @@ fn Context.find_scope(self, name: Name) -> Size? {
   for at, scope in reverse @scopes {
     invariant source_of(@values(), name) == source_of(@values()[..at], name)
 
-    if name.steps.is_empty() or scope.value.member(name.steps[0]) is not none { return at }
+    if name.steps.is_empty() or scope.subject.member(name.steps[0]) is not none { return at }
   }
 
   none
