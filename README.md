@@ -1,44 +1,63 @@
 # Form Letter Filler
 
-`letters` fills a template from a JSON file of nested records. It writes one letter for each
-recipient, and a report of those that it held back because a value was missing or bad.
+`letters` is a command for an office that sends many letters which differ only in names, listed
+items and a few optional paragraphs. It fills a template from a JSON file of records, and writes one
+letter for each recipient. If a value that a letter needs is missing or bad, it holds that letter
+back, and a report says what to mend.
+
+## A first example
+The template is the letter's text, with marks in double braces. This one is example/fees.txt:
+
+    Dear {{name}},
+
+    Thank you for joining {{classes}}.
+    {{#if discount}}
+    We have taken off your discount of {{discount | money $}}.
+    {{/if}}
+    Your fee is {{fee | money $}}.
+
+The records give each recipient's values. These are example/students.json:
+
+    [
+      {"name": "Ann Lee", "classes": ["pottery", "drawing", "French"], "fee": 120},
+      {"name": "Bob Ray", "classes": ["chess"], "discount": 10}
+    ]
+
+Build the program, and give it the template, the records and a new folder to write:
 
     stet build -o tmp/letters
-    tmp/letters example/reminder.txt example/members.json tmp/january --pieces example/pieces.txt
+    tmp/letters example/fees.txt example/students.json tmp/fees
 
-That writes two letters, such as tmp/january/letters/001-ann-lee.txt, and tmp/january/report.txt:
+Ann's letter is tmp/fees/letters/001-ann-lee.txt. Her classes have become a phrase, and since she
+has no discount, that line is gone without a trace:
 
-    2 letters written, 1 held back.
-    No record has is_child (example/reminder.txt, line 21).
+    Dear Ann Lee,
 
-    Recipient 3 (Cy Park)
-      address.city is missing (example/pieces.txt, line 4)
-      title in item 2 of loans is missing (example/reminder.txt, line 9)
-      title in item 2 of loans is missing (example/reminder.txt, line 12)
+    Thank you for joining pottery, drawing, and French.
+    Your fee is $120.00.
 
-The output folder has to be new or empty. Files are named by the recipient's position and `name`,
-or another field with `--label FIELD`. The exit code is 0 if every letter was written, 1 if some
-were held back, 2 if the input can't be used, and 3 if the folder couldn't be saved.
+Bob's record has no fee, so he gets no letter. The report, tmp/fees/report.txt, says why:
 
-An empty output folder is replaced, and keeps only its permissions less the umask. To share or
-protect the letters, set the group and the access list on the folder above.
+    1 letter written, 1 held back.
 
-## Files without numbers
-`--no-numbers` leaves the position and its hyphen off each file's name. So with
-`--label account --no-numbers`, the letter for account "A-1042" is a-1042.txt, not 007-a-1042.txt.
-The letters' text doesn't change.
+    Recipient 2 (Bob Ray)
+      fee is missing (example/fees.txt, line 7)
 
-A recipient is then held back if they have no label, or one with no letter or digit. So are all of
-those whose letters would share a name, as they would for "B/7" and "b 7":
+## Running it
 
-    Recipient 3
-      account can't name a file
+    letters TEMPLATE RECORDS OUT [--pieces FILE] [--label FIELD] [--no-numbers]
 
-    Recipient 4 (B/7)
-      account gives the same file name as Recipient 9
+The folder OUT has to be new or empty, and the folder above it has to exist. Each letter's file is
+named by its recipient's position in the records and by their label, which is their `name`.
 
-    Recipient 9 (b 7)
-      account gives the same file name as Recipient 4
+| Option | What it does |
+|-|-|
+| `--pieces FILE` | Reads reusable pieces of text from another file. You can give it more than once. |
+| `--label FIELD` | Takes the label from another field, such as an account number. |
+| `--no-numbers` | Names each file by its label alone. |
+
+The exit code is 0 if every letter was written, 1 if some were held back, 2 if the input can't be
+used, and 3 if the folder couldn't be saved.
 
 ## Records
 The file is a list of recipients, or a record with that list as its `recipients` and, beside it,
@@ -50,15 +69,9 @@ So a record that lacks a name borrows it from further out. If the shared values 
 record of their own, and write `{{office.name}}`. A name that's there but null or blank isn't
 borrowed, and `child.name` looks only in `child`.
 
-In every kind of section, the report names a value or a list from the record where its name was
-found, even if it's null there. So it says "due in item 2 of invoices" for an item's own `due`, and
-just "due" for the recipient's or a shared one. A name that isn't found is missing in the innermost
-item or record. An entry has each line once, where it first arises.
-
 Every value that a letter uses is required. To make one optional, put it inside an `#if`. Null, `{}`
 and text with nothing visible in it count as missing. Zero is a real value, and numbers are printed
-as they were written unless a step follows. The text "no" or "false" makes an `#if` true, so write
-JSON's `false`, without quotes.
+as they were written, unless the mark asks for something else, such as `money`.
 
 ## Templates
 | Mark | What it does |
@@ -74,25 +87,16 @@ JSON's `false`, without quotes.
 | `{{! a comment }}` | Prints nothing. |
 | `{{{{`, `}}}}` | Prints `{{` or `}}`. |
 
-Apart from `{{else}}` itself, a mark is a mistake in the template if it's `^`, or if it's `else`,
-`elseif`, `elsif` or `elif` in any mix of capitals, alone or before a space. No other spelling is
-caught. `{{otherwise}}` and `{{esle}}` are fields, as `{{elsewhere}}` is, so if one stands for an
-`{{else}}` and the condition fails, neither part is printed and nothing warns you.
-
 Three or more items have a comma before the last "and". For "a, b, or c", write `{{list | or}}`, and
 for "a, b, c", write `{{list | commas}}`. Both work in `#join` too. Let those place your commas,
 since one that you type is never removed: `{{#each xs}}{{.}}, {{/each}}.` gives "a, b, .".
 
-Inside a `#join`, a value's own lines are joined by single spaces, even if it comes through a piece,
-a loop or a list field. So only the line breaks typed in the template or a piece part the items of
-`{{#join}}`. Elsewhere, values keep their lines.
-
-A `#join` never breaks the line that it stands in, so its `{{else}}` text is made into one line, as
-an item is. One that comes out blank prints nothing, and doesn't hold the letter back.
-
 A line that has marks on it and comes out blank is dropped. The blank lines around it don't add up,
-so an optional paragraph can be spaced like any other. Unicode's line separator, U+2028, doesn't end
-a template's line.
+so an optional paragraph can be spaced like any other.
+
+A library's reminder shows most of these marks at work, with shared values and a file of pieces:
+
+    tmp/letters example/reminder.txt example/members.json tmp/january --pieces example/pieces.txt
 
 ## Money, totals, dates and comparisons
 A name may be followed by steps, each after a `|`. This is example/payment.txt:
@@ -137,6 +141,39 @@ held back:
 | `total FIELD`, `total` | Adds up a field of a list's items, or the items themselves, and prints as `money` does. Each amount is rounded first. |
 | `above N`, `below N`, `is N` | Compares, in an `#if` or `#unless`. It uses the exact value, or after `money`, the rounded one. |
 
+A field has `count` or `total`, then `money`, then a style (`and`, `or` or `commas`), each optional;
+or `date`, then an optional style. A condition with steps may have `count` or `total`, then `money`,
+and must end with one comparison. Anything else is a mistake in the template.
+
+## Misspelled conditions
+A misspelled name in an `#if` would quietly drop a paragraph. So each condition that no record has
+gets a line after the counts, on standard output and in the report, with the first place where it's
+used. The library's reminder gets this one:
+
+    No record has is_child (example/reminder.txt, line 21).
+
+That only warns, since a condition may apply to nobody this month. It changes no letter and no exit
+code.
+
+## Files without numbers
+`--no-numbers` leaves the position and its hyphen off each file's name. So with
+`--label account --no-numbers`, the letter for account "A-1042" is a-1042.txt, not 007-a-1042.txt.
+The letters' text doesn't change.
+
+A recipient is then held back if they have no label, or one with no letter or digit. So are all of
+those whose letters would have the same name, as they would for "B/7" and "b 7":
+
+    Recipient 3
+      account can't name a file
+
+    Recipient 4 (B/7)
+      account gives the same file name as Recipient 9
+
+    Recipient 9 (b 7)
+      account gives the same file name as Recipient 4
+
+## Fine points
+### Numbers and steps
 A number is any JSON number, or text such as "-19.50": digits, with an optional minus and an optional
 point between digits. N is written as that text is. On a list, `money` and `date` print each item, in
 a phrase. An empty list counts 0 and totals 0.00.
@@ -146,10 +183,6 @@ it has a digit from 0 to 9, or if one of its words is exactly `and`, `or`, `comm
 `count`, `total`, `above`, `below` or `is`. That catches `money 2`, and the forgotten `|` in
 `money $ or`.
 
-A field has `count` or `total`, then `money`, then a style (`and`, `or` or `commas`), each optional;
-or `date`, then an optional style. A condition with steps may have `count` or `total`, then `money`,
-and must end with one comparison. Anything else is a mistake in the template.
-
 A letter is held back if a step's value, or an item of its list, is missing, isn't a number, a date
 or a list as the step needs, or is 10^15 or more away from zero. A total may be larger. Unlike a plain
 `#if`, a comparison needs its value, and without a good one neither of its parts is examined.
@@ -157,19 +190,59 @@ or a list as the step needs, or is 10^15 or more away from zero. A total may be 
 `total` looks for its field only in each item. `{{amount | money}}` in a loop is looked up as any
 name is, so an item that has no `amount` borrows one from further out.
 
-## Misspelled conditions
-A condition is the name in an `#if`, an `#unless`, or a `#with` that has an `{{else}}`. Each one that
-no record has gets a line after the summary, on standard output and in the report, with the first
-place where it's used. That only warns, since a condition may apply to nobody this month, as
-`is_child` does above. It changes no letter and no exit code. In a comparison, only the name before
-the first `|` is checked.
+### Joins, lines and else
+Inside a `#join`, a value's own lines are joined by single spaces, even if it comes through a piece,
+a loop or a list field. So only the line breaks typed in the template or a piece part the items of
+`{{#join}}`. Elsewhere, values keep their lines.
 
-The whole template is checked, with the pieces that it uses, even where no letter reaches. A name is
-known if any record in the file has that key, at any depth and with any value, even null. The file's
-own `recipients` key doesn't count. `a.b` is known only if some record's `a` is a record that has `b`.
-A known name that's used in the wrong place, such as a loan's `late` outside its loop, gets no warning.
+A `#join` never breaks the line that it stands in, so its `{{else}}` text is made into one line, as
+an item is. One that comes out blank prints nothing, and doesn't hold the letter back.
+
+Unicode's line separator, U+2028, doesn't end a template's line.
+
+Apart from `{{else}}` itself, a mark is a mistake in the template if it's `^`, or if it's `else`,
+`elseif`, `elsif` or `elif` in any mix of capitals, alone or before a space.
+
+### The report and its warnings
+In every kind of section, the report names a value or a list from the record where its name was
+found, even if it's null there. So it says "due in item 2 of invoices" for an item's own `due`, and
+just "due" for the recipient's or a shared one. A name that isn't found is missing in the innermost
+item or record. An entry has each line once, where it first arises.
+
+A condition is the name in an `#if`, an `#unless`, or a `#with` that has an `{{else}}`. In a
+comparison, it's only the name before the first `|`. The whole template is checked, with the pieces
+that it uses, even where no letter reaches. A name is known if any record in the file has that key,
+at any depth and with any value, even null. The file's own `recipients` key doesn't count. `a.b` is
+known only if some record's `a` is a record that has `b`.
+
+### The output folder
+An empty output folder is replaced, and keeps only its permissions less the umask. To share or
+protect the letters, set the group and the access list on the folder above.
+
+## Limits
+- A file's name keeps only the label's letters and digits, in lower case, up to 80 bytes. So with
+  `--no-numbers`, 1042.0 gives 1042-0.txt, -7 gives 7.txt, and "12½" gives 12.txt.
+- `date` refuses the years before 1000, but 9999-12-31 goes out as a date, even if your database
+  means "none" by it.
+- `[""]` and `{"name": null}` make an `#if` true. So does the text "no" or "false", so write JSON's
+  `false`, without quotes.
+- A comment that lacks a brace swallows text, up to the end of the line's next mark. All of
+  `{{! ask Jo } You owe {{fee}}` is a comment.
+- Not every misspelled `{{else}}` is caught. `{{otherwise}}` and `{{esle}}` are fields, as
+  `{{elsewhere}}` is, so if one stands for an `{{else}}` and the condition fails, neither part is
+  printed and nothing warns you.
+- A known name that's used in the wrong place, such as a loan's `late` outside its loop, gets no
+  warning.
+- A mistake in the records counts recipients from 0, so its "[1]" is the report's Recipient 2.
+- A total inside its own loop is slow for thousands of items, since every pass adds them up again.
+- A number that a step uses has to be less than 10^15 away from zero. Records may nest 1,000 deep,
+  and so may sections and pieces.
+- If standard output can't be written, the exit code may be 101, though the folder was saved.
 
 ## What's proved
+A rule that's proved holds for every input, while a test tries only some. `stet prove` checks the
+proofs, and `stet test --scripts` runs the tests.
+
 The proofs begin once the options, the template and the records have been read. They end with each
 letter's text and file name, and the report's entries, before those are saved. They're about runs
 that finish.
@@ -194,7 +267,7 @@ These are proved:
 - **File names.** No two letters get the same one. Without `--no-numbers`, each begins with its
   recipient's number, and nobody is held back for their label. With it, a complete letter is held
   back only if its label can't name a file, or another complete letter would have the same name, and
-  its entry ends by saying which. A letter that's held back anyway isn't checked for a shared name.
+  its entry ends by saying which. A letter that's held back anyway isn't checked for such a clash.
 - **Looking up names.** A name gets its value from the innermost record that has it.
 - **The text.** A letter is, byte for byte, what src/wording.stet and src/sheet.stet describe. That
   includes the next six rules.
@@ -232,8 +305,8 @@ src/required.stet says which values a letter needs, and src/reasons.stet which p
   the characters that aren't drawn, and each of those that Unicode lists is tried.
 - The report's first line, the order of an entry's lines, and its words for each kind of problem,
   such as "isn't a date".
-- That `--no-numbers` holds back all of the letters that would share a name, and not just all but
-  one. Generated recipients are compared with a model, by their saved files and the report.
+- That `--no-numbers` holds back all of the letters that would have the same name, and not just all
+  but one. Generated recipients are compared with a model, by their saved files and the report.
 - The options, the exit codes, and that each letter is saved under its name. Saving is tested under
   simulated crashes, disk faults and two runs at once.
 
@@ -241,3 +314,19 @@ src/required.stet says which values a letter needs, and src/reasons.stet which p
 - That no text or number from the records is kept as a blank value. The rule on lists relies on it.
 - That a template's text has been split at every line break. The rule on line breaks relies on it.
 - Indexes and arithmetic that aren't proved safe.
+
+## Finding your way in the code
+NOTES.md has the rules that a change has to keep. These modules are in src/:
+
+| Job | Modules |
+|-|-|
+| Reading the options and the files, and saving the folder | main |
+| Reading a template | marks, steps, pieces, template |
+| Reading the records | records, values, numbers |
+| Filling one letter | fill, context, page, layout, phrase, ink, problems, findings |
+| Sorting out the whole run | batch, file_names, conditions, report |
+| Saying what a letter should be, for the proofs | required, reasons, wording, sheet |
+| Proving rules that span several modules | zero, figures, breaks |
+
+A module's tests are in the .tests file beside it. Those in src/main.tests and src/runs/ run the
+whole command on a simulated machine, and the scripts in test/ run the built program.

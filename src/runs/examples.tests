@@ -2,15 +2,40 @@
 import server/scenarios { read_file, run_command, write_file }
 import ../main { with_tool }
 
-const example_template: [u8] = embed "../../example/reminder.txt"
-const example_pieces: [u8] = embed "../../example/pieces.txt"
-const example_records: [u8] = embed "../../example/members.json"
+const fees_template: [u8] = embed "../../example/fees.txt"
+const fees_records: [u8] = embed "../../example/students.json"
 
-test "the example" with scenarios {
+test "the first example" with scenarios {
   with_tool(() => {
-    write_file("reminder.txt", example_template)
-    write_file("pieces.txt", example_pieces)
-    write_file("members.json", example_records)
+    write_file("fees.txt", fees_template)
+    write_file("students.json", fees_records)
+    expect run_command("fees.txt students.json out").exit_code == 1
+    expect read_file("out/letters/001-ann-lee.txt") == """
+      Dear Ann Lee,
+
+      Thank you for joining pottery, drawing, and French.
+      Your fee is $120.00.
+
+      """
+    expect read_file("out/report.txt") == """
+      1 letter written, 1 held back.
+
+      Recipient 2 (Bob Ray)
+        fee is missing (fees.txt, line 7)
+
+      """
+  })
+}
+
+const reminder_template: [u8] = embed "../../example/reminder.txt"
+const reminder_pieces: [u8] = embed "../../example/pieces.txt"
+const reminder_records: [u8] = embed "../../example/members.json"
+
+test "the example of a library's reminder" with scenarios {
+  with_tool(() => {
+    write_file("reminder.txt", reminder_template)
+    write_file("pieces.txt", reminder_pieces)
+    write_file("members.json", reminder_records)
     expect run_command("reminder.txt members.json out --pieces pieces.txt").exit_code == 1
     expect read_file("out/letters/002-bob-ray.txt") == """
       January 6, 2027
