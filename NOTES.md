@@ -21,32 +21,29 @@
 12. Labels that differ only in characters that aren't drawn give the same file name.
 
 ## Other rules
+These are the ones that neither SPEC.md nor README.md gives.
+
 - A list that `#each` or `#join` names is required, even with an `{{else}}`. Missing isn't empty.
 - A list's item that's missing holds the letter back, as does a phrase with nothing in it and no
   `{{else}}`, a value of the wrong kind, and a letter that comes out with no text.
-- The `{{else}}` of a `#join` isn't checked for missing values until its body has all of its own.
 - Three or more items are parted by semicolons if one has a comma before a space or a line break,
   except with `| commas`.
 - True and false print as "yes" and "no". Marks in a value aren't filled.
 - A value or an item loses the whitespace before the first character that can be seen, and after the
   last. Characters that take no room, such as joiners, stay.
-- A value's lines end with LF or CR LF. A lone CR, a form feed or a U+2028 between its words is
-  printed as it is, even in a `#join`.
 - Names are case-sensitive and may contain spaces, but none of `. { } | # / > !`.
 - Marks and keys are read as they look: the kind and number of spaces, characters that aren't drawn
-  and the way that an accent is stored make no difference.
-- Characters that aren't drawn make no difference between the braces of `{{`, `}}`, `{{{{` or `}}}}`,
-  and elsewhere in the text they stay. A space or a control character parts the braces, so `{ {` is
-  text.
+  and the way that an accent is stored make no difference. Characters that aren't drawn make none
+  between the braces of `{{`, `}}`, `{{{{` or `}}}}` either, and elsewhere in the text they stay. A
+  space or a control character parts the braces, so `{ {` is text.
 - A mark has to fit on one line, and a `}}` with no `{{` is a mistake in the template.
-- A comment ends at the first `}}` on its line, even if that was meant to close a later mark.
 - A space parts a step's word from what follows, so `money$` and `is1` are unknown steps.
 - A currency sign is read as the rest of its mark is. A brace in one is a mistake, since it means
-  that the mark wasn't closed. In a condition, a good sign is allowed and makes no difference, and
-  so is a style after `count` or `total`.
+  that the mark wasn't closed. In a condition, a good sign is allowed and makes no difference. The
+  same goes for a style after a field's `count` or `total`.
 - Only a JSON number may have an exponent. The limit of 10^15 is on a record's number or text before
   it's rounded, even in a comparison. A comparison's N has no limit.
-- `date` takes the years 1000 to 9999, with today's leap years.
+- `date` uses today's rule for leap years, however early the year.
 - A list isn't a number to a comparison, and nor is a list inside a list to `money` or `total`. An
   item that isn't a record lacks the field that `total` names.
 - Of the runs of blank lines around a dropped line, the longest stays. At the start or the end of a
@@ -63,18 +60,12 @@
   template whose lines all end with CR alone is read too, and its letters use LF.
 - A mistake in the template, a recipient that isn't a record, or two keys of one record that look
   the same, such as "a" and "a ", stop the whole run.
-- No letter can look up the `recipients` list.
-- A file's name has the label's letters and digits, in lower case, up to 80 bytes. The label comes
-  from the recipient's own record, and without one the name is just the number.
-- In a file's name, numbered or not, characters that aren't drawn count for nothing, and nor does an
-  accent that follows no letter or digit. Spaces and control characters part words.
-- With `--no-numbers`, a label that's missing, a list or a record, or that has no letter or digit,
-  holds the letter back.
-- With `--no-numbers`, all letters that would share a name are held back, and someone who's held
-  back anyway takes no name.
-- Names are compared as they're written, so weiß.txt and weiss.txt are two files. A disk that takes
-  them for one can't hold that run.
+- The label comes from the recipient's own record, and a list or a record is no label. Without one,
+  a numbered file's name is just the number.
+- In a file's name, an accent that follows no letter or digit counts for nothing. Spaces and control
+  characters part words.
+- File names are compared as they're written, so weiß.txt and weiss.txt are two files. A disk that
+  takes them for one can't hold that run.
 - In the report, a label's whitespace becomes single spaces, and its other control characters are
   left out. Joiners and direction marks stay.
-- The folder above the output has to exist, and the output can't be `.` or a link.
-- Records may nest 1,000 deep, and so may sections and pieces, to keep within the stack.
+- The output folder can't be `.` or a link.
