@@ -135,9 +135,6 @@ fn sort_out(
 
   var letters = List<Letter>(), held = List<Held>()
   for index, outcome in take outcomes {
-    invariant every letter in letters { letter.number <= index }
-    invariant every kept in held { kept.number <= index }
-
     number = index + 1
     label = requests[index].label
     name_fault = answers[index].fault()

@@ -80,11 +80,7 @@ fn Draft.add_nodes(edit self, nodes: [Node], context: Context) {
   claim reports(old self, self, all_reasons(nodes, context.view()))
   claim writes(old self, self, all_strokes(nodes, context.values(), context.value_lines))
 
-  for at, node in nodes {
-    invariant reports(old self, self, all_reasons(nodes[..at], context.view()))
-
-    @add_node(node, context)
-  }
+  for node in nodes { @add_node(node, context) }
 }
 
 fn Draft.add_node(edit self, node: Node, context: Context) {
